@@ -1,0 +1,74 @@
+import random
+
+const rules = Rules { budget: 95, interval: 10, confidence: 95.0, precision: 1.0 }
+
+fn judged(plans: Size, wait_on: fn(Size, Size) -> Wait) -> Judge {
+  var judge = Judge(rules, plans)
+  while not judge.is_over() {
+    waits: List<Wait?> = List.filled_by(plans, plan => {
+      if judge.is_racing(plan) { wait_on(plan, judge.days) } else { none }
+    })
+
+    judge.count_day(waits)
+  }
+
+  judge
+}
+
+fn Judge.days_counted(self) -> List<Size> { @standings.map(standing => standing.days) }
+fn Judge.statuses(self) -> List<Status> { @standings.map(standing => standing.status) }
+
+test "matching days show a gap that's far smaller than the swing between days" {
+  judge = judged(2, (plan, day) => day % 2 * 600_000 + plan * 2000)
+  expect judge.statuses() == [:best(false), :retired(0, Estimate { mean: 2.0, margin: 0.0 })]
+  expect judge.days_counted() == [95, 10]
+  expect judge.average_wait(1).mean == 302.0
+}
+
+test "level plans use the whole budget, however precise they are" {
+  judge = judged(3, (plan, _) => if plan == 1 { 9000 } else { 5000 })
+  expect judge.statuses() is [:too_close, :retired(0, _), :too_close]
+  expect judge.days_counted() == [95, 10, 95]
+}
+
+test "a lead that's within the noise is too close to call" {
+  judge = judged(2, (plan, day) => if plan == 0 { 5100 } else { day % 2 * 10_000 })
+  expect judge.statuses() == [:too_close, :too_close]
+}
+
+// The margin is 3.05 * 2 / sqrt(29) = 1.13 s after 30 days, and 2.98 * 2 / sqrt(39) after 40.
+test "the last plan left stops at the first checkpoint where it's precise enough" {
+  judge = judged(1, (_, day) => day % 2 * 4000)
+  expect judge.statuses() == [:best(true)] and judge.days_counted() == [40]
+  expect judge.average_wait(0).margin.to_fixed(2) == "0.95"
+}
+
+test "a loser is retired by the best of those that beat it" {
+  judge = judged(3, (plan, _) => 9000 - plan * 1000)
+  expect judge.statuses() is [:retired(2, _), :retired(2, _), :best(true)]
+}
+
+test "a plan can be retired by one that isn't in the lead" {
+  judge = judged(3, (plan, day) => [day % 2 * 10_000, 5100, 5101][plan])
+  expect judge.statuses() is [:too_close, :too_close, :retired(1, _)]
+}
+
+test "a retired plan's total, which has stopped growing, retires nobody" {
+  judge = judged(3, (plan, _) => [1000, 1000, 1001][plan])
+  expect judge.statuses() is [:too_close, :too_close, :retired(0, _)]
+}
+
+test "the longest waits don't overflow" {
+  judge = judged(2, (plan, _) => plan * Int.max_value())
+  expect judge.statuses() is [:best(true), :retired(0, _)]
+}
+
+test "equally good plans are separated in under 5% of runs, despite ten looks" {
+  var rng = random.new(1), wrong = 0
+  for _ in 0..400 {
+    judge = judged(3, (_, _) => rng.below(1000) * rng.below(1000))
+    if judge.statuses().any(status => status is not :too_close) { wrong += 1 }
+  }
+
+  expect wrong < 20
+}
