@@ -1,0 +1,99 @@
+import random
+import sim
+
+const rules = Rules { budget: 25, interval: 6, confidence: 50.0, precision: 0.3 }
+
+fn Race.hand_out_all(edit self) -> List<Job> {
+  var jobs = List<Job>()
+  while @hand_out() is some(job) { jobs.push(job) }
+  jobs
+}
+
+test "one slow day holds every plan within the lead" {
+  var race = Race(rules, 2, 2)
+  jobs = race.hand_out_all()
+  expect jobs.map(job => (job.plan, job.day)) == [(0, 0), (1, 0), (0, 1), (1, 1)]
+
+  for job in jobs[1..] { race.report(job, 1000) }
+  expect race.judge.days == 0 and race.hand_out() is none
+
+  race.report(jobs[0], 9000)
+  expect race.judge.days == 2 and race.hand_out() == Job { plan: 0, day: 2 }
+}
+
+test "no day past the budget is handed out" {
+  var race = Race(rules, 1, 1000)
+  expect race.hand_out_all().size == 25
+}
+
+test "a retired plan's surplus days are unwanted, and don't count if they finish anyway" {
+  var race = Race(rules, 2, 8)
+  jobs = race.hand_out_all()
+  for job in jobs[..12] { race.report(job, job.day * 9000 + job.plan) }
+  expect jobs[12..].map(job => race.is_wanted(job)) == [true, false, true, false]
+
+  race.report(jobs[13], 0)
+  expect race.effort() == Effort { counted: 12, discarded: 1, unfinished: 3 }
+  expect race.hand_out_all().map(job => job.plan) == [0; 6]
+}
+
+type Handicaps = List<u8> where 1 <= it.size <= 5
+type Few = Int where 1 <= it <= 12
+
+// A table of waits by day and plan. The handicaps are near the noise, so some plans separate.
+fn wait_table(handicaps: Handicaps, seed: u32) -> List<List<Wait>> {
+  var rng = random.new(seed)
+  List.filled_by(rules.budget, _ => handicaps.map(handicap => Int(handicap) * 8 + rng.below(1000)))
+}
+
+// The plain version: one day after another, with nothing ahead.
+fn judged_in_order(waits: [List<Wait>]) -> Judge {
+  var judge = Judge(rules, waits[0].size)
+  for row in waits {
+    if judge.is_over() { break }
+    var racing = List<Wait?>()
+    for plan, wait in row {
+      racing.push(if judge.is_racing(plan) { wait } else { none })
+    }
+
+    judge.count_day(racing)
+  }
+
+  judge
+}
+
+// `pick` chooses which of the running jobs finishes next.
+fn raced(waits: [List<Wait>], workers: Few, lead: Few, pick: fn([Job]) -> Int) -> Race {
+  var race = Race(rules, waits[0].size, lead), running = List<Job>()
+  while not race.is_over() {
+    while running.size < workers and race.hand_out() is some(job) { running.push(job) }
+    job = running.remove(pick(running))
+    race.report(job, waits[job.day][job.plan])
+  }
+
+  race
+}
+
+test "any order of finishing gives the plain version's verdicts" (
+  handicaps: Handicaps,
+  seed: u32,
+  workers: Few,
+  lead: Few,
+) {
+  waits = wait_table(handicaps, seed)
+  race = raced(waits, workers, lead, running => Sim.below(running.size))
+  expect race.judge == judged_in_order(waits)
+  expect race.effort().discarded + race.effort().unfinished < handicaps.size * lead
+}
+
+test "so does the order in which the shortest waits always finish first" (
+  handicaps: Handicaps,
+  seed: u32,
+) {
+  waits = wait_table(handicaps, seed)
+  race = raced(waits, 12, 12, running => {
+    running.find_min_by(job => waits[job.day][job.plan]) else panic("the race is stuck")
+  })
+
+  expect race.judge == judged_in_order(waits)
+}
