@@ -1,0 +1,30 @@
+const route = `{"stops": 3, "riders_per_hour": 9, "cars_per_hour": 0}`
+
+fn with_plans(plans: Str) -> Text { `{"route": ` + route + `, "plans": [` + plans + "]}" }
+
+fn refusal(plans: Str) -> Text {
+  _ = parse(with_plans(plans)) catch e { return "{e}" }
+  "accepted"
+}
+
+test "a plan needs only a name and a headway" {
+  study = parse(with_plans(`{"name": "a", "headway_minutes": 7.5}`))
+  expect study.route.stops == 3
+  expect study.plans == [Plan { name: "a", headway_minutes: 7.5 }]
+}
+
+test refusal {
+  ""                                        => "there must be at least one plan"
+  `{"name": "a"}`                           => `"plans[0].headway_minutes": is needed`
+  `{"name": " ", "headway_minutes": 5}`     => `"plans[0].name": can't be blank`
+  `{"name": "a", "headway_minutes": 0}`     => `"plans[0].headway_minutes": must be 0.1 to 1440`
+  `{"name": "a", "headway_minutes": "NaN"}` => `"plans[0].headway_minutes": must be 0.1 to 1440`
+}
+
+expect refusal(`{"name": "a", "headway_minutes": 5, "capacity": 0}`)
+  == `"plans[0].capacity": must be at least 1`
+
+expect refusal(`{"name": "a", "headway_minutes": 5, "buslane": true}`).contains("buslane")
+
+expect refusal(`{"name": "a", "headway_minutes": 5}, {"name": "a ", "headway_minutes": 6}`)
+  == "two plans have the same name"
