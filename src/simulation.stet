@@ -1,0 +1,141 @@
+// One day of one plan. Buses can't overtake, so each is run to the end of the route before the next
+// begins, and there's no event queue. Driving on an empty road would only shift every time at a
+// stop by the same amount, so it's left out, and the clock moves only for delays.
+import random { Rng }
+import ./arrivals { Arrivals }
+import ./lane { Wait }
+import ./study { Plan, Route }
+
+const peak_riders_factor = 2.2
+const peak_cars_factor = 1.6
+const alighting_seconds = 1.0
+const car_crossing_seconds = 2.5
+const cars_per_bus = 2.0
+
+// How likely each kind of day is, and what it multiplies the riders, cars and crossing times by.
+table DayKind | chance: F64 | riders: F64 | cars: F64 | crossing: F64 {
+  quiet       | 0.25        | 0.55        | 0.55      | 1.0
+  ordinary    | 0.5         | 1.0         | 1.0       | 1.0
+  wet         | 0.17        | 1.15        | 1.15      | 1.1
+  event       | 0.08        | 1.5         | 1.35      | 1.0
+}
+
+// A stop, and the junction after it. Each stream of random numbers serves one purpose at one place,
+// so that every plan meets the same riders and cars, whatever order it meets them in.
+type Stop {
+  riders: Arrivals,
+  destinations: Rng,
+  cars: Arrivals,
+  last_departure: F64 = 0.0,
+  junction_clear: F64 = 0.0,
+}
+
+type Bus { start: F64, time: F64, stop: Size = 0, load: Size = 0 }
+
+pub type Day {
+  plan: read Plan,
+  crossing_seconds: F64,
+  stops: List<Stop>,  // Nobody boards at the last stop, so it isn't here.
+  bus: Bus = Bus { start: 0.0, time: 0.0 },
+  bound_for: List<Size>,  // How many of those on the bus get off at each stop.
+  boarded: Size = 0,
+  waited_seconds: F64 = 0.0,
+
+  // A measure of the work done: one for each rider, each car and each call at a stop.
+  steps: Size = 0,
+}
+
+pub fn Day.new(route: Route, plan: read Plan, seed: u64, number: Size) -> Day {
+  var rng = random.stream(seed, number)
+  pick = rng.weighted(DayKind.all.map(kind => kind.chance)) else panic("the chances add up to 1")
+  kind = DayKind.all[pick]
+  bustle = 0.9 + 0.2 * rng.float()
+  riders_per_stop = F64(route.riders_per_hour) * kind.riders * bustle / F64(route.stops - 1)
+  cars = F64(route.cars_per_hour) * kind.cars * bustle
+
+  Day {
+    plan,
+    crossing_seconds: car_crossing_seconds * kind.crossing,
+    stops: List.filled_by(route.stops - 1, _ => Stop {
+      riders: Arrivals(rng.next(), riders_per_stop, peak_riders_factor),
+      destinations: random.new(rng.next()),
+      cars: Arrivals(rng.next(), cars, peak_cars_factor),
+    }),
+    bound_for: List.filled(route.stops, 0),
+  }
+}
+
+// Does about this many more steps of the day, and returns its result if that finished it. Buses
+// keep coming until the last rider has boarded, so no plan gains by stranding people.
+pub fn Day.advance(edit self, steps: Size) -> Wait? {
+  start = @steps
+  while @steps - start < steps {
+    if @bus.stop < @stops.size {
+      @serve_stop()
+      if not @plan.bus_lane { @cross_junction() }
+      @bus.stop += 1
+    } else if @stops.all(stop => stop.riders.is_over()) {
+      return @average_wait()
+    } else {
+      @start_next_bus()
+    }
+  }
+
+  none
+}
+
+fn Day.start_next_bus(edit self) {
+  minutes = if arrivals.is_peak(@bus.start) and @plan.peak_headway_minutes is some(peak) {
+    peak
+  } else {
+    @plan.headway_minutes
+  }
+
+  start = @bus.start + 60.0 * minutes
+  @bus = Bus { start, time: start }
+  @bound_for[@stops.size] = 0
+}
+
+fn Day.serve_stop(edit self) {
+  edit bus = @bus
+  edit stop = @stops[bus.stop]
+  alighting = replace(edit @bound_for[bus.stop], 0)
+  bus.load -= alighting
+  bus.time = max(bus.time, stop.last_departure) + F64(alighting) * alighting_seconds
+
+  var boarding = 0, arrival_times = 0.0
+  while bus.load + boarding < @plan.capacity and stop.riders.next <= bus.time {
+    boarding += 1
+    arrival_times += stop.riders.next
+    @bound_for[stop.destinations.between(bus.stop + 1, @bound_for.size - 1)] += 1
+    bus.time += @plan.boarding_seconds
+    stop.riders.advance()
+  }
+
+  // A wait lasts until the bus leaves. If it ended when the bus came, slow boarding would look
+  // good.
+  @waited_seconds += F64(boarding) * bus.time - arrival_times
+  @boarded += boarding
+  @steps += boarding + 1
+  bus.load += boarding
+  stop.last_departure = bus.time
+}
+
+// The bus queues behind every car that reached the junction first.
+fn Day.cross_junction(edit self) {
+  edit stop = @stops[@bus.stop]
+  while stop.cars.next <= @bus.time {
+    stop.junction_clear = max(stop.junction_clear, stop.cars.next) + @crossing_seconds
+    @steps += 1
+    stop.cars.advance()
+  }
+
+  @bus.time = max(@bus.time, stop.junction_clear)
+  stop.junction_clear = @bus.time + cars_per_bus * @crossing_seconds
+}
+
+fn Day.average_wait(self) -> Wait {
+  if @boarded == 0 { return 0 }
+  milliseconds = (1000.0 * @waited_seconds / F64(@boarded)).round()
+  milliseconds.to_int(0) else panic("a study's limits keep every wait in range")
+}
