@@ -4,7 +4,7 @@ import ./lane { Wait }
 import ./statistics { Estimate, Spread }
 
 // It takes two days to have a variance.
-pub type Days = Size where it >= 2, "must be at least 2"
+pub type Days = Int where it >= 2
 pub type Percent = F64 where 0.0 < it < 100.0, "must be above 0 and below 100"
 pub type Seconds = F64 where it >= 0.0, "must be 0 or more"
 

@@ -3,7 +3,7 @@ import ./judge { Judge, Rules }
 import ./lane { Lane, Wait }
 
 // How many days of one plan may be handed out and not yet counted.
-pub type Lead = Size where it >= 1, "must be at least 1"
+pub type Lead = Int where it >= 1
 
 pub data Job { plan: Size, day: Size }
 

@@ -47,7 +47,7 @@ pub fn student_cutoff(normal: F64, count: Size) -> F64 {
 // Returns the normal cutoff at which all of a run's margins hold together, with this confidence in
 // percent. By Bonferroni's rule, the risk is shared among both ends of the interval of every plan
 // and of every pair of plans, at every checkpoint.
-pub fn joint_cutoff(confidence: F64, plans: Size, checkpoints: Size) -> F64 {
+pub fn joint_cutoff(confidence: F64, plans: Size, checkpoints: Int) -> F64 {
   tails = F64(plans) * F64(plans + 1) * F64(checkpoints)
   normal_cutoff((100.0 - confidence) / 100.0 / tails)
 }

@@ -2,9 +2,9 @@
 // route. They keep the simulation's clock finite, and every wait within an Int of milliseconds.
 import json { Json }
 
-pub type Stops = Size where 2 <= it <= 1000
-pub type HourlyCount = Size where it <= 100_000
-pub type Capacity = Size where it >= 1, "must be at least 1"
+pub type Stops = Int where 2 <= it <= 1000
+pub type HourlyCount = Int where 0 <= it <= 100_000
+pub type Capacity = Int where it >= 1
 pub type Delay = F64 where 0.0 <= it <= 3600.0, "must be 0 to 3600"
 pub type Headway = F64 where 0.1 <= it <= 1440.0, "must be 0.1 to 1440"
 pub type Name = Text where not it.is_blank(), "can't be blank"

@@ -8,7 +8,7 @@ import ./simulation { Day }
 import ./study { Study }
 
 // The upper limit is the runtime's.
-pub type Threads = Size where 1 <= it <= 256
+pub type Threads = Int where 1 <= it <= 256
 
 // How much work a worker does before it asks whether its day is still wanted. That takes the lock,
 // so it's about a tenth of a millisecond's worth.

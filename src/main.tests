@@ -1,0 +1,67 @@
+// These tests run the real main on a simulated machine.
+import server/scenarios { CommandResult, run_command }
+
+const village = `
+  {
+    "route": {"stops": 3, "riders_per_hour": 6, "cars_per_hour": 10},
+    "plans": [
+      {"name": "hourly", "headway_minutes": 60},
+      {"name": "half-hourly", "headway_minutes": 30, "capacity": 20, "bus_lane": true}
+    ]
+  }
+  `
+
+const quick = "--budget 40 --checkpoint 10 --precision 45"
+
+fn with_tool(scene: fn()) {
+  scenarios.run(main, autostart: false, files: [("village", village)], scene)
+}
+
+fn refusal(message: Str) -> CommandResult {
+  CommandResult { exit_code: 2, stderr: "busrace: {message}\n" }
+}
+
+// On such a quiet route, riders wait about half the headway, which is 900 s or 1800 s.
+const village_table = """
+  plan         days       average wait  verdict
+  half-hourly    20   897.63 ± 36.92 s  best
+  hourly         10  1800.76 ± 56.95 s  retired: 892.52 ± 58.52 s behind half-hourly
+
+  The margins hold together with about 95% confidence.
+
+  """
+
+test "the table is the same for any threads and lead" with scenarios {
+  options = each("-j 1", "-j 3", "-j 5 --lead 1", "-j 2 --lead 99")
+  with_tool(() => {
+    expect run_command("village {quick} {options}") == CommandResult { stdout: village_table }
+  })
+}
+
+test "the study can be piped in, and the effort goes to standard error" with scenarios {
+  with_tool(() => {
+    expect run_command("- {quick} -j 1 --effort", input: village) == CommandResult {
+      stdout: village_table,
+      stderr: "days: 30 counted, 0 discarded, 0 canceled\n",
+    }
+  })
+}
+
+test "the seed and the confidence change the numbers" with scenarios {
+  option = each("--seed 2", "--confidence 99")
+  with_tool(() => {
+    expect run_command("village {quick} {option}").stdout.lines()[1] != village_table.lines()[1]
+  })
+}
+
+test "bad options and studies are refused" with scenarios {
+  with_tool(() => {
+    expect run_command("x") == refusal(`"x": no such file or folder`)
+    expect run_command("-", input: `{`) == refusal("invalid study: must be JSON, but ends too soon")
+    expect run_command("village -j 0") == refusal("--threads must be 1 to 256 (see --help)")
+    expect run_command("village --lead 0") == refusal("--lead must be at least 1 (see --help)")
+    expect run_command("village --budget 1") == refusal("--budget must be at least 2 (see --help)")
+    expect run_command("village --confidence 100")
+      == refusal("--confidence: must be above 0 and below 100 (see --help)")
+  })
+}
