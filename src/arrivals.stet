@@ -1,5 +1,6 @@
 // Random arrivals over a day of service, drawn one at a time. Times are in seconds from 06:00.
 import random { Rng }
+import ./exponential
 
 const hour = 3600.0
 
@@ -22,32 +23,39 @@ pub fn is_peak(time: F64) -> Bool {
 // arrivals before that time that haven't been drawn yet.
 pub type Arrivals {
   pub readonly next: F64 = 0.0,  // It's infinite after the day's last arrival.
-  period: Size = 0,
-  mean_gap: F64,
-  peak_mean_gap: F64,
   rng: Rng,
+  per_hour: F64,
+  peak_factor: F64,
+  periods_begun: Size = 0,
+
+  // These are the current period's, and are kept here for the inner loops.
+  period_end: F64 = 0.0,
+  mean_gap: F64 = 0.0,
 }
 
 pub fn Arrivals.new(seed: u64, per_hour: F64, peak_factor: F64) -> Arrivals {
-  mean_gap = hour / per_hour
-  var arrivals = Arrivals { mean_gap, peak_mean_gap: mean_gap / peak_factor, rng: random.new(seed) }
+  var arrivals = Arrivals { rng: random.new(seed), per_hour, peak_factor }
   arrivals.advance()
   arrivals
 }
 
-pub fn Arrivals.is_over(self) -> Bool { @period >= periods.size }
+pub fn Arrivals.is_over(self) -> Bool { not @next.is_finite() }
 
 pub inline fn Arrivals.advance(edit self) {
-  while @period < periods.size {
-    period = periods[@period]
-    mean_gap = if period.is_peak { @peak_mean_gap } else { @mean_gap }
-    @next -= mean_gap * (1.0 - @rng.float()).ln()
-    if @next < period.end { return }
+  loop {
+    @next += @mean_gap * exponential.draw(edit @rng)
+    if @next < @period_end { return }
+
+    if @periods_begun == periods.size {
+      @next = F64.infinity()
+      return
+    }
 
     // The process has no memory, so it can start afresh where the rate changes.
-    @next = period.end
-    @period += 1
+    period = periods[@periods_begun]
+    @periods_begun += 1
+    @next = @period_end
+    @period_end = period.end
+    @mean_gap = hour / (if period.is_peak { @per_hour * @peak_factor } else { @per_hour })
   }
-
-  @next = F64.infinity()
 }

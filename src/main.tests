@@ -24,8 +24,8 @@ fn refusal(message: Str) -> CommandResult {
 // On such a quiet route, riders wait about half the headway, which is 900 s or 1800 s.
 const village_table = """
   plan         days       average wait  verdict
-  half-hourly    20   897.63 ± 36.92 s  best
-  hourly         10  1800.76 ± 56.95 s  retired: 892.52 ± 58.52 s behind half-hourly
+  half-hourly    20   908.76 ± 30.43 s  best
+  hourly         10  1747.30 ± 81.75 s  retired: 838.59 ± 97.23 s behind half-hourly
 
   The margins hold together with about 95% confidence.
 

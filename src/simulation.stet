@@ -124,13 +124,18 @@ fn Day.serve_stop(edit self) {
 // The bus queues behind every car that reached the junction first.
 fn Day.cross_junction(edit self) {
   edit stop = @stops[@bus.stop]
-  while stop.cars.next <= @bus.time {
-    stop.junction_clear = max(stop.junction_clear, stop.cars.next) + @crossing_seconds
-    @steps += 1
-    stop.cars.advance()
+
+  // Most of a day goes on this loop. Locals stay in registers, and the `if` is quicker than `max`.
+  var cars = stop.cars, clear = stop.junction_clear, crossed = 0
+  while cars.next <= @bus.time {
+    clear = (if clear > cars.next { clear } else { cars.next }) + @crossing_seconds
+    crossed += 1
+    cars.advance()
   }
 
-  @bus.time = max(@bus.time, stop.junction_clear)
+  stop.cars = cars
+  @steps += crossed
+  @bus.time = max(@bus.time, clear)
   stop.junction_clear = @bus.time + cars_per_bus * @crossing_seconds
 }
 
