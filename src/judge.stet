@@ -41,8 +41,21 @@ pub type Judge {
   gaps: List<List<Spread>>,
   normal_cutoff: F64,
 }
+  // Plans that are racing have counted the same days, and plans only stop at checkpoints.
   claim every standing in @standings {
     if standing.is_racing() { standing.days == @days } else { @rules.is_checkpoint(standing.days) }
+  }
+
+  // A plan is only called best once all the others are retired.
+  claim every plan, standing in @standings {
+    if standing.status is :best(_) {
+      every rival, other in @standings { rival == plan or other.status is :retired(_, _) }
+    }
+  }
+
+  // Nothing is too close to call until the budget is spent, and then the race is over.
+  claim every standing in @standings {
+    if standing.status is :too_close { standing.days == @rules.budget and @is_over() }
   }
 
 pub fn Judge.new(rules: Rules, plans: Size) -> Judge {
@@ -59,7 +72,7 @@ pub fn Judge.new(rules: Rules, plans: Size) -> Judge {
 
 pub fn Judge.is_racing(self, plan: Size) -> Bool { @standings[plan].is_racing() }
 
-pub fn Judge.is_over(self) -> Bool { not @standings.any(standing => standing.is_racing()) }
+pub fn Judge.is_over(self) -> Bool { @standings.all(standing => not standing.is_racing()) }
 
 // The plan's average wait over the days that it counted, in seconds.
 pub fn Judge.average_wait(self, plan: Size) -> Estimate {
@@ -72,10 +85,38 @@ fn Judge.estimate(self, total_ms: i128, spread: Spread, days: Size) -> Estimate 
   Estimate { mean: F64(total_ms) / F64(days) / 1000.0, margin: margin_ms / 1000.0 }
 }
 
-// Counts the next day, given a wait for each plan that's still racing.
+// A day has a wait for each plan that's still racing, and none for the others.
+pub fn Judge.can_count(self, waits: [Wait?]) -> Bool {
+  @days < @rules.budget
+    and waits.size == @standings.size
+    and every plan, wait in waits { (wait is not none) == @is_racing(plan) }
+}
+
 pub fn Judge.count_day(edit self, waits: [Wait?]) {
-  require waits.size == @standings.size
-  require every plan, wait in waits { (wait is not none) == @is_racing(plan) }
+  require @can_count(waits)
+
+  claim identical(@rules, old @rules) and @standings.size == waits.size
+  claim @days == old @days + 1
+  claim if @days == @rules.budget { @is_over() }
+
+  // Each wait is counted once, and a plan that has stopped never changes.
+  claim every plan, before in old @standings {
+    if waits[plan] is some(wait) {
+      @standings[plan].days == @days and @standings[plan].total_wait == before.total_wait + wait
+    } else {
+      identical(@standings[plan], before)
+    }
+  }
+
+  // A plan is only retired for one that did better on the same days, so the leader never is.
+  claim every plan, standing in @standings {
+    if waits[plan] is not none and standing.status is :retired(rival, gap) {
+      rival < waits.size
+        and waits[rival] is not none
+        and @standings[rival].total_wait < standing.total_wait
+        and gap.mean > gap.margin
+    }
+  }
 
   @add_waits(waits)
   if @rules.is_checkpoint(@days) {
@@ -85,32 +126,59 @@ pub fn Judge.count_day(edit self, waits: [Wait?]) {
 }
 
 fn Judge.add_waits(edit self, waits: [Wait?]) {
+  proved require @can_count(waits)
+
   for plan, entry in waits {
     wait = entry else continue
     edit standing = @standings[plan]
     standing.days += 1
     standing.total_wait += wait
     standing.spread.add(F64(wait))
-    for rival in 0..plan {
-      if waits[rival] is some(rival_wait) { @gaps[plan][rival].add(F64(wait - rival_wait)) }
-    }
   }
 
+  add_gaps(edit @gaps, waits)
   @days += 1
+}
+
+fn add_gaps(edit gaps: [List<Spread>], waits: [Wait?]) {
+  for plan, entry in waits {
+    wait = entry else continue
+    for rival in 0..plan {
+      if waits[rival] is some(rival_wait) { gaps[plan][rival].add(F64(wait - rival_wait)) }
+    }
+  }
 }
 
 // All the plans are judged before any is retired, so the order that they're listed in can't matter.
 fn Judge.retire_losers(edit self) {
+  require @rules.is_checkpoint(@days)
+
   statuses = List.filled_by(@standings.size, plan => @status_against_rivals(plan))
-  for plan, status in statuses { @standings[plan].status = status }
+  set_statuses(edit @standings, statuses)
+}
+
+spec fn Judge.is_fair(self, plan: Int, status: Status) -> Bool {
+  :retired(rival, gap) = status else return status is :racing
+  rival < @standings.size
+    and @standings[rival].is_racing()
+    and @standings[rival].total_wait < @standings[plan].total_wait
+    and gap.mean > gap.margin
 }
 
 // Of the rivals that clearly beat a plan, it's retired by the one with the shortest waits.
 fn Judge.status_against_rivals(self, plan: Size) -> Status {
+  claim if @is_racing(plan) {
+    @is_fair(plan, result)
+  } else {
+    identical(result, @standings[plan].status)
+  }
+
   var status = @standings[plan].status, widest: i128 = 0
   if not @is_racing(plan) { return status }
 
   for rival, standing in @standings {
+    invariant widest >= 0 and @is_fair(plan, status)
+
     excess = @standings[plan].total_wait - standing.total_wait
     if not standing.is_racing() or excess <= widest { continue }
 
@@ -125,13 +193,32 @@ fn Judge.status_against_rivals(self, plan: Size) -> Status {
 }
 
 fn Judge.stop_survivors(edit self) {
-  survivors = @standings.count(standing => standing.is_racing())
-  is_spent = @days == @rules.budget
-  for plan in 0..@standings.size {
-    if not @is_racing(plan) { continue }
-    is_precise = @average_wait(plan).margin <= @rules.precision
-    @standings[plan].status = survivor_status(survivors == 1, is_precise, is_spent)
+  require @rules.is_checkpoint(@days)
+
+  statuses = List.filled_by(@standings.size, plan => @status_as_survivor(plan))
+  set_statuses(edit @standings, statuses)
+}
+
+fn Judge.status_as_survivor(self, plan: Size) -> Status {
+  claim if @is_racing(plan) {
+    match result {
+      :racing => @days != @rules.budget
+      :retired(_, _) => false
+      :best(_) => @is_alone(plan)
+      :too_close => @days == @rules.budget and not @is_alone(plan)
+    }
+  } else {
+    identical(result, @standings[plan].status)
   }
+
+  if not @is_racing(plan) { return @standings[plan].status }
+
+  is_precise = @average_wait(plan).margin <= @rules.precision
+  survivor_status(@is_alone(plan), is_precise, @days == @rules.budget)
+}
+
+fn Judge.is_alone(self, plan: Size) -> Bool {
+  every rival, standing in @standings { rival == plan or not standing.is_racing() }
 }
 
 table survivor_status(is_alone: Bool, is_precise: Bool, is_spent: Bool) -> Status {
@@ -139,4 +226,14 @@ table survivor_status(is_alone: Bool, is_precise: Bool, is_spent: Bool) -> Statu
   true  | false | true  => :best(false)
   false | _     | true  => :too_close
   _     | _     | false => :racing
+}
+
+fn set_statuses(edit standings: [Standing], statuses: [Status]) {
+  require statuses.size == standings.size
+
+  claim every plan, standing in standings {
+    identical(standing, Standing { ..(old standings)[plan], status: statuses[plan] })
+  }
+
+  for plan, status in statuses { standings[plan].status = status }
 }
