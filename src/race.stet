@@ -8,7 +8,24 @@ pub type Lead = Int where it >= 1
 pub data Job { plan: Size, day: Size }
 
 pub type Race { pub readonly judge: Judge, lanes: List<Lane>, lead: Lead }
-  claim @lanes.size == @judge.standings.size
+  claim is_in_step(@judge, @lanes)
+
+  // No plan is further ahead than the lead, or past the budget.
+  claim is_within(@lanes, @lead, @judge.rules.budget)
+
+  // A day is counted as soon as it can be.
+  claim not has_next_day(@judge, @lanes)
+
+// The judge has counted exactly the days that each lane has admitted.
+spec fn is_in_step(judge: Judge, lanes: [Lane]) -> Bool {
+  lanes.size == judge.standings.size
+    and (judge.days < judge.rules.budget or judge.is_over())
+    and every plan, lane in lanes { lane.admitted == judge.standings[plan].days }
+}
+
+spec fn is_within(lanes: [Lane], lead: Int, budget: Int) -> Bool {
+  every lane in lanes { lane.ahead.size <= lead and lane.reported.size <= budget }
+}
 
 pub fn Race.new(rules: Rules, plans: Size, lead: Lead) -> Race {
   Race { judge: Judge(rules, plans), lanes: List.filled(plans, Lane()), lead }
@@ -21,14 +38,39 @@ pub fn Race.is_wanted(self, job: Job) -> Bool { @judge.is_racing(job.plan) }
 // Returns the earliest day that any plan still needs, since the judge is waiting for that one.
 // Returns none if every such day is too far ahead, or past the budget.
 pub fn Race.hand_out(edit self) -> Job? {
+  claim if result is some(job) {
+    @is_wanted(job)
+      and job.day == (old @lanes)[job.plan].reported.size
+      and job.day < min(@judge.days + @lead, @judge.rules.budget)
+  }
+
+  // A worker is only kept waiting for a day that's already running.
+  claim if result is none and not @is_over() {
+    any plan, lane in @lanes { @judge.is_racing(plan) and lane.is_running(@judge.days) }
+  }
+
   plan = try @neediest_plan()
   Job { plan, day: @lanes[plan].hand_out() }
 }
 
 fn Race.neediest_plan(self) -> Size? {
+  claim if result is some(plan) {
+    plan < @lanes.size and @has_room(plan)
+  } else {
+    every plan in 0..@lanes.size { not @has_room(plan) }
+  }
+
   var neediest: Size? = none
   var fewest = min(@lead, @judge.rules.budget - @judge.days)
   for plan, lane in @lanes {
+    invariant fewest <= min(@lead, @judge.rules.budget - @judge.days)
+    invariant if neediest is some(found) {
+      found < @lanes.size and @has_room(found)
+    } else {
+      fewest == min(@lead, @judge.rules.budget - @judge.days)
+        and every earlier in 0..plan { not @has_room(earlier) }
+    }
+
     if @judge.is_racing(plan) and lane.ahead.size < fewest {
       neediest = plan
       fewest = lane.ahead.size
@@ -38,23 +80,59 @@ fn Race.neediest_plan(self) -> Size? {
   neediest
 }
 
+spec fn Race.has_room(self, plan: Int) -> Bool {
+  @judge.standings[plan].is_racing()
+    and @lanes[plan].ahead.size < min(@lead, @judge.rules.budget - @judge.days)
+}
+
 // Takes the result of a job that was handed out, and counts every day that this completes.
 pub fn Race.report(edit self, job: Job, wait: Wait) {
   @lanes[job.plan].report(job.day, wait)
-  while @has_next_day() { @count_next_day() }
+  while has_next_day(@judge, @lanes) {
+    invariant is_in_step(@judge, @lanes) and is_within(@lanes, @lead, @judge.rules.budget)
+
+    waits = admit_day(@judge, edit @lanes)
+    @judge.count_day(waits)
+  }
 }
 
-fn Race.has_next_day(self) -> Bool {
-  not @is_over() and every plan, lane in @lanes { lane.can_admit() or not @judge.is_racing(plan) }
+fn has_next_day(judge: Judge, lanes: [Lane]) -> Bool {
+  not judge.is_over()
+    and every plan, lane in lanes { lane.can_admit() or not judge.is_racing(plan) }
 }
 
-fn Race.count_next_day(edit self) {
-  var waits = List<Wait?>()
-  for plan in 0..@lanes.size {
-    waits.push(if @judge.is_racing(plan) { @lanes[plan].admit() } else { none })
+fn admit_day(judge: Judge, edit lanes: [Lane]) -> List<Wait?> {
+  proved require is_in_step(judge, lanes) and has_next_day(judge, lanes)
+
+  claim result.size == lanes.size
+  claim every plan, lane in lanes {
+    was_admitted(judge.standings[plan].is_racing(), (old lanes)[plan], lane, result[plan])
   }
 
-  @judge.count_day(waits)
+  var waits = List<Wait?>()
+  for plan in 0..lanes.size {
+    invariant waits.size == plan
+    invariant every done in 0..plan {
+      was_admitted(judge.standings[done].is_racing(), (old lanes)[done], lanes[done], waits[done])
+    }
+
+    invariant every later in plan..lanes.size { identical(lanes[later], (old lanes)[later]) }
+
+    waits.push(if judge.is_racing(plan) { lanes[plan].admit() } else { none })
+  }
+
+  waits
+}
+
+spec fn was_admitted(is_racing: Bool, before: Lane, after: Lane, wait: Wait?) -> Bool {
+  after.reported == before.reported
+    and if is_racing {
+      after.admitted == before.admitted + 1
+        and wait is not none
+        and wait == before.reported[before.admitted]
+    } else {
+      after.admitted == before.admitted and wait is none
+    }
 }
 
 // What became of the days that were handed out. Only `counted` is the same in every run.
