@@ -61,6 +61,9 @@ pub type Judge {
 pub fn Judge.new(rules: Rules, plans: Size) -> Judge {
   require plans >= 1
 
+  claim result.days == 0 and result.standings.size == plans
+  claim every standing in result.standings { standing.is_racing() and standing.total_wait == 0 }
+
   checkpoints = rules.budget.ceil_div(rules.interval)
   Judge {
     rules,

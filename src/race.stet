@@ -1,4 +1,6 @@
 // Decides which day a worker runs next, and passes the results to the judge in day order.
+part determinism
+
 import ./judge { Judge, Rules }
 import ./lane { Lane, Wait }
 
@@ -7,7 +9,14 @@ pub type Lead = Int where it >= 1
 
 pub data Job { plan: Size, day: Size }
 
-pub type Race { pub readonly judge: Judge, lanes: List<Lane>, lead: Lead }
+pub type Race {
+  pub readonly judge: Judge,
+  lanes: List<Lane>,
+  lead: Lead,
+  history: ProofOnly<History>,
+}
+  // The judge has been given the reported days in order, and nothing else.
+  claim is_history(@history, @judge) and is_as_reported(@history, @lanes)
   claim is_in_step(@judge, @lanes)
 
   // No plan is further ahead than the lead, or past the budget.
@@ -28,7 +37,11 @@ spec fn is_within(lanes: [Lane], lead: Int, budget: Int) -> Bool {
 }
 
 pub fn Race.new(rules: Rules, plans: Size, lead: Lead) -> Race {
-  Race { judge: Judge(rules, plans), lanes: List.filled(plans, Lane()), lead }
+  claim identical(result.history.judges[0], Judge(rules, plans))
+
+  judge = Judge(rules, plans)
+  history: ProofOnly<History> = proof_only(History { judges: [judge], days: [] })
+  Race { judge, lanes: List.filled(plans, Lane()), lead, history }
 }
 
 pub fn Race.is_over(self) -> Bool { @judge.is_over() }
@@ -42,6 +55,13 @@ pub fn Race.hand_out(edit self) -> Job? {
     @is_wanted(job)
       and job.day == (old @lanes)[job.plan].reported.size
       and job.day < min(@judge.days + @lead, @judge.rules.budget)
+  }
+
+  // Handing out a day counts nothing, and changes no result.
+  claim identical(@history, old @history)
+  claim every plan, lane in old @lanes {
+    @lanes[plan].reported
+      == if result?.plan == plan { lane.reported + [none] } else { lane.reported }
   }
 
   // A worker is only kept waiting for a day that's already running.
@@ -87,12 +107,28 @@ spec fn Race.has_room(self, plan: Int) -> Bool {
 
 // Takes the result of a job that was handed out, and counts every day that this completes.
 pub fn Race.report(edit self, job: Job, wait: Wait) {
+  claim identical(@history.judges[0], (old @history).judges[0])
+  claim adds_report(old @lanes, @lanes, job, wait)
+
   @lanes[job.plan].report(job.day, wait)
   while has_next_day(@judge, @lanes) {
     invariant is_in_step(@judge, @lanes) and is_within(@lanes, @lead, @judge.rules.budget)
+    invariant is_history(@history, @judge) and is_as_reported(@history, @lanes)
+    invariant identical(@history.judges[0], (old @history).judges[0])
+    invariant adds_report(old @lanes, @lanes, job, wait)
 
     waits = admit_day(@judge, edit @lanes)
     @judge.count_day(waits)
+    @history =
+      proof_only(History { judges: @history.judges + [@judge], days: @history.days + [waits] })
+  }
+}
+
+spec fn adds_report(before: [Lane], after: [Lane], job: Job, wait: Wait) -> Bool {
+  after.size == before.size and every plan, lane in after {
+    lane.reported.size == before[plan].reported.size and every day, entry in lane.reported {
+      entry == if plan == job.plan and day == job.day { wait } else { before[plan].reported[day] }
+    }
   }
 }
 

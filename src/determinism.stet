@@ -1,0 +1,72 @@
+// Why the order in which days finish can't change a race's outcome. None of this runs.
+part of race
+
+// The waits that the judge was given for each day, and its state before and after each.
+spec data History { judges: List<Judge>, days: List<List<Wait?>> }
+
+fn after_day(judge: Judge, waits: [Wait?]) -> Judge {
+  var next = judge
+  next.count_day(waits)
+  next
+}
+
+// The judge got to its state just by counting these days, and counted none once it was over.
+spec fn is_history(history: History, judge: Judge) -> Bool {
+  history.judges.size == history.days.size + 1
+    and history.days.size == judge.days
+    and identical(history.judges[judge.days], judge)
+    and every day, waits in history.days {
+      not history.judges[day].is_over()
+        and waits.size <= Size.max_items()
+        and identical(history.judges[day + 1], after_day(history.judges[day], waits))
+    }
+}
+
+// On each day, the judge was given what each racing plan reported for that very day.
+spec fn is_as_reported(history: History, lanes: [Lane]) -> Bool {
+  every day, waits in history.days { is_day_of(lanes, day, history.judges[day], waits) }
+}
+
+spec fn is_day_of(lanes: [Lane], day: Int, judge: Judge, waits: [Wait?]) -> Bool {
+  waits.size == lanes.size and judge.standings.size == lanes.size and every plan, wait in waits {
+    if judge.standings[plan].is_racing() {
+      day < lanes[plan].admitted and wait == lanes[plan].reported[day]
+    } else {
+      wait is none
+    }
+  }
+}
+
+// The races began alike, and no day that both have admitted was reported differently.
+spec fn have_same_input(a: Race, b: Race) -> Bool {
+  identical(a.history.judges[0], b.history.judges[0])
+    and a.lanes.size == b.lanes.size
+    and every plan, lane in a.lanes {
+      every day in 0..min(lane.admitted, b.lanes[plan].admitted) {
+        lane.reported[day] == b.lanes[plan].reported[day]
+      }
+    }
+}
+
+// Whatever their leads, and whatever order their days came back in, two such races end with the
+// same judge, down to the last bit of every float.
+pub proof fn outcome_is_fixed(a: Race, b: Race) {
+  require have_same_input(a, b), a.is_over(), b.is_over()
+
+  claim identical(a.judge, b.judge)
+
+  agree_after(a, b, min(a.judge.days, b.judge.days))
+}
+
+proof fn agree_after(a: Race, b: Race, days: Int) {
+  require have_same_input(a, b), 0 <= days <= min(a.judge.days, b.judge.days)
+
+  claim identical(a.history.judges[days], b.history.judges[days])
+
+  if days > 0 {
+    agree_after(a, b, days - 1)
+    prove is_day_of(a.lanes, days - 1, a.history.judges[days - 1], a.history.days[days - 1])
+    prove is_day_of(b.lanes, days - 1, b.history.judges[days - 1], b.history.days[days - 1])
+    prove a.history.days[days - 1] == b.history.days[days - 1]
+  }
+}
