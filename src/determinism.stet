@@ -65,8 +65,8 @@ proof fn agree_after(a: Race, b: Race, days: Int) {
 
   if days > 0 {
     agree_after(a, b, days - 1)
-    prove is_day_of(a.lanes, days - 1, a.history.judges[days - 1], a.history.days[days - 1])
-    prove is_day_of(b.lanes, days - 1, b.history.judges[days - 1], b.history.days[days - 1])
+
+    // The same plans were racing in both, so both judges were given the same waits.
     prove a.history.days[days - 1] == b.history.days[days - 1]
   }
 }

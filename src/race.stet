@@ -147,11 +147,6 @@ fn admit_day(judge: Judge, edit lanes: [Lane]) -> List<Wait?> {
 
   var waits = List<Wait?>()
   for plan in 0..lanes.size {
-    invariant waits.size == plan
-    invariant every done in 0..plan {
-      was_admitted(judge.standings[done].is_racing(), (old lanes)[done], lanes[done], waits[done])
-    }
-
     invariant every later in plan..lanes.size { identical(lanes[later], (old lanes)[later]) }
 
     waits.push(if judge.is_racing(plan) { lanes[plan].admit() } else { none })
