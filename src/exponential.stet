@@ -1,7 +1,6 @@
 // Exponential random numbers by Marsaglia and Tsang's ziggurat, which seldom needs a logarithm. The
 // curve exp(-x) is covered by a stack of rectangles of equal area, and a random point in a random
 // one is kept if it's under the curve.
-import hint
 import random { Rng }
 
 const layers = 256
@@ -46,8 +45,6 @@ pub inline fn draw(edit rng: Rng) -> F64 {
 
 // `height` is from 0 at the bottom of the layer to 1 at its top.
 fn is_under_curve(layer: Size, x: F64, height: F64) -> Bool {
-  hint.no_inline()
-
   bottom = curve(widths[layer])
   bottom + height * (curve(widths[layer + 1]) - bottom) < curve(x)
 }
