@@ -5,6 +5,8 @@ part of race
 spec data History { judges: List<Judge>, days: List<List<Wait?>> }
 
 fn after_day(judge: Judge, waits: [Wait?]) -> Judge {
+  proved require judge.can_count(waits)
+
   var next = judge
   next.count_day(waits)
   next
@@ -18,6 +20,7 @@ spec fn is_history(history: History, judge: Judge) -> Bool {
     and every day, waits in history.days {
       not history.judges[day].is_over()
         and waits.size <= Size.max_items()
+        and history.judges[day].can_count(waits)
         and identical(history.judges[day + 1], after_day(history.judges[day], waits))
     }
 }

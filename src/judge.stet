@@ -96,7 +96,7 @@ pub fn Judge.can_count(self, waits: [Wait?]) -> Bool {
 }
 
 pub fn Judge.count_day(edit self, waits: [Wait?]) {
-  require @can_count(waits)
+  proved require @can_count(waits)
 
   claim identical(@rules, old @rules) and @standings.size == waits.size
   claim @days == old @days + 1
