@@ -1,0 +1,32 @@
+#!/bin/sh
+# Runs studies and options at the ends of their ranges.
+set -e
+
+# Prints a study with these stops, riders, cars and plans.
+study() {
+  printf '{"route": {"stops": %s, "riders_per_hour": %s, "cars_per_hour": %s}, "plans": [%s]}' "$@"
+}
+
+# The largest route, with the most buses.
+study 1000 100000 100000 '{"name": "a", "headway_minutes": 0.1, "capacity": 9223372036854775807}' |
+  "$PROGRAM" - --budget 2 > table
+grep -q '^a  *2 .* best' table
+
+# Waits of centuries: one seat a day for over a million riders.
+study 2 100000 100000 \
+  '{"name": "a", "headway_minutes": 1440, "capacity": 1, "boarding_seconds": 3600}' |
+  "$PROGRAM" - --budget 4 > table
+grep -Eq '^a +4 +[0-9]{11}\.' table
+
+# A thousand plans.
+plans=$(seq 1000 | sed 's/.*/{"name": "p&", "headway_minutes": &}/' | paste -sd, -)
+study 3 20 20 "$plans" | "$PROGRAM" - > table
+grep -q '^p1 .* best$' table
+test "$(grep -c retired table)" = 999
+
+# Memory doesn't depend on the budget or the lead, so both can be as good as unlimited.
+most=9223372036854775807
+study 2 10 0 '{"name": "a", "headway_minutes": 30}, {"name": "b", "headway_minutes": 60}' |
+  "$PROGRAM" - --budget $most --lead $most --checkpoint 2 --confidence 99.9999999999999 \
+    --seed 18446744073709551615 > table
+grep -q '^a .* best$' table
