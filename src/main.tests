@@ -28,6 +28,7 @@ const village_table = """
   hourly         10  1747.30 ± 81.75 s  retired: 838.59 ± 97.23 s behind half-hourly
 
   The margins hold together with about 95% confidence.
+  Each gap is measured on matching days. Don't compare averages over different days.
 
   """
 

@@ -15,6 +15,7 @@ pub fn render(judge: Judge, names: [Text]) -> Text {
 
   unicode.format_table(rows, [:left, :right, :right])
     + "\nThe margins hold together with about {judge.rules.confidence}% confidence.\n"
+    + "Each gap is measured on matching days. Don't compare averages over different days.\n"
 }
 
 // Plans that lasted longer come first, so totals are only compared if they cover the same days.

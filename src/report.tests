@@ -15,6 +15,7 @@ test "survivors come first, and then the retired, from the shortest wait" {
     slow      2  90.00 ± 0.00 s  retired: 85.00 ± 0.00 s behind a
 
     The margins hold together with about 97.5% confidence.
+    Each gap is measured on matching days. Don't compare averages over different days.
 
     """
 }
