@@ -18,3 +18,18 @@
 5. Workers never run further ahead than I allow, or past my budget, and a retired plan's surplus
    work is canceled.
 6. A run always ends: the workers are never all left waiting for each other.
+
+## Other rules
+- The budget's last day is a checkpoint too. A larger budget has more checkpoints, so its margins
+  are a little wider, and a plan may be retired later.
+- A retired plan's row names the rival with the shortest waits of those that clearly beat it, or the
+  first in the study if they tie. That rival may be retired too.
+- Rows go from the plans that lasted longest, then from the shortest wait, then in the study's order.
+- Riders and cars arrive from 06:00 to 22:00, with rush hours at 07:00 to 09:00 and 16:00 to 18:00.
+  A day is quiet, ordinary, wet or has an event, and every plan meets the same riders and cars on it.
+- A wait lasts until the rider's bus leaves the stop. Buses keep coming until everyone has boarded.
+  A day with no riders has a wait of 0.
+- Only waits are compared. What a plan costs, and how long its rides take, aren't.
+- A study with an unknown field is refused.
+- The exit code is 0 for any verdict, 2 for a bad option or study, and 3 if output was lost.
+- The days discarded and canceled in `--effort` vary from run to run.

@@ -1,3 +1,80 @@
 # busrace
 
-Compares bus plans over simulated days, without favoring the days that finish first.
+Compares bus plans over simulated days on all your cores, without favoring the days that finish
+first. Congested days take longer to compute, so each plan's results only count as an unbroken
+sequence. At fixed checkpoints the plans are compared on matching days, and clear losers are retired
+and their surplus work is canceled. The table is the same on any number of threads.
+
+    stet build -o tmp/busrace
+    tmp/busrace studies/crosstown.json
+
+prints
+
+    plan              days       average wait  verdict
+    bus lane          1400    278.35 ± 9.60 s  best
+    rush hour extras   200  416.03 ± 148.03 s  retired: 143.88 ± 129.66 s behind bus lane
+    bigger buses       200  419.21 ± 139.67 s  retired: 147.05 ± 121.13 s behind bus lane
+    prepaid fares      100  463.23 ± 250.47 s  retired: 50.57 ± 40.14 s behind rush hour extras
+    today              100  478.13 ± 257.57 s  retired: 65.46 ± 47.36 s behind rush hour extras
+
+    The margins hold together with about 95% confidence.
+    Each gap is measured on matching days. Don't compare averages over different days.
+
+The last plan left runs until its margin is within the precision. If several are left when the budget
+is spent, they're `too close to call`.
+
+| Option | Default | What it sets |
+|-|-|-|
+| `--budget N` | 5000 | The most days for one plan |
+| `--checkpoint N` | 100 | The days between comparisons |
+| `--confidence N` | 95 | How sure all the margins and verdicts are together, in percent |
+| `--precision N` | 10 | The margin, in seconds, at which the last plan left stops |
+| `--seed N` | 1 | Which days are simulated |
+| `-j`, `--threads N` | one per core | The workers, up to 256 |
+| `--lead N` | 4 per thread | How many days of one plan may be started and not yet counted |
+| `--effort` | | Prints the days counted, discarded and canceled on standard error |
+
+The margins are Student's, widened for the number of plans, pairs and checkpoints. They assume that
+an average is roughly normal, so leave enough days before the first checkpoint to meet some bad
+ones, which are about 1 in 12. With the defaults, 3 of 200 seeds of the study above had any margin
+that missed the value from 30,000 days.
+
+## A study
+A study is a JSON file like [studies/crosstown.json](studies/crosstown.json), or `-` for standard
+input. It has a `route`, with a junction after each stop, and a list of `plans`.
+
+| In | Field | What it is |
+|-|-|-|
+| route | `stops` | 2 to 1,000 |
+| | `riders_per_hour` | On the whole route, off peak on an ordinary day. Up to 100,000 |
+| | `cars_per_hour` | At each junction, likewise. A junction clears 1,440 an hour in dry weather |
+| a plan | `name` | Different for each plan |
+| | `headway_minutes` | The time between buses, from 0.1 to 1,440 |
+| | `peak_headway_minutes` | The same in the rush hours, if it differs |
+| | `capacity` | Riders on one bus, 70 by default |
+| | `boarding_seconds` | For each rider, 3 by default and up to 3,600 |
+| | `bus_lane` | Whether buses pass the queues at junctions, false by default |
+
+## What's proved
+These hold for any order in which days are handed out and reported, in a run that doesn't panic.
+- Two runs with the same rules, in which each plan's days give the same results, end with the same
+  days counted, verdicts and statistics, whatever their leads (src/determinism.stet).
+- A result counts only after all of its plan's earlier days, and only once. A plan that has stopped
+  never changes.
+- A plan only stops at a checkpoint. It's only retired for a rival with shorter waits on the same
+  days, by a gap that's larger than the gap's margin. So the plan that's ahead is never retired.
+- A plan is only best if all the others are retired, and only too close to call once the budget is
+  spent. By then every plan has a verdict.
+- No day is handed out twice, beyond the lead, past the budget or for a plan that has stopped.
+- While the race is on, a worker is only refused a job if a day that's needed next is already out.
+
+## What's only tested
+- That the margins are right, that every clear loser is retired, and that a winner stops at its
+  precision.
+- The bus simulation, including that a day's result depends only on the route, plan, seed and day.
+- The threads: that waiting workers are woken, that a run ends, and that surplus days are dropped
+  partway. They're compared with a plain loop under simulated schedules, and with one thread on real
+  ones.
+- Reading the options and the study, and laying out the table.
+
+That a reported day is one that's running is checked on every call.
