@@ -3,13 +3,13 @@
 // one is kept if it's under the curve.
 import random { Rng }
 
-const layers = 256
+pub const layers = 256
 
 // With this width at the bottom, the top layer ends exactly at the top of the curve.
-const tail_start = 7.69711747013105
+pub const tail_start = 7.69711747013105
 
 // The layers' widths from the bottom up, and then 0. The first is stretched to stand for the tail.
-const widths: [F64; layers + 1] = layer_widths()
+pub const widths: [F64; layers + 1] = layer_widths()
 
 fn layer_widths() -> [F64; layers + 1] {
   var found = [0.0; layers + 1]
@@ -24,7 +24,7 @@ fn layer_widths() -> [F64; layers + 1] {
   found
 }
 
-fn curve(x: F64) -> F64 { (-x).exp() }
+pub fn curve(x: F64) -> F64 { (-x).exp() }
 
 // Returns a number from the exponential distribution with mean 1.
 pub inline fn draw(edit rng: Rng) -> F64 {
@@ -44,7 +44,7 @@ pub inline fn draw(edit rng: Rng) -> F64 {
 }
 
 // `height` is from 0 at the bottom of the layer to 1 at its top.
-fn is_under_curve(layer: Size, x: F64, height: F64) -> Bool {
+pub fn is_under_curve(layer: Size, x: F64, height: F64) -> Bool {
   bottom = curve(widths[layer])
   bottom + height * (curve(widths[layer + 1]) - bottom) < curve(x)
 }

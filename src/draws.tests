@@ -1,0 +1,79 @@
+simd fn Draws.next_block(edit self) -> Block {
+  var block = Block {}
+  @fill(edit block, _ => {})
+  @settle(edit block, 0xff)
+  block
+}
+
+fn Block.numbers(self, k: Stream) -> List<F64> {
+  var numbers = List<F64>()
+  for row in 0..rows {
+    if @present[k] & row_bits[row] != 0 { numbers.push(@values[cell(row, k)]) }
+  }
+
+  numbers
+}
+
+fn seeded(first_seed: u64) -> Draws {
+  var draws = Draws()
+  for k in 0..streams { draws.seed(k, first_seed +% u64(k)) }
+  draws
+}
+
+fn expect_plain_numbers(first_seed: u64, blocks: Int) {
+  var draws = seeded(first_seed)
+  var plain = List.filled_by(streams, k => random.new(first_seed +% u64(k)))
+  for _ in 0..blocks {
+    block = draws.next_block()
+    for k in 0..streams {
+      numbers = block.numbers(k)
+      expect numbers.size > rows / 2
+      expect numbers == List.filled_by(numbers.size, _ => exponential.draw(edit plain[k]))
+    }
+  }
+}
+
+test "each stream has the plain version's numbers" (seed: u64) { expect_plain_numbers(seed, 4) }
+
+// These have some 450 tails, of which several are carried into the next block.
+test "so do a million draws" { expect_plain_numbers(1, 2000) }
+
+test "a stream that's rewound repeats its block, and the others go on" (seed: u64, k: Stream) {
+  var draws = seeded(seed), unwound = seeded(seed)
+  for _ in 0..20 {
+    first = draws.next_block()
+    draws.rewind(k)
+    again = draws.next_block()
+    expect again.numbers(k) == first.numbers(k)
+    expect first.numbers(k) == unwound.next_block().numbers(k)
+    expect again.numbers((k + 1) % streams) != first.numbers((k + 1) % streams)
+  }
+}
+
+test "tails add up, and wait for a number in a later block" {
+  var block = Block { values: [1.0; rows * streams], present: [0b11_0001; streams] }
+  var skipped = tail_start
+  add_tails(edit block, 0, 0b100_1110, edit skipped)
+  expect block.numbers(0) == [tail_start + 1.0, tail_start + tail_start + tail_start + 1.0, 1.0]
+  expect skipped == tail_start
+}
+
+test "each first test has its layer's width, and only passes what the plain one does" {
+  for layer in 0..layers - 1 {
+    entry = first_tests[layer]
+    expect F64.from_bits((entry & ~top_byte) | width_top_byte) * F64(1 << 53) == widths[layer]
+    expect F64(Int(entry >> 11)) * unit_widths[layer] < widths[layer + 1]
+  }
+}
+
+test "the curve stays between each wedge's diagonal and its sag" {
+  for layer in 1..layers {
+    (inner, outer) = (widths[layer + 1], widths[layer])
+    (top, bottom) = (exponential.curve(inner), exponential.curve(outer))
+    for step in 0..=100 {
+      along = F64(step) / 100.0
+      height = (exponential.curve(outer - along * (outer - inner)) - bottom) / (top - bottom)
+      expect -1.0 < (along - height) * F64(wedges[layer].span) < F64(wedges[layer].sag) + 1.0
+    }
+  }
+}
