@@ -4,10 +4,10 @@ import ./exponential
 
 const hour = 3600.0
 
-data Period { end: F64, is_peak: Bool }
+pub data Period { end: F64, is_peak: Bool }
 
 // The rush hours are 07:00 to 09:00 and 16:00 to 18:00, and nothing arrives after 22:00.
-const periods = [
+pub const periods = [
   Period { end: 1.0 * hour, is_peak: false },
   Period { end: 3.0 * hour, is_peak: true },
   Period { end: 10.0 * hour, is_peak: false },
@@ -17,6 +17,11 @@ const periods = [
 
 pub fn is_peak(time: F64) -> Bool {
   periods.first_where(period => time < period.end) is some(period) and period.is_peak
+}
+
+// The average time between arrivals in this period.
+pub fn Period.mean_gap(self, per_hour: F64, peak_factor: F64) -> F64 {
+  hour / (if @is_peak { per_hour * peak_factor } else { per_hour })
 }
 
 // A Poisson process. It doubles as a queue, since those who are waiting at any time are just the
@@ -56,6 +61,6 @@ pub inline fn Arrivals.advance(edit self) {
     @periods_begun += 1
     @next = @period_end
     @period_end = period.end
-    @mean_gap = hour / (if period.is_peak { @per_hour * @peak_factor } else { @per_hour })
+    @mean_gap = period.mean_gap(@per_hour, @peak_factor)
   }
 }

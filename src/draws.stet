@@ -4,7 +4,7 @@
 // in 40 needs more than the ziggurat's first test, and those are settled afterward. A step that
 // turns out to give no number, such as one that was used for a height, is left as a hole.
 import arrays
-import random
+import random { Rng }
 import cpu/simd
 import ./exponential { layers, tail_start, widths }
 
@@ -33,8 +33,8 @@ pub type Generators {
 
 pub fn Generators.new() -> Generators { Generators {} }
 
-pub fn Generators.seed(edit self, k: Stream, seed: u64) {
-  (@a[k], @b[k], @c[k], @d[k]) = random.new(seed).stand_in()
+pub fn Generators.start(edit self, k: Stream, rng: Rng) {
+  (@a[k], @b[k], @c[k], @d[k]) = rng.stand_in()
 }
 
 inline fn Generators.peek(self) -> [u64; streams] {
@@ -72,8 +72,8 @@ pub type Draws {
 
 pub fn Draws.new() -> Draws { Draws {} }
 
-pub fn Draws.seed(edit self, k: Stream, seed: u64) {
-  @position.generators.seed(k, seed)
+pub fn Draws.start(edit self, k: Stream, rng: Rng) {
+  @position.generators.start(k, rng)
   @position.used[k] = 0
   @position.skipped[k] = 0.0
 }

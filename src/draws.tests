@@ -16,7 +16,7 @@ fn Block.numbers(self, k: Stream) -> List<F64> {
 
 fn seeded(first_seed: u64) -> Draws {
   var draws = Draws()
-  for k in 0..streams { draws.seed(k, first_seed +% u64(k)) }
+  for k in 0..streams { draws.start(k, random.new(first_seed +% u64(k))) }
   draws
 }
 
