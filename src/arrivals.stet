@@ -15,6 +15,8 @@ pub const periods = [
   Period { end: 16.0 * hour, is_peak: false },
 ]
 
+pub const day_end = periods[periods.size - 1].end
+
 pub fn is_peak(time: F64) -> Bool {
   periods.first_where(period => time < period.end) is some(period) and period.is_peak
 }

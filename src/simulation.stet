@@ -6,11 +6,11 @@ import ./arrivals { Arrivals }
 import ./lane { Wait }
 import ./study { Plan, Route }
 
-const peak_riders_factor = 2.2
-const peak_cars_factor = 1.6
-const alighting_seconds = 1.0
+pub const peak_riders_factor = 2.2
+pub const peak_cars_factor = 1.6
+pub const alighting_seconds = 1.0
 const car_crossing_seconds = 2.5
-const cars_per_bus = 2.0
+pub const cars_per_bus = 2.0
 
 // How likely each kind of day is, and what it multiplies the riders, cars and crossing times by.
 table DayKind | chance: F64 | riders: F64 | cars: F64 | crossing: F64 {
@@ -20,8 +20,35 @@ table DayKind | chance: F64 | riders: F64 | cars: F64 | crossing: F64 {
   event       | 0.08        | 1.5         | 1.35      | 1.0
 }
 
-// A stop, and the junction after it. Each stream of random numbers serves one purpose at one place,
-// so that every plan meets the same riders and cars, whatever order it meets them in.
+// Each stream of random numbers serves one purpose at one place, so that every plan meets the same
+// riders and cars, whatever order it meets them in.
+pub data Seeds { riders: u64, destinations: u64, cars: u64 }
+
+// What every plan meets on one day. The rates are by the hour, off peak.
+pub data Conditions {
+  riders_per_stop: F64,
+  cars: F64,
+  crossing_seconds: F64,
+  seeds: List<Seeds>,  // Nobody boards at the last stop, so it has none.
+}
+
+pub fn Conditions.new(route: Route, seed: u64, number: Size) -> Conditions {
+  var rng = random.stream(seed, number)
+  pick = rng.weighted(DayKind.all.map(kind => kind.chance)) else panic("the chances add up to 1")
+  kind = DayKind.all[pick]
+  bustle = 0.9 + 0.2 * rng.float()
+
+  Conditions {
+    riders_per_stop: F64(route.riders_per_hour) * kind.riders * bustle / F64(route.stops - 1),
+    cars: F64(route.cars_per_hour) * kind.cars * bustle,
+    crossing_seconds: car_crossing_seconds * kind.crossing,
+    seeds: List.filled_by(route.stops - 1, _ => {
+      Seeds { riders: rng.next(), destinations: rng.next(), cars: rng.next() }
+    }),
+  }
+}
+
+// A stop, and the junction after it.
 type Stop {
   riders: Arrivals,
   destinations: Rng,
@@ -46,20 +73,14 @@ pub type Day {
 }
 
 pub fn Day.new(route: Route, plan: read Plan, seed: u64, number: Size) -> Day {
-  var rng = random.stream(seed, number)
-  pick = rng.weighted(DayKind.all.map(kind => kind.chance)) else panic("the chances add up to 1")
-  kind = DayKind.all[pick]
-  bustle = 0.9 + 0.2 * rng.float()
-  riders_per_stop = F64(route.riders_per_hour) * kind.riders * bustle / F64(route.stops - 1)
-  cars = F64(route.cars_per_hour) * kind.cars * bustle
-
+  conditions = Conditions(route, seed, number)
   Day {
     plan,
-    crossing_seconds: car_crossing_seconds * kind.crossing,
-    stops: List.filled_by(route.stops - 1, _ => Stop {
-      riders: Arrivals(rng.next(), riders_per_stop, peak_riders_factor),
-      destinations: random.new(rng.next()),
-      cars: Arrivals(rng.next(), cars, peak_cars_factor),
+    crossing_seconds: conditions.crossing_seconds,
+    stops: conditions.seeds.map(seeds => Stop {
+      riders: Arrivals(seeds.riders, conditions.riders_per_stop, peak_riders_factor),
+      destinations: random.new(seeds.destinations),
+      cars: Arrivals(seeds.cars, conditions.cars, peak_cars_factor),
     }),
     bound_for: List.filled(route.stops, 0),
   }
@@ -75,7 +96,7 @@ pub fn Day.advance(edit self, steps: Size) -> Wait? {
       if not @plan.bus_lane { @cross_junction() }
       @bus.stop += 1
     } else if @stops.all(stop => stop.riders.is_over()) {
-      return @average_wait()
+      return average_wait(@waited_seconds, @boarded)
     } else {
       @start_next_bus()
     }
@@ -84,14 +105,19 @@ pub fn Day.advance(edit self, steps: Size) -> Wait? {
   none
 }
 
-fn Day.start_next_bus(edit self) {
-  minutes = if arrivals.is_peak(@bus.start) and @plan.peak_headway_minutes is some(peak) {
+// When the bus after the one that set out at `start` does.
+pub fn next_start(plan: Plan, start: F64) -> F64 {
+  minutes = if arrivals.is_peak(start) and plan.peak_headway_minutes is some(peak) {
     peak
   } else {
-    @plan.headway_minutes
+    plan.headway_minutes
   }
 
-  start = @bus.start + 60.0 * minutes
+  start + 60.0 * minutes
+}
+
+fn Day.start_next_bus(edit self) {
+  start = next_start(@plan, @bus.start)
   @bus = Bus { start, time: start }
   @bound_for[@stops.size] = 0
 }
@@ -139,8 +165,8 @@ fn Day.cross_junction(edit self) {
   stop.junction_clear = @bus.time + cars_per_bus * @crossing_seconds
 }
 
-fn Day.average_wait(self) -> Wait {
-  if @boarded == 0 { return 0 }
-  milliseconds = (1000.0 * @waited_seconds / F64(@boarded)).round()
+pub fn average_wait(waited_seconds: F64, riders: Size) -> Wait {
+  if riders == 0 { return 0 }
+  milliseconds = (1000.0 * waited_seconds / F64(riders)).round()
   milliseconds.to_int(0) else panic("a study's limits keep every wait in range")
 }
