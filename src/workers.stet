@@ -4,15 +4,16 @@ import cores
 import tasks
 import ./lane { Wait }
 import ./race { Job, Race }
-import ./simulation { Day }
+import ./simulation { Conditions, Day }
 import ./study { Study }
+import ./sweep { Sweep }
 
 // The upper limit is the runtime's.
 pub type Threads = Int where 1 <= it <= 256
 
 // How much work a worker does before it asks whether its day is still wanted. That takes the lock,
 // so it's about a tenth of a millisecond's worth.
-const steps_between_checks = 20_000
+const steps_between_checks = 80_000
 
 const day_counted = tasks.Notify.new()
 
@@ -48,7 +49,7 @@ pub fn run(
   with Dispatch = Dispatcher { race } {
     cores.each(threads, _ => {
       while day_counted.wait_for_item(() => Dispatch.next_order()) is :ok(:run(job)) {
-        run_job(job, Day(study.route, study.plans[job.plan], seed, job.day), slice_steps)
+        run_job(job, study, seed, slice_steps)
       }
     })
 
@@ -57,7 +58,17 @@ pub fn run(
 }
 
 // Drops the day partway through if its plan stops meanwhile.
-fn run_job(job: Job, take day: Day, slice_steps: Size) {
+fn run_job(job: Job, study: Study, seed: u64, slice_steps: Size) {
+  var sweep = Sweep(Conditions(study.route, seed, job.day), [study.plans[job.plan]])
+  while not sweep.advance(slice_steps) {
+    if not Dispatch.is_wanted(job) { return }
+  }
+
+  if sweep.average_wait(0) is some(wait) { return Dispatch.report(job, wait) }
+  run_plainly(job, Day(study.route, study.plans[job.plan], seed, job.day), slice_steps)
+}
+
+fn run_plainly(job: Job, take day: Day, slice_steps: Size) {
   loop {
     if day.advance(slice_steps) is some(wait) { return Dispatch.report(job, wait) }
     if not Dispatch.is_wanted(job) { return }

@@ -48,7 +48,12 @@ test "a day that's running when its plan is retired is dropped after one slice" 
   for job in jobs[..8] { race.report(job, job.plan) }
 
   with Dispatch = Dispatcher { race } {
-    run_job(jobs[9], Day(village.route, village.plans[1], seed, 4), 10)
+    if each(true, false) {
+      run_job(jobs[9], village, seed, 10)
+    } else {
+      run_plainly(jobs[9], Day(village.route, village.plans[1], seed, 4), 10)
+    }
+
     expect Dispatch.is_wanted.calls.size == 1
     expect Dispatch.report never called
   }
