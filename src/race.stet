@@ -73,6 +73,33 @@ pub fn Race.hand_out(edit self) -> Job? {
   Job { plan, day: @lanes[plan].hand_out() }
 }
 
+// Hands out this very job if it's the next for its plan and isn't too far ahead, and says whether
+// it did. That lets one worker take the same day of several plans.
+pub fn Race.hand_out_if_next(edit self, job: Job) -> Bool {
+  require job.plan < @lanes.size
+
+  claim result
+    == (@is_wanted(job)
+      and job.day == (old @lanes)[job.plan].reported.size
+      and job.day < min(@judge.days + @lead, @judge.rules.budget))
+
+  claim identical(@history, old @history)
+  claim every plan, lane in old @lanes {
+    @lanes[plan].reported
+      == if result and job.plan == plan { lane.reported + [none] } else { lane.reported }
+  }
+
+  is_next = @is_wanted(job)
+    and job.day == @lanes[job.plan].handed_out()
+    and job.day - @judge.days < @days_in_reach()
+
+  if is_next { _ = @lanes[job.plan].hand_out() }
+  is_next
+}
+
+// How many days of one plan can be out at once.
+pub fn Race.days_in_reach(self) -> Int { min(@lead, @judge.rules.budget - @judge.days) }
+
 fn Race.neediest_plan(self) -> Size? {
   claim if result is some(plan) {
     plan < @lanes.size and @has_room(plan)
@@ -81,7 +108,7 @@ fn Race.neediest_plan(self) -> Size? {
   }
 
   var neediest: Size? = none
-  var fewest = min(@lead, @judge.rules.budget - @judge.days)
+  var fewest = @days_in_reach()
   for plan, lane in @lanes {
     invariant fewest <= min(@lead, @judge.rules.budget - @judge.days)
     invariant if neediest is some(found) {

@@ -21,6 +21,14 @@ test "one slow day holds every plan within the lead" {
   expect race.judge.days == 2 and race.hand_out() == Job { plan: 0, day: 2 }
 }
 
+test "a job that's asked for is only handed out if it's next, and within the lead" {
+  var race = Race(rules, 2, 2)
+  asked = [(1, 1), (1, 0), (1, 0), (1, 1), (1, 2), (0, 0)]
+  given = asked.map(((plan, day)) => race.hand_out_if_next(Job { plan, day }))
+  expect given == [false, true, false, true, false, true]
+  expect race.hand_out_all() == [Job { plan: 0, day: 1 }]
+}
+
 test "no day past the budget is handed out" {
   var race = Race(rules, 1, 1000)
   expect race.hand_out_all().size == 25

@@ -15,16 +15,39 @@ pub type Threads = Int where 1 <= it <= 256
 // so it's about a tenth of a millisecond's worth.
 const steps_between_checks = 80_000
 
+// Each plan in a batch takes memory, and beyond this many, sharing the cars saves little more.
+const most_plans_in_batch = 16
+
 const day_counted = tasks.Notify.new()
 
 locked port Dispatch = Dispatcher { next_order, is_wanted, report, outcome }
 
-type Dispatcher { race: Race }
-type Order = run(Job) | stop
+type Dispatcher { race: Race, threads: Threads }
+
+// A batch of jobs is the same day of several plans.
+type Order = run(List<Job>) | stop
 
 // Returns none if the worker has to wait for someone else's result.
 fn Dispatcher.next_order(edit self) -> Order? {
-  if @race.is_over() { :stop } else { :run(try @race.hand_out()) }
+  if @race.is_over() { return :stop }
+
+  first = try @race.hand_out()
+  size = @batch_size()
+  var batch: List<Job> = [first]
+  for plan in first.plan + 1..@race.judge.standings.size {
+    if batch.size == size { break }
+    job = Job { plan, day: first.day }
+    if @race.hand_out_if_next(job) { batch.push(job) }
+  }
+
+  :run(batch)
+}
+
+// If there are fewer days in reach than threads, a day's plans are split among several of them.
+fn Dispatcher.batch_size(self) -> Int {
+  racing = @race.judge.standings.count(standing => standing.is_racing())
+  threads_per_day = @threads.ceil_div(@race.days_in_reach())
+  min(racing.ceil_div(threads_per_day), most_plans_in_batch)
 }
 
 fn Dispatcher.is_wanted(self, job: Job) -> Bool { @race.is_wanted(job) }
@@ -46,10 +69,10 @@ pub fn run(
   threads: Threads,
   slice_steps: Size = steps_between_checks,
 ) -> Race {
-  with Dispatch = Dispatcher { race } {
+  with Dispatch = Dispatcher { race, threads } {
     cores.each(threads, _ => {
-      while day_counted.wait_for_item(() => Dispatch.next_order()) is :ok(:run(job)) {
-        run_job(job, study, seed, slice_steps)
+      while day_counted.wait_for_item(() => Dispatch.next_order()) is :ok(:run(batch)) {
+        run_batch(batch, study, seed, slice_steps)
       }
     })
 
@@ -57,15 +80,23 @@ pub fn run(
   }
 }
 
-// Drops the day partway through if its plan stops meanwhile.
-fn run_job(job: Job, study: Study, seed: u64, slice_steps: Size) {
-  var sweep = Sweep(Conditions(study.route, seed, job.day), [study.plans[job.plan]])
+// Drops a plan's day partway through if that plan stops meanwhile.
+fn run_batch(batch: [Job], study: Study, seed: u64, slice_steps: Size) {
+  conditions = Conditions(study.route, seed, batch[0].day)
+  var sweep = Sweep(conditions, batch.map(job => study.plans[job.plan]))
   while not sweep.advance(slice_steps) {
-    if not Dispatch.is_wanted(job) { return }
+    for at, job in batch {
+      if not Dispatch.is_wanted(job) { sweep.cancel(at) }
+    }
   }
 
-  if sweep.average_wait(0) is some(wait) { return Dispatch.report(job, wait) }
-  run_plainly(job, Day(study.route, study.plans[job.plan], seed, job.day), slice_steps)
+  for at, job in batch {
+    if sweep.average_wait(at) is some(wait) {
+      Dispatch.report(job, wait)
+    } else if Dispatch.is_wanted(job) {
+      run_plainly(job, Day(study.route, study.plans[job.plan], seed, job.day), slice_steps)
+    }
+  }
 }
 
 fn run_plainly(job: Job, take day: Day, slice_steps: Size) {

@@ -42,19 +42,53 @@ test "one worker wastes nothing" {
   expect (effort.counted, effort.discarded, effort.unfinished) == (22, 0, 0)
 }
 
-test "a day that's running when its plan is retired is dropped after one slice" {
+test "a worker takes every plan's day, unless that would leave other workers idle" {
+  (lead, batches) = each((3, [3, 3, 3]), (2, [2, 1, 2]), (1, [1, 1, 1]))
+  var dispatcher = Dispatcher { race: Race(rules, 3, lead), threads: 3 }
+  for size in batches {
+    expect dispatcher.next_order() is some(:run(batch)) and batch.size == size
+  }
+}
+
+// Plan 1 is retired, and both plans' day 4 is running.
+fn just_after_retirement() -> Dispatcher {
   var race = Race(rules, 2, 5), jobs = List<Job>()
   while race.hand_out() is some(job) { jobs.push(job) }
-  for job in jobs[..8] { race.report(job, job.plan) }
+  for job in jobs[..8] { race.report(job, job.day * 9000 + job.plan) }
+  Dispatcher { race, threads: 1 }
+}
 
-  with Dispatch = Dispatcher { race } {
-    if each(true, false) {
-      run_job(jobs[9], village, seed, 10)
-    } else {
-      run_plainly(jobs[9], Day(village.route, village.plans[1], seed, 4), 10)
-    }
+const wanted = Job { plan: 0, day: 4 }
+const unwanted = Job { plan: 1, day: 4 }
 
+test "a day that's running when its plan is retired is dropped after one slice" {
+  with Dispatch = just_after_retirement() {
+    run_plainly(unwanted, Day(village.route, village.plans[1], seed, 4), 10)
     expect Dispatch.is_wanted.calls.size == 1
     expect Dispatch.report never called
+  }
+}
+
+test "so is a batch, which is asked about once more in case it needs a plain run" {
+  with Dispatch = just_after_retirement() {
+    run_batch([unwanted], Study { ..village, route: Route { ..village.route, stops: 9 } }, seed, 10)
+    expect Dispatch.is_wanted.calls.size == 2
+    expect Dispatch.report never called
+  }
+}
+
+test "the rest of a batch goes on without a retired plan" {
+  with Dispatch = just_after_retirement() {
+    run_batch([wanted, unwanted], village, seed, 10)
+    expect Dispatch.report.calls.map(call => call.args.job) == [wanted]
+  }
+}
+
+test "a day that a sweep gives up on is run plainly" {
+  crowded = Study { ..village, route: Route { ..village.route, riders_per_hour: 7000 } }
+  var day = Day(crowded.route, crowded.plans[0], seed, 4)
+  with Dispatch = just_after_retirement() {
+    run_batch([wanted], crowded, seed, 1000)
+    expect Dispatch.report.calls[0].args.wait == day.advance(1_000_000)
   }
 }
