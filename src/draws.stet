@@ -14,21 +14,22 @@ pub const rows = 64  // A stream's rows are the bits of a u64.
 pub type Stream = Int where 0 <= it < streams
 pub type Row = Int where 0 <= it < rows
 
+const zeros = [u64(0); streams]
 pub const row_bits: [u64; rows] = arrays.filled_by(row => u64(1) << row)
 
 pub inline fn cell(row: Int, stream: Int) -> Int { row * streams + stream }
 
 pub data Block {
   values: [F64; rows * streams] = [0.0; rows * streams],
-  present: [u64; streams] = [0; streams],  // Each stream's rows that aren't holes.
+  present: [u64; streams] = zeros,  // Each stream's rows that aren't holes.
 }
 
 // The states of eight of `random`'s generators, which are xoshiro256**.
 pub type Generators {
-  a: [u64; streams] = [0; streams],
-  b: [u64; streams] = [0; streams],
-  c: [u64; streams] = [0; streams],
-  d: [u64; streams] = [0; streams],
+  a: [u64; streams] = zeros,
+  b: [u64; streams] = zeros,
+  c: [u64; streams] = zeros,
+  d: [u64; streams] = zeros,
 }
 
 pub fn Generators.new() -> Generators { Generators {} }
@@ -38,7 +39,7 @@ pub fn Generators.start(edit self, k: Stream, rng: Rng) {
 }
 
 inline fn Generators.peek(self) -> [u64; streams] {
-  var bits = [u64(0); streams]
+  var bits = zeros
   for k in 0..streams { bits[k] = (@b[k] *% 5).rotate_left(7) *% 9 }
   bits
 }
@@ -57,7 +58,7 @@ pub inline fn Generators.next(edit self) -> [u64; streams] {
 // Where the streams have got to between two blocks.
 type Position {
   generators: Generators = Generators {},
-  used: [u64; streams] = [0; streams],  // It's 1 if the last block used the next step as a height.
+  used: [u64; streams] = zeros,  // It's 1 if the last block used the next step as a height.
   skipped: [F64; streams] = [0.0; streams],  // What tails have added to the next number.
 }
 
@@ -67,7 +68,11 @@ pub type Draws {
 
   // The latest block's random bits, with a row more for the last row's heights.
   bits: [u64; (rows + 1) * streams] = [0; (rows + 1) * streams],
-  doubtful: [u64; streams] = [0; streams],  // The rows that may have failed the first test.
+
+  // Each stream's rows that may fail the first test, are close to the curve, or are in the tail.
+  doubtful: [u64; streams] = zeros,
+  close: [u64; streams] = zeros,
+  tails: [u64; streams] = zeros,
 }
 
 pub fn Draws.new() -> Draws { Draws {} }
@@ -90,26 +95,29 @@ pub fn Draws.rewind(edit self, k: Stream) {
 // A layer's width for each unit of a 53-bit number.
 const unit_widths: [F64; layers] = arrays.filled_by(layer => widths[layer] / F64(1 << 53))
 
-// Every unit width has the same top byte, so one lookup can give both it and the first test. The
-// top byte is replaced so that any random bits below the whole entry are sure to pass. That can't
-// be arranged for the top layer, where nothing passes, so its entry is 0.
-const top_byte: u64 = 0xff << 56
-const width_top_byte: u64 = unit_widths[0].bits() & top_byte
-const first_tests: [u64; layers] = arrays.filled_by(layer => first_test(layer))
+// The least 53-bit number that's outside the layer above, and so fails the first test.
+fn edge(layer: Int) -> u64 {
+  var low = 0, high = 1 << 53
+  while low < high {
+    middle = (low + high) / 2
+    if F64(middle) * unit_widths[layer] < widths[layer + 1] {
+      low = middle + 1
+    } else {
+      high = middle
+    }
+  }
 
-fn first_test(layer: Int) -> u64 {
-  if layer == layers - 1 { return 0 }
-  width = unit_widths[layer].bits() & ~top_byte
-  sure_below = (sure_share(layer) - 1) << 32
-  ((sure_below - width) & top_byte) | width
+  u64(low)
 }
 
-// The share of a layer that's under the layer above, in units of 2^-32, rounded down.
-fn sure_share(layer: Int) -> u64 { in_units(widths[layer + 1] / widths[layer]) }
+// Every unit width has the same top byte. Here that's replaced by the top byte of the layer's edge,
+// so that one lookup gives both.
+const low_bytes: u64 = (1 << 56) - 1
+const width_top_byte: u64 = unit_widths[0].bits() & ~low_bytes
 
-fn in_units(share: F64) -> u64 {
-  u64((share * F64(1 << 32)).floor().to_int(0) else panic("a share is from 0 to 1"))
-}
+const first_tests: [u64; layers] = arrays.filled_by(layer => {
+  ((edge(layer) << 11) & ~low_bytes) | (unit_widths[layer].bits() & low_bytes)
+})
 
 // Begins the next block, which `settle` has to finish. It calls `meanwhile` for each row, so that
 // the caller's own loop can run in the same time. Call it from a `simd fn`.
@@ -117,21 +125,21 @@ pub inline fn Draws.fill(edit self, edit block: Block, meanwhile: fn(Row)) {
   simd.enable_gathers()
 
   @previous = @position
-  var generators = @position.generators, doubtful = [u64(0); streams]
+  var generators = @position.generators, doubtful = zeros
   for row in 0..rows {
     meanwhile(row)
     bits = generators.next()
-    var tests = [u64(0); streams]
+    var tests = zeros
     for k in 0..streams { tests[k] = first_tests[Int(bits[k] % layers)] }
     for k in 0..streams { @bits[cell(row, k)] = bits[k] }
     for k in 0..streams {
-      width = F64.from_bits((tests[k] & ~top_byte) | width_top_byte)
+      width = F64.from_bits((tests[k] & low_bytes) | width_top_byte)
       block.values[cell(row, k)] = F64(Int(bits[k] >> 11)) * width
     }
 
     bit = row_bits[row]
     for k in 0..streams {
-      doubtful[k] = if bits[k] >= tests[k] { doubtful[k] | bit } else { doubtful[k] }
+      doubtful[k] = if bits[k] | low_bytes >= tests[k] { doubtful[k] | bit } else { doubtful[k] }
     }
   }
 
@@ -141,83 +149,93 @@ pub inline fn Draws.fill(edit self, edit block: Block, meanwhile: fn(Row)) {
   @doubtful = doubtful
 }
 
-// The part of a layer that sticks out past the layer above, in units of 2^-32 of the layer's width.
-// The curve crosses it from corner to corner, and sags below that diagonal by less than `sag`.
-data Wedge { span: u32, sag: u32 }
+// A layer's *wedge* is the part beyond its edge. The curve crosses that from corner to corner, and
+// sags a little below the diagonal. Each entry has the edge in its top 53 bits, and in the rest a
+// bound on the sag, in units of 2^-17 of the layer's width.
+const wedges: [u64; layers] = arrays.filled_by(layer => (edge(layer) << 11) | sag(layer))
+const sag_bits: u64 = (1 << 11) - 1
 
-// This covers the bits that are dropped to work in those units, and the floats' rounding.
-const slack = 16
-const wedges: [Wedge; layers] = arrays.filled_by(layer => wedge(layer))
-
-fn wedge(layer: Int) -> Wedge {
-  span = u32(min((1 << 32) - sure_share(layer), u32.max_value()))
-
-  // Over a distance d, exp(-x) sags by at most d / 8 of its fall.
-  Wedge {
-    span,
-    sag: u32(in_units((widths[layer] - widths[layer + 1]) / 8.0 * F64(span) / F64(1 << 32))),
-  }
+// Over a distance d, exp(-x) sags by at most d / 8 of its fall. The 2 more are for rounding.
+fn sag(layer: Int) -> u64 {
+  span = widths[layer] - widths[layer + 1]
+  units = span / 8.0 * span / widths[layer] * F64(1 << 17) + 2.0
+  u64(units.to_int(0, Int(sag_bits)) else panic("every sag fits"))
 }
+
+// In units of 2^-32, this covers the bits that are dropped, and the floats' rounding.
+const slack = 16
 
 // Finishes the block that `fill` began, for the streams that are in the mask `wanted`.
 pub inline fn Draws.settle(edit self, edit block: Block, wanted: u8) {
-  var unsettled: u8 = 0, with_tails: u8 = 0, tails = [u64(0); streams]
-  for k in 0..streams { block.present[k] = ~@position.used[k] }
-  for k in 0..streams { @doubtful[k] &= block.present[k] }
-  for k in 0..streams { @position.used[k] = 0 }
-  for k in 0..streams {
-    unsettled |= if @doubtful[k] != 0 { u8(1) << k } else { 0 }
-  }
+  simd.enable_gathers()
 
-  for k in 0..streams {
-    with_tails |= if @position.skipped[k] > 0.0 { u8(1) << k } else { 0 }
-  }
+  // Each of these has a bit for each of a stream's rows.
+  var left = copy @doubtful, heights = copy @position.used
+  var tested = zeros, above = zeros, close = zeros, tails = zeros
 
-  // One loop serves all the streams, so there's only one exit to mispredict.
-  unsettled &= wanted
-  while unsettled != 0 {
-    k = unsettled.trailing_zeros()
-    doubtful = @doubtful[k]
-    row = doubtful.trailing_zeros()
-    bits = @bits[cell(row, k)]
-    layer = Int(bits % layers)
-    x = F64(Int(bits >> 11)) * unit_widths[layer]
-    block.values[cell(row, k)] = x
-
-    bit = u64(1) << row
-    var done = bit
-    if x >= widths[layer + 1] {
-      if layer == 0 {
-        tails[k] |= bit
-        with_tails |= u8(1) << k
-        block.present[k] &= ~bit
-      } else {
-        is_kept = is_under_curve(layer, bits, x, @bits[cell(row + 1, k)])
-        done |= bit <<% 1
-        block.present[k] &= ~done | (u64(is_kept) << row)
-        @position.used[k] = bit >> (rows - 1)
-      }
+  // Each pass takes the first doubtful row that's left in every stream.
+  while mask_of(k => left[k] != 0) & wanted != 0 {
+    var bit = zeros, at = zeros, bits = zeros, height = zeros, wedge = zeros
+    for k in 0..streams { bit[k] = left[k] & (0 -% left[k]) }
+    for k in 0..streams { left[k] ^= bit[k] }
+    for k in 0..streams {
+      at[k] = (u64(63 - (bit[k] | 1).leading_zeros()) * streams + u64(k)) % (rows * streams)
     }
 
-    @doubtful[k] = doubtful & ~done
-    unsettled &= ~(u8(doubtful & ~done == 0) << k)
+    for k in 0..streams { bits[k] = @bits[Int(at[k])] }
+    for k in 0..streams { height[k] = @bits[Int(at[k]) + streams] }
+    for k in 0..streams { wedge[k] = wedges[Int(bits[k] % layers)] }
+    for k in 0..streams {
+      failed = if bits[k] | sag_bits >= wedge[k] { bit[k] & ~heights[k] } else { 0 }
+      tail = if bits[k] % layers == 0 { failed } else { 0 }
+      in_wedge = failed ^ tail
+      tails[k] |= tail
+      tested[k] |= in_wedge
+      heights[k] |= in_wedge <<% 1
+
+      diagonal = ((height[k] >> 32) * (~wedge[k] >> 32)) >> 32
+      depth = Int(~bits[k] >> 32) + slack - Int(diagonal)
+      above[k] |= if depth < 0 { in_wedge } else { 0 }
+      close[k] |= if u64.wrap(depth) <= (wedge[k] & sag_bits) << 15 { in_wedge } else { 0 }
+    }
   }
 
-  with_tails &= wanted
-  while with_tails != 0 {
-    k = with_tails.trailing_zeros()
-    with_tails &= with_tails - 1
-    add_tails(edit block, k, tails[k], edit @position.skipped[k])
+  for k in 0..streams { block.present[k] = ~(heights[k] | above[k] | tails[k]) }
+  for k in 0..streams { @position.used[k] = tested[k] >> (rows - 1) }
+  @close = close
+  @tails = tails
+
+  var rare = mask_of(k => (close[k] | tails[k] != 0) | (@position.skipped[k] > 0.0)) & wanted
+  while rare != 0 {
+    k = rare.trailing_zeros()
+    rare &= rare - 1
+    if @close[k] != 0 { @test_on_curve(edit block, k) }
+    add_tails(edit block, k, @tails[k], edit @position.skipped[k])
   }
 }
 
-// Only a point that's close to the wedge's diagonal needs the curve itself.
-inline fn is_under_curve(layer: Size, bits: u64, x: F64, height_bits: u64) -> Bool {
-  wedge = wedges[layer]
-  below_diagonal = Int(~bits >> 32) - Int(((height_bits >> 32) * u64(wedge.span)) >> 32)
-  if u64.wrap(below_diagonal + slack) > u64(wedge.sag) + 2 * slack { return below_diagonal > 0 }
+// Has a bit for each stream that passes the test.
+pub inline fn mask_of(is_set: fn(Stream) -> Bool) -> u8 {
+  var mask: u8 = 0
+  for k in 0..streams {
+    mask |= if is_set(k) { u8(1) << k } else { 0 }
+  }
 
-  exponential.is_under_curve(layer, x, F64(Int(height_bits >> 11)) / F64(1 << 53))
+  mask
+}
+
+// Only a point that's close to its wedge's diagonal needs the curve itself.
+fn Draws.test_on_curve(self, edit block: Block, k: Stream) {
+  var left = @close[k]
+  while left != 0 {
+    row = left.trailing_zeros()
+    left &= left - 1
+    layer = Int(@bits[cell(row, k)] % layers)
+    height = F64(Int(@bits[cell(row + 1, k)] >> 11)) / F64(1 << 53)
+    if not exponential.is_under_curve(layer, block.values[cell(row, k)], height) {
+      block.present[k] &= ~row_bits[row]
+    }
+  }
 }
 
 // A step that falls in the tail adds the tail's start to the stream's next number.

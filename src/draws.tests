@@ -58,11 +58,15 @@ test "tails add up, and wait for a number in a later block" {
   expect skipped == tail_start
 }
 
-test "each first test has its layer's width, and only passes what the plain one does" {
-  for layer in 0..layers - 1 {
+test "each layer's entries have its width, and the edge of the plain first test" {
+  for layer in 0..layers {
     entry = first_tests[layer]
-    expect F64.from_bits((entry & ~top_byte) | width_top_byte) * F64(1 << 53) == widths[layer]
-    expect F64(Int(entry >> 11)) * unit_widths[layer] < widths[layer + 1]
+    expect F64.from_bits((entry & low_bytes) | width_top_byte) * F64(1 << 53) == widths[layer]
+    expect entry >> 56 == wedges[layer] >> 56
+
+    first_failure = Int(wedges[layer] >> 11)
+    expect F64(first_failure) / F64(1 << 53) * widths[layer] >= widths[layer + 1]
+    expect F64(first_failure - 1) / F64(1 << 53) * widths[layer] < widths[layer + 1]
   }
 }
 
@@ -73,7 +77,8 @@ test "the curve stays between each wedge's diagonal and its sag" {
     for step in 0..=100 {
       along = F64(step) / 100.0
       height = (exponential.curve(outer - along * (outer - inner)) - bottom) / (top - bottom)
-      expect -1.0 < (along - height) * F64(wedges[layer].span) < F64(wedges[layer].sag) + 1.0
+      depth = (along - height) * (outer - inner) / outer * F64(1 << 32)
+      expect -1.0 < depth < F64(Int((wedges[layer] & sag_bits) << 15) - 2 * slack)
     }
   }
 }
