@@ -110,14 +110,25 @@ fn edge(layer: Int) -> u64 {
   u64(low)
 }
 
-// Every unit width has the same top byte. Here that's replaced by the top byte of the layer's edge,
-// so that one lookup gives both.
+// One lookup gives both a layer's unit width and a rough first test. Every unit width has the same
+// top byte, so an entry's is free, and is set so that random bits below the entry are sure to pass.
+// The other bytes say how the width differs from the top layer's. So that layer's entry is 0, as it
+// has to be, since nothing there passes.
 const low_bytes: u64 = (1 << 56) - 1
-const width_top_byte: u64 = unit_widths[0].bits() & ~low_bytes
+const top_width: u64 = unit_widths[layers - 1].bits()
 
 const first_tests: [u64; layers] = arrays.filled_by(layer => {
-  ((edge(layer) << 11) & ~low_bytes) | (unit_widths[layer].bits() & low_bytes)
+  difference = unit_widths[layer].bits() ^ top_width
+  (((edge(layer) << 11) - difference) & ~low_bytes) | difference
 })
+
+// Returns the entry for the layer that each stream's random bits choose.
+inline fn look_up(entries: [u64; layers], bits: [u64; streams]) -> [u64; streams] {
+  var layer = zeros, found = zeros
+  for k in 0..streams { layer[k] = bits[k] % layers }
+  for k in 0..streams { found[k] = entries[Int(layer[k])] }
+  found
+}
 
 // Begins the next block, which `settle` has to finish. It calls `meanwhile` for each row, so that
 // the caller's own loop can run in the same time. Call it from a `simd fn`.
@@ -129,17 +140,16 @@ pub inline fn Draws.fill(edit self, edit block: Block, meanwhile: fn(Row)) {
   for row in 0..rows {
     meanwhile(row)
     bits = generators.next()
-    var tests = zeros
-    for k in 0..streams { tests[k] = first_tests[Int(bits[k] % layers)] }
+    tests = look_up(first_tests, bits)
     for k in 0..streams { @bits[cell(row, k)] = bits[k] }
     for k in 0..streams {
-      width = F64.from_bits((tests[k] & low_bytes) | width_top_byte)
+      width = F64.from_bits((tests[k] & low_bytes) ^ top_width)
       block.values[cell(row, k)] = F64(Int(bits[k] >> 11)) * width
     }
 
     bit = row_bits[row]
     for k in 0..streams {
-      doubtful[k] = if bits[k] | low_bytes >= tests[k] { doubtful[k] | bit } else { doubtful[k] }
+      doubtful[k] = if bits[k] >= tests[k] { doubtful[k] | bit } else { doubtful[k] }
     }
   }
 
@@ -175,7 +185,7 @@ pub inline fn Draws.settle(edit self, edit block: Block, wanted: u8) {
 
   // Each pass takes the first doubtful row that's left in every stream.
   while mask_of(k => left[k] != 0) & wanted != 0 {
-    var bit = zeros, at = zeros, bits = zeros, height = zeros, wedge = zeros
+    var bit = zeros, at = zeros, bits = zeros, height = zeros
     for k in 0..streams { bit[k] = left[k] & (0 -% left[k]) }
     for k in 0..streams { left[k] ^= bit[k] }
     for k in 0..streams {
@@ -184,7 +194,7 @@ pub inline fn Draws.settle(edit self, edit block: Block, wanted: u8) {
 
     for k in 0..streams { bits[k] = @bits[Int(at[k])] }
     for k in 0..streams { height[k] = @bits[Int(at[k]) + streams] }
-    for k in 0..streams { wedge[k] = wedges[Int(bits[k] % layers)] }
+    wedge = look_up(wedges, bits)
     for k in 0..streams {
       failed = if bits[k] | sag_bits >= wedge[k] { bit[k] & ~heights[k] } else { 0 }
       tail = if bits[k] % layers == 0 { failed } else { 0 }

@@ -61,8 +61,8 @@ test "tails add up, and wait for a number in a later block" {
 test "each layer's entries have its width, and the edge of the plain first test" {
   for layer in 0..layers {
     entry = first_tests[layer]
-    expect F64.from_bits((entry & low_bytes) | width_top_byte) * F64(1 << 53) == widths[layer]
-    expect entry >> 56 == wedges[layer] >> 56
+    expect F64.from_bits((entry & low_bytes) ^ top_width) * F64(1 << 53) == widths[layer]
+    expect entry <= wedges[layer] & ~sag_bits
 
     first_failure = Int(wedges[layer] >> 11)
     expect F64(first_failure) / F64(1 << 53) * widths[layer] >= widths[layer + 1]
