@@ -46,6 +46,13 @@ pub fn Arrivals.new(seed: u64, per_hour: F64, peak_factor: F64) -> Arrivals {
   arrivals
 }
 
+// The generator for a day's gaps. `Arrivals` spends one number on entering the first period.
+pub fn first_period_rng(seed: u64) -> Rng {
+  var rng = random.new(seed)
+  _ = exponential.draw(edit rng)
+  rng
+}
+
 pub fn Arrivals.is_over(self) -> Bool { not @next.is_finite() }
 
 pub inline fn Arrivals.advance(edit self) {

@@ -141,11 +141,12 @@ inline fn Fleet.serve_stop(edit self, number: Size, riders: Riders) {
   var time = later(bus.time, stop.last_departure) + F64(alighting) * alighting_seconds
 
   (room, boarding_seconds) = (@plan.capacity - load, @plan.boarding_seconds)
-  queue = riders.queue[stop.next_rider..]
+  (arrivals, destinations) =
+    (riders.arrivals[stop.next_rider..], riders.destinations[stop.next_rider..])
   var boarding = 0, arrival_times = 0.0
-  while boarding < room and queue[boarding].arrival <= time {
-    arrival_times += queue[boarding].arrival
-    bound_for[queue[boarding].destination] += 1
+  while boarding < room and arrivals[boarding] <= time {
+    arrival_times += arrivals[boarding]
+    bound_for[destinations[boarding]] += 1
     time += boarding_seconds
     boarding += 1
   }

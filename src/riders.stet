@@ -1,34 +1,141 @@
-// A whole day's riders at one stop, drawn once for all the plans.
+// A whole day's riders at a stop, drawn once for all the plans, and for eight stops at a time.
+// They're the ones that `simulation.Day` meets.
 import random
-import ./arrivals { Arrivals }
+import cpu/simd512
+import ./arrivals { periods }
+import ./draws { Block, Draws, Generators, Stream, cell, mask_of, rows, streams }
 import ./simulation { Conditions, peak_riders_factor }
 
-pub data Rider { arrival: F64, destination: u16 }
+// How many riders a bus looks at together. The lists end with this many who never arrive.
+pub const window = 8
 
 pub type Riders {
   pub readonly stop: Size = 0,
+  pub readonly arrivals: List<F64> = [],
+  pub readonly destinations: List<u16> = [],
+  pub readonly total_arrival: F64 = 0.0,
 
-  // They're in order of arrival, and end with one who never arrives.
-  pub readonly queue: List<Rider> = [],
+  // How far the drawing has got.
+  time: F64 = 0.0,
+  period: Size = 0,
 }
 
 pub fn Riders.new() -> Riders { Riders {} }
 
-pub fn Riders.count(self) -> Int { @queue.size - 1 }
+pub fn Riders.count(self) -> Int { @arrivals.size - window }
 
-// Replaces them with another stop's.
-pub fn Riders.draw(edit self, conditions: Conditions, stop: Size) {
-  seeds = conditions.seeds[stop]
-  var times = Arrivals(seeds.riders, conditions.riders_per_stop, peak_riders_factor)
-  var destinations = random.new(seeds.destinations)
+// Replaces `group` with the riders at stop `first` and those after it, as far as the route goes.
+pub simd fn draw(
+  conditions: Conditions,
+  first: Size,
+  edit group: [Riders; streams],
+  edit gaps: Draws,
+  edit block: Block,
+) {
+  simd512.enable()
 
-  @stop = stop
-  @queue.clear()
-  while not times.is_over() {
-    destination = u16(destinations.between(stop + 1, conditions.seeds.size))
-    @queue.push(Rider { arrival: times.next, destination })
-    times.advance()
+  var unfinished: u8 = 0, choices = [u32(0); streams], choosers = Generators()
+  for k in 0..min(streams, conditions.seeds.size - first) {
+    seeds = conditions.seeds[first + k]
+    group[k].begin(first + k)
+    gaps.start(k, arrivals.first_period_rng(seeds.riders))
+    choosers.start(k, random.new(seeds.destinations))
+    choices[k] = u32(conditions.seeds.size - (first + k))
+    unfinished |= u8(1) << k
   }
 
-  @queue.push(Rider { arrival: F64.infinity(), destination: 0 })
+  var chosen = [u16(0); rows * streams], unsure: u8 = 0
+  while unfinished != 0 {
+    gaps.fill(edit block, _ => {})
+    gaps.settle(edit block, unfinished)
+    unsure |= choose(edit choosers, choices, edit chosen)
+
+    for k in 0..streams {
+      if unfinished & (u8(1) << k) == 0 { continue }
+
+      edit riders = group[k]
+      riders.add_destinations(chosen, k)
+      if riders.add_arrivals(block, k, conditions.riders_per_stop) { continue }
+
+      if unsure & (u8(1) << k) != 0 { riders.choose_plainly(conditions) }
+      riders.end()
+      unfinished &= ~(u8(1) << k)
+    }
+  }
+}
+
+// Fills each stream's rows as `Rng.below(choices)` would. That now and then passes over a draw, so
+// this returns a mask of the streams where it might have, which is about once in 2^32 draws.
+inline fn choose(
+  edit choosers: Generators,
+  choices: [u32; streams],
+  edit chosen: [u16; rows * streams],
+) -> u8 {
+  var unsure: u8 = 0
+  for row in 0..rows {
+    bits = choosers.next()
+    var scaled = [u64(0); streams]
+    for k in 0..streams {
+      count = u64(choices[k])
+      scaled[k] = (bits[k] >> 32) * count + (((bits[k] & 0xffff_ffff) * count) >> 32)
+    }
+
+    for k in 0..streams { chosen[cell(row, k)] = u16.wrap(scaled[k] >> 32) }
+    unsure |= mask_of(k => scaled[k] & 0xffff_ffff == 0)
+  }
+
+  unsure
+}
+
+fn Riders.begin(edit self, stop: Size) {
+  @arrivals.clear()
+  @destinations.clear()
+  (@stop, @total_arrival, @time, @period) = (stop, 0.0, 0.0, 0)
+}
+
+// A block has at most one rider in each row, so there are never too few destinations.
+inline fn Riders.add_destinations(edit self, chosen: [u16; rows * streams], k: Stream) {
+  start = @destinations.size
+  @destinations.grow_by(rows, 0)
+  edit added = @destinations[start..start + rows]
+  next_stop = u16(@stop + 1)
+  for row in 0..rows { added[row] = chosen[cell(row, k)] }
+  for row in 0..rows { added[row] += next_stop }
+}
+
+// Adds up a stream's gaps as `Arrivals.advance` would, and returns false once the day is over.
+inline fn Riders.add_arrivals(edit self, block: Block, k: Stream, per_hour: F64) -> Bool {
+  var left = block.present[k], time = @time, total = @total_arrival
+  while left != 0 and @period < periods.size {
+    end = periods[@period].end
+    mean_gap = periods[@period].mean_gap(per_hour, peak_riders_factor)
+    while left != 0 {
+      time += mean_gap * block.values[cell(left.trailing_zeros(), k)]
+      left &= left - 1
+      if not (time < end) {
+        time = end
+        @period += 1
+        break
+      }
+
+      @arrivals.push(time)
+      total += time
+    }
+  }
+
+  (@time, @total_arrival) = (time, total)
+  @period < periods.size
+}
+
+fn Riders.choose_plainly(edit self, conditions: Conditions) {
+  var rng = random.new(conditions.seeds[@stop].destinations)
+  for edit destination in @destinations {
+    destination = u16(rng.between(@stop + 1, conditions.seeds.size))
+  }
+}
+
+fn Riders.end(edit self) {
+  @destinations.truncate(@arrivals.size)
+  @destinations.grow_by(window, 0)
+  @arrivals.grow_by(window, F64.infinity())
 }

@@ -3,7 +3,7 @@
 // Drawing the cars is most of a day's work. So this goes down the route once, with up to eight
 // junctions open at a time, and every plan's buses share the cars and riders that are drawn.
 import arrays
-import ./draws { rows, streams }
+import ./draws { Block, Draws, rows, streams }
 import ./fleet { Fleet }
 import ./lane { Wait }
 import ./riders { Riders }
@@ -17,7 +17,10 @@ const most_riders_per_stop = 3000.0
 pub type Sweep {
   conditions: Conditions,
   traffic: Box<Traffic>,
-  riders: [Riders; streams],  // Those at the stop after each stream's junction.
+  open_riders: [Riders; streams],   // Those at the stop after each stream's junction.
+  drawn_riders: [Riders; streams],  // Those at the stops that are opened next.
+  rider_draws: Box<Draws> = Box.of(Draws()),
+  rider_block: Box<Block> = Box.of(Block {}),
   fleets: List<Fleet>,
   opened_stops: Size = 0,
 }
@@ -29,7 +32,8 @@ pub fn Sweep.new(take conditions: Conditions, plans: [Plan]) -> Sweep {
   }
 
   traffic = Box.of(Traffic(conditions.cars, peak_cars_factor, conditions.crossing_seconds))
-  Sweep { conditions, traffic, riders: arrays.filled_by(_ => Riders()), fleets }
+  nobody: [Riders; streams] = arrays.filled_by(_ => Riders())
+  Sweep { conditions, traffic, open_riders: nobody, drawn_riders: nobody, fleets }
 }
 
 pub fn Sweep.cancel(edit self, plan: Size) { @fleets[plan].give_up() }
@@ -66,13 +70,17 @@ fn Sweep.open_stop(edit self, needs_cars: Bool) -> Int {
   @opened_stops += 1
   if stop > 0 and needs_cars { @traffic.open(@conditions.seeds[stop - 1].cars) }
 
-  edit riders = @riders[stream_of(max(stop - 1, 0))]
-  riders.draw(@conditions, stop)
-  for edit fleet in @fleets {
-    if not fleet.has_given_up { fleet.open_stop(riders) }
+  if stop % streams == 0 {
+    riders.draw(@conditions, stop, edit @drawn_riders, edit @rider_draws, edit @rider_block)
   }
 
-  riders.count() + 1
+  edit waiting = @open_riders[stream_of(max(stop - 1, 0))]
+  swap(edit waiting, edit @drawn_riders[stop % streams])
+  for edit fleet in @fleets {
+    if not fleet.has_given_up { fleet.open_stop(waiting) }
+  }
+
+  waiting.count() + 1
 }
 
 // Runs until a junction closes, or about this many cars have been drawn.
@@ -82,13 +90,13 @@ fn Sweep.move_traffic(edit self, steps: Int) -> Int {
     done += rows * streams
     @traffic.advance()
     for edit fleet in @fleets {
-      if is_on_road(fleet) { fleet.follow(@traffic, @riders) }
+      if is_on_road(fleet) { fleet.follow(@traffic, @open_riders) }
     }
 
     k = stream_of(@traffic.closed)
     if @traffic.close_first() {
       for edit fleet in @fleets {
-        if is_on_road(fleet) { fleet.close_stop(@riders[k]) }
+        if is_on_road(fleet) { fleet.close_stop(@open_riders[k]) }
       }
 
       break

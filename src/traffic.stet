@@ -5,11 +5,9 @@
 // its block ends. It's kept behind the last horizon of the junction before, so any bus that gets
 // there during the block is already on its way.
 import arrays
-import random
 import cpu/simd512
 import ./arrivals { periods }
-import ./draws { Block, Draws, Stream, cell, row_bits, rows, streams }
-import ./exponential
+import ./draws { Block, Draws, Stream, cell, mask_of, row_bits, rows, streams }
 
 // How many cars have reached a junction by some time, and when the last of them would be across.
 pub data Queue { cars: Int, clear: F64 }
@@ -60,11 +58,7 @@ pub fn Traffic.open(edit self, seed: u64) {
   k = stream_of(@opened)
   @opened += 1
   @open_streams |= u8(1) << k
-
-  // `Arrivals` spends its first number on entering the first period.
-  var rng = random.new(seed)
-  _ = exponential.draw(edit rng)
-  @draws.start(k, rng)
+  @draws.start(k, arrivals.first_period_rng(seed))
   @enter_period(k, 0)
 
   @blocks[@drawn].present[k] = 0
@@ -110,13 +104,8 @@ pub simd fn Traffic.advance(edit self) {
   @drawn = 1 - @drawn
   @draws.settle(edit @blocks[@drawn], @open_streams)
 
-  var overruns: u8 = 0
-  for k in 0..streams {
-    is_within = (@horizon(k) < @period_end[k]) & (@horizon(k) <= limits[k])
-    overruns |= if is_within { 0 } else { u8(1) << k }
-  }
-
-  overruns &= @open_streams
+  within = mask_of(k => (@horizon(k) < @period_end[k]) & (@horizon(k) <= limits[k]))
+  var overruns = @open_streams & ~within
   while overruns != 0 {
     k = overruns.trailing_zeros()
     overruns &= overruns - 1
