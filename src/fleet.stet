@@ -3,10 +3,18 @@
 // What happens to a bus at a stop depends only on what happened to it at the stop before, and to
 // the bus before it at this one. So the calls can be made in any order that keeps those two, with
 // the same times as in `simulation.Day`.
+//
+// That adds a delay to the time once for each car or rider. If the delay is whole quarters of a
+// second, such sums are only rounded where they pass a power of two. So if together they're less
+// than the time itself, one addition gives the very same result, and here that's what is done.
+import arrays
+import hint
+import cpu/simd
+import cpu/simd512
 import ./arrivals { day_end }
-import ./draws { streams }
+import ./draws { Stream, mask_of, streams }
 import ./lane { Wait }
-import ./riders { Riders }
+import ./riders { Riders, window }
 import ./simulation { Conditions, alighting_seconds, cars_per_bus }
 import ./study { Plan }
 import ./traffic { Traffic, later }
@@ -15,42 +23,73 @@ import ./traffic { Traffic, later }
 // this.
 const most_bytes = 1 << 19
 
-type Bus { time: F64, load: Int = 0 }
+// Where a count is in `bound_for`.
+type Place = u32 where it < most_bytes
+
+type Bus { time: F64, load: u32 = 0, row: Place = 0 }
 
 const no_bus = Bus { time: F64.infinity() }
 
-// A stop, and the junction before it.
-type Stop {
-  next_bus: Size = 0,
-  cars_seen: Int = 0,  // The cars that came before the latest bus.
-  junction_clear: F64 = 0.0,
+// When a stop, and the junction before it, are free for the next bus.
+type Stop { junction_clear: F64 = 0.0, last_departure: F64 = 0.0 }
+
+// A stop that buses are still on their way to.
+type OpenStop {
+  stop: Stop = Stop {},
+  cars_seen: Size = 0,  // The cars that came before the latest bus.
   next_rider: Size = 0,
-  last_departure: F64 = 0.0,
+
+  // The sum of when each rider's bus left.
+  total_departure: F64 = 0.0,
 }
+
+const most_noted = 256
 
 pub type Fleet {
   pub readonly plan: Plan,
   crossing_seconds: F64,
-  stops: List<Stop>,
+  stops: Size,
+
+  // How long each number of riders takes to board, and the time after which it's safe to add that
+  // at once.
+  boarding_delays: [F64; window + 1],
+  quick_boarding_after: F64,
+
+  open: [OpenStop; streams] = [OpenStop {}; streams],
+  next_bus: [Size; streams] = [0; streams],
+  closed: List<Stop> = [],
   buses: List<Bus> = [no_bus],  // They end with `no_bus`.
   next_start: F64 = 0.0,
 
   // Each bus has a row, of how many on board get off at each stop.
   bound_for: List<u16> = [],
+
+  // The places in `bound_for` of riders who have boarded, and haven't been counted there yet.
+  noted: [u32; most_noted + window] = [0; most_noted + window],
+  noted_count: Int where 0 <= it <= most_noted + window = 0,
+
   riders: Size = 0,
   waited_seconds: F64 = 0.0,
+  rounding: F64 = 0.0,  // A bound on the error in the closed stops' waits, in epsilons.
   pub readonly has_given_up: Bool = false,
 }
 
 // It begins with the buses up to the first that sets out after the day's last rider and car.
 pub fn Fleet.new(take plan: Plan, conditions: Conditions) -> Fleet {
-  stops = List.filled(conditions.seeds.size, Stop {})
-  var fleet = Fleet { plan, crossing_seconds: conditions.crossing_seconds, stops }
+  stops = conditions.seeds.size + 1
+  seconds = plan.boarding_seconds
+  is_quarters = (4.0 * seconds).floor() == 4.0 * seconds
+  var fleet = Fleet {
+    plan,
+    crossing_seconds: conditions.crossing_seconds,
+    stops,
+    boarding_delays: arrays.filled_by(riders => F64(riders) * seconds),
+    quick_boarding_after: if is_quarters { window * seconds } else { F64.infinity() },
+  }
+
   while fleet.add_bus() is some(bus) and fleet.buses[bus].time < day_end {}
   fleet
 }
-
-fn Fleet.row_size(self) -> Int { @stops.size + 1 }
 
 pub fn Fleet.give_up(edit self) {
   @has_given_up = true
@@ -60,68 +99,78 @@ pub fn Fleet.give_up(edit self) {
 
 // Returns the new bus's number, or none if it gave up.
 fn Fleet.add_bus(edit self) -> Size? {
-  if @buses.size * (16 + 2 * @row_size()) > most_bytes {
+  if @buses.size * (16 + 2 * @stops) > most_bytes {
     @give_up()
     return none
   }
 
   bus = @buses.size - 1
-  @buses[bus] = Bus { time: @next_start }
+  @buses[bus] = Bus { time: @next_start, row: u32(@bound_for.size) }
   @buses.push(no_bus)
-  @bound_for.grow_by(@row_size(), 0)
+  @bound_for.grow_by(@stops, 0)
   @next_start = simulation.next_start(@plan, @next_start)
   bus
 }
 
-// Call this for each stop in turn, before any bus is taken there.
-pub fn Fleet.open_stop(edit self, riders: Riders) {
+// Call this for each stop in turn, with the traffic's stream for the junction before it.
+pub simd fn Fleet.open_stop(edit self, k: Stream, riders: Riders) {
+  simd512.enable()
+
   @riders += riders.count()
   if min(@riders, @plan.capacity) > u16.max_value() { return @give_up() }
 
+  @open[k] = OpenStop {}
+  @next_bus[k] = 0
   if not @has_junction(riders.stop) {
-    for bus in 0..@buses.size - 1 { @serve_stop(bus, riders) }
-    @close_stop(riders)
+    for bus in 0..@buses.size - 1 { @serve_stop(bus, @buses[bus].time, k, riders) }
+    @close_stop(k, riders)
   }
 }
 
-pub fn Fleet.has_junction(self, stop: Size) -> Bool { stop > 0 and not @plan.bus_lane }
+fn Fleet.has_junction(self, stop: Size) -> Bool { stop > 0 and not @plan.bus_lane }
 
 // Takes each bus that reaches an open junction before its horizon across, and through the next
 // stop. `riders` has that stop for each of the traffic's streams.
+//
+// One loop serves all the junctions, and only its exit is hard to predict.
 pub simd fn Fleet.follow(edit self, traffic: Traffic, riders: [Riders; streams]) {
-  var due: u8 = 0
-  for k in 0..streams {
-    due |= u8(@buses[@stops[riders[k].stop].next_bus].time < traffic.horizon(k)) << k
-  }
+  simd512.enable()
+  simd.enable_gathers()
 
-  // One loop serves all the junctions, so there's only one exit to mispredict.
-  due &= traffic.open_streams
+  // No bus is at two stops in one block, so this is soon enough.
+  @count_noted()
+
+  var times = [0.0; streams]
+  for k in 0..streams { times[k] = @buses[@next_bus[k]].time }
+  var due = mask_of(k => times[k] < traffic.horizon(k)) & traffic.open_streams
   while due != 0 {
     k = due.trailing_zeros()
-    edit stop = @stops[riders[k].stop]
-    bus = stop.next_bus
-    stop.next_bus += 1
-    due &= ~(u8(@buses[bus + 1].time >= traffic.horizon(k)) << k)
+    bus = @next_bus[k]
+    due ^= u8(@buses[bus + 1].time >= traffic.horizon(k)) << k
+    @next_bus[k] = bus + 1
 
-    edit time = @buses[bus].time
+    edit open = @open[k]
+    time = @buses[bus].time
     queue = traffic.queue_at(k, time)
-    behind_last_bus =
-      after_cars(stop.junction_clear, queue.cars - stop.cars_seen, @crossing_seconds)
-    stop.cars_seen = queue.cars
-    time = stop.cross_junction(later(time, later(queue.clear, behind_last_bus)), @crossing_seconds)
-    @serve_stop(bus, riders[k])
+    cars = queue.cars - replace(edit open.cars_seen, queue.cars)
+    clear = behind_cars(open.stop.junction_clear, cars, @crossing_seconds, later(time, queue.clear))
+    @serve_stop(bus, open.stop.cross_junction(clear, @crossing_seconds), k, riders[k])
   }
 }
 
-// Adds `crossing` to the time once for each car, with the rounding that a loop would have. Crossing
-// times are whole quarters of a second, so a sum is only rounded where it passes a power of two.
-inline fn after_cars(start: F64, cars: Int, crossing: F64) -> F64 {
+// Returns when these cars are across if they cross without a break from `start`, or else `earliest`
+// if that's later.
+inline fn behind_cars(start: F64, cars: Int, crossing: F64, earliest: F64) -> F64 {
   delay = F64(cars) * crossing
-  if delay < start { return start + delay }
+  if delay < start { return later(earliest, start + delay) }
 
+  hint.cold_path()
+
+  // The second is for rounding.
+  if start + delay + 1.0 < earliest { return earliest }
   var time = start
   for _ in 0..cars { time += crossing }
-  time
+  later(earliest, time)
 }
 
 // Returns when a bus crosses, if no car that's ahead of it is in its way after `time`.
@@ -130,43 +179,63 @@ inline fn Stop.cross_junction(edit self, time: F64, crossing_seconds: F64) -> F6
   time
 }
 
-inline fn Fleet.serve_stop(edit self, number: Size, riders: Riders) {
-  row = number * @row_size()
-  edit bound_for = @bound_for[row..row + @row_size()]
+inline fn Fleet.serve_stop(edit self, number: Size, arrival: F64, k: Stream, riders: Riders) {
+  if @noted_count > most_noted { @count_noted() }
+
   edit bus = @buses[number]
-  edit stop = @stops[riders.stop]
+  edit open = @open[k]
+  alighting = Int(@bound_for[Int(bus.row) + riders.stop])
+  load = Int(bus.load) - alighting
+  room = @plan.capacity - load
+  var time = later(arrival, open.stop.last_departure) + F64(alighting) * alighting_seconds
 
-  alighting = Int(bound_for[riders.stop])
-  load = bus.load - alighting
-  var time = later(bus.time, stop.last_departure) + F64(alighting) * alighting_seconds
+  // Each rider has to come before the one ahead is on. A whole window of them is noted, and the
+  // next bus overwrites those who didn't board.
+  first = open.next_rider
+  var boarding = 0
+  is_quick = time > @quick_boarding_after
+  if is_quick {
+    arrivals = riders.arrivals[first..first + window]
+    destinations = riders.destinations[first..first + window]
+    boarding = min(mask_of(at => arrivals[at] > time + @boarding_delays[at]).trailing_zeros(), room)
+    time += @boarding_delays[boarding]
 
-  (room, boarding_seconds) = (@plan.capacity - load, @plan.boarding_seconds)
-  (arrivals, destinations) =
-    (riders.arrivals[stop.next_rider..], riders.destinations[stop.next_rider..])
-  var boarding = 0, arrival_times = 0.0
-  while boarding < room and arrivals[boarding] <= time {
-    arrival_times += arrivals[boarding]
-    bound_for[destinations[boarding]] += 1
-    time += boarding_seconds
-    boarding += 1
+    edit noted = @noted[@noted_count..@noted_count + window]
+    for at in 0..window { noted[at] = bus.row + u32(destinations[at]) }
+    @noted_count += boarding
   }
 
-  @waited_seconds += F64(boarding) * time - arrival_times
-  bus = Bus { time, load: load + boarding }
-  stop.next_rider += boarding
-  stop.last_departure = time
+  if not is_quick or boarding == window {
+    while boarding < room and riders.arrivals[first + boarding] <= time {
+      @bound_for[bus.row + u32(riders.destinations[first + boarding])] += 1
+      time += @plan.boarding_seconds
+      boarding += 1
+    }
+  }
+
+  (bus.time, bus.load) = (time, u32(load + boarding))
+  open.total_departure += F64(boarding) * time
+  open.next_rider = first + boarding
+  open.stop.last_departure = time
+}
+
+inline fn Fleet.count_noted(edit self) {
+  for place in @noted[..@noted_count] { @bound_for[place] += 1 }
+  @noted_count = 0
 }
 
 // Call this once every bus has been through the stop. It sends more until nobody is left there.
-pub fn Fleet.close_stop(edit self, riders: Riders) {
-  while @stops[riders.stop].next_rider < riders.count() {
+pub simd fn Fleet.close_stop(edit self, k: Stream, riders: Riders) {
+  simd512.enable()
+
+  while @open[k].next_rider < riders.count() {
     bus = @add_bus() else return
 
     // The cars and the earlier stops' riders are all gone, so only other buses can hold it up.
     var time = @buses[bus].time
     for at in 0..=riders.stop {
       has_junction = @has_junction(at)
-      edit stop = @stops[at]
+      edit stop = if at < riders.stop { @closed[at] } else { @open[k].stop }
       if has_junction {
         time = stop.cross_junction(later(time, stop.junction_clear), @crossing_seconds)
       }
@@ -175,20 +244,27 @@ pub fn Fleet.close_stop(edit self, riders: Riders) {
       stop.last_departure = time
     }
 
-    @buses[bus].time = time
-    @serve_stop(bus, riders)
+    @serve_stop(bus, time, k, riders)
   }
+
+  @count_noted()
+  open = @open[k]
+  @closed.push(open.stop)
+  @waited_seconds += open.total_departure - riders.total_arrival
+
+  // Here and in `simulation.Day`, each bus and each rider adds to a sum that's no more than this.
+  @rounding += F64(@buses.size + 2 * riders.count() + 4) * open.total_departure
 }
 
 // Returns the day's result once every stop is closed, or none if it may not be `simulation.Day`'s.
 //
-// That adds up the same waits in another order, which rounds differently. So this only answers if
-// every total within the worst such error gives the same millisecond, as nearly all do.
+// That adds up the same times in another order, which rounds differently. So this only answers if
+// every total within twice the worst error gives the same millisecond, as nearly all do.
 pub fn Fleet.average_wait(self) -> Wait? {
   if @has_given_up { return none }
 
-  calls = F64(@buses.size * @stops.size)
-  error = 2.0 * calls * F64.epsilon() * (@waited_seconds.abs() + F64(@riders))
+  calls = F64(@buses.size * @stops)
+  error = F64.epsilon() * (@rounding + calls * @waited_seconds.abs())
   wait = simulation.average_wait(@waited_seconds - error, @riders)
   if wait == simulation.average_wait(@waited_seconds + error, @riders) { wait } else { none }
 }

@@ -56,4 +56,7 @@ test "congested days take more work, and a bus lane helps on them" {
   expect wait_on(route, Plan { ..plan, bus_lane: true }, number) < wait
 }
 
+// A sweep relies on this.
+expect DayKind.all.all(kind => (4.0 * car_crossing_seconds * kind.crossing).floor_mod(1.0) == 0.0)
+
 expect wait_on(Route { ..route, riders_per_hour: 0 }, plan, 0) == 0

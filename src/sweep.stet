@@ -74,10 +74,11 @@ fn Sweep.open_stop(edit self, needs_cars: Bool) -> Int {
     riders.draw(@conditions, stop, edit @drawn_riders, edit @rider_draws, edit @rider_block)
   }
 
-  edit waiting = @open_riders[stream_of(max(stop - 1, 0))]
+  k = stream_of(max(stop - 1, 0))
+  edit waiting = @open_riders[k]
   swap(edit waiting, edit @drawn_riders[stop % streams])
   for edit fleet in @fleets {
-    if not fleet.has_given_up { fleet.open_stop(waiting) }
+    if not fleet.has_given_up { fleet.open_stop(k, waiting) }
   }
 
   waiting.count() + 1
@@ -96,7 +97,7 @@ fn Sweep.move_traffic(edit self, steps: Int) -> Int {
     k = stream_of(@traffic.closed)
     if @traffic.close_first() {
       for edit fleet in @fleets {
-        if is_on_road(fleet) { fleet.close_stop(@open_riders[k]) }
+        if is_on_road(fleet) { fleet.close_stop(k, @open_riders[k]) }
       }
 
       break

@@ -25,7 +25,7 @@ fn any_plan() -> Plan {
     headway_minutes: sim.one_of([3.0, 7.3, 20.0, 60.0, 480.0, 1440.0]),
     peak_headway_minutes: sim.one_of([none, some(2.1), some(45.0)]),
     capacity: sim.one_of([2, 5, 20, 70, Int.max_value()]),
-    boarding_seconds: sim.one_of([0.0, 1.5, 2.3, 40.0, 3600.0]),
+    boarding_seconds: sim.one_of([0.0, 0.25, 1.5, 2.3, 40.0, 3600.0]),
     bus_lane: Sim.below(3) == 0,
   }
 }

@@ -10,7 +10,7 @@ import ./arrivals { periods }
 import ./draws { Block, Draws, Stream, cell, mask_of, row_bits, rows, streams }
 
 // How many cars have reached a junction by some time, and when the last of them would be across.
-pub data Queue { cars: Int, clear: F64 }
+pub data Queue { cars: Size, clear: F64 }
 
 type Side = Int where 0 <= it < 2
 
@@ -24,7 +24,7 @@ pub type Traffic {
   times: [F64; (rows + 1) * streams] = [0.0; (rows + 1) * streams],
   clears: [F64; (rows + 1) * streams] = [0.0; (rows + 1) * streams],
   car_rows: [u64; streams] = [0; streams],
-  earlier_cars: [Int; streams] = [0; streams],
+  earlier_cars: [u32; streams] = [0; streams],
 
   period: [Size; streams] = [0; streams],
   period_end: [F64; streams] = [0.0; streams],
@@ -83,12 +83,17 @@ pub inline fn Traffic.horizon(self, k: Stream) -> F64 { @times[cell(rows, k)] }
 
 // The time has to be before the horizon, and not before the previous one.
 pub inline fn Traffic.queue_at(self, k: Stream, time: F64) -> Queue {
-  var row = 0
-  for step in [32, 16, 8, 4, 2, 1] { row += step * Int(@times[cell(row + step, k)] <= time) }
+  var at: Int = k
+  for step in [32, 16, 8, 4, 2, 1] {
+    probe = at + step * streams
+    at = if @times[probe] <= time { probe } else { at }
+  }
+
+  row = at >> 3
 
   Queue {
-    cars: @earlier_cars[k] + (@car_rows[k] & ((u64(1) << row) - 1)).count_ones(),
-    clear: @clears[cell(row, k)],
+    cars: Int(@earlier_cars[k]) + (@car_rows[k] & ((u64(1) << row) - 1)).count_ones(),
+    clear: @clears[at],
   }
 }
 
@@ -120,7 +125,7 @@ inline fn Traffic.add_up_and_draw(edit self) {
   for k in 0..streams { clear[k] = @clears[cell(rows, k)] }
   for k in 0..streams { @times[k] = time[k] }
   for k in 0..streams { @clears[k] = clear[k] }
-  for k in 0..streams { @earlier_cars[k] += @car_rows[k].count_ones() }
+  for k in 0..streams { @earlier_cars[k] += u32(@car_rows[k].count_ones()) }
 
   (car_rows, mean_gap, crossing) = (@blocks[@drawn].present, @mean_gap, @crossing_seconds)
   @car_rows = car_rows
