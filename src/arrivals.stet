@@ -26,6 +26,16 @@ pub fn Period.mean_gap(self, per_hour: F64, peak_factor: F64) -> F64 {
   hour / (if @is_peak { per_hour * peak_factor } else { per_hour })
 }
 
+pub fn expected_count(per_hour: F64, peak_factor: F64) -> F64 {
+  var count = 0.0, start = 0.0
+  for period in periods {
+    count += (period.end - start) / period.mean_gap(per_hour, peak_factor)
+    start = period.end
+  }
+
+  count
+}
+
 // A Poisson process. It doubles as a queue, since those who are waiting at any time are just the
 // arrivals before that time that haven't been drawn yet.
 pub type Arrivals {

@@ -14,6 +14,7 @@ test "arrivals come in order, within the day" (seed: u64, per_hour: u8) {
   expect times.all(time => 0.0 <= time < 57_600.0)
 }
 
+expect expected_count(100.0, 3.0) == 2400.0 and expected_count(0.0, 3.0) == 0.0
 expect all_times(Arrivals(1, 0.0, 2.0)).is_empty()
 
 test "each hour has its own rate" {

@@ -43,7 +43,7 @@ type OpenStop {
   total_departure: F64 = 0.0,
 }
 
-const most_noted = 256
+const most_noted = 56
 
 pub type Fleet {
   pub readonly plan: Plan,
@@ -61,8 +61,10 @@ pub type Fleet {
   buses: List<Bus> = [no_bus],  // They end with `no_bus`.
   next_start: F64 = 0.0,
 
-  // Each bus has a row, of how many on board get off at each stop.
-  bound_for: List<u16> = [],
+  // Each bus has a row, of how many on board get off at each stop. If that's ever more than a
+  // byte holds, the rest are in `overflow`.
+  bound_for: List<u8> = [],
+  overflow: Map<Int, Int> = Map(),
 
   // The places in `bound_for` of riders who have boarded, and haven't been counted there yet.
   noted: [u32; most_noted + window] = [0; most_noted + window],
@@ -74,7 +76,6 @@ pub type Fleet {
   pub readonly has_given_up: Bool = false,
 }
 
-// It begins with the buses up to the first that sets out after the day's last rider and car.
 pub fn Fleet.new(take plan: Plan, conditions: Conditions) -> Fleet {
   stops = conditions.seeds.size + 1
   seconds = plan.boarding_seconds
@@ -87,9 +88,31 @@ pub fn Fleet.new(take plan: Plan, conditions: Conditions) -> Fleet {
     quick_boarding_after: if is_quarters { window * seconds } else { F64.infinity() },
   }
 
-  while fleet.add_bus() is some(bus) and fleet.buses[bus].time < day_end {}
+  buses = scheduled_buses(fleet.plan)
+  if fleet.has_room_for(buses) {
+    fleet.closed.reserve_exact(stops)
+    fleet.buses.reserve_exact(buses)
+    fleet.bound_for.reserve_exact(buses * stops)
+    for _ in 0..buses { fleet.add_bus() }
+  } else {
+    fleet.give_up()
+  }
+
   fleet
 }
+
+// Counts the buses up to the first that sets out after the day's last rider and car.
+fn scheduled_buses(plan: Plan) -> Size {
+  var buses = 1, start = 0.0
+  while start < day_end {
+    start = simulation.next_start(plan, start)
+    buses += 1
+  }
+
+  buses
+}
+
+fn Fleet.has_room_for(self, buses: Size) -> Bool { buses * (16 + @stops) <= most_bytes }
 
 pub fn Fleet.give_up(edit self) {
   @has_given_up = true
@@ -97,19 +120,11 @@ pub fn Fleet.give_up(edit self) {
   @bound_for = []
 }
 
-// Returns the new bus's number, or none if it gave up.
-fn Fleet.add_bus(edit self) -> Size? {
-  if @buses.size * (16 + 2 * @stops) > most_bytes {
-    @give_up()
-    return none
-  }
-
-  bus = @buses.size - 1
-  @buses[bus] = Bus { time: @next_start, row: u32(@bound_for.size) }
+fn Fleet.add_bus(edit self) {
+  @buses[@buses.size - 1] = Bus { time: @next_start, row: u32(@bound_for.size) }
   @buses.push(no_bus)
   @bound_for.grow_by(@stops, 0)
   @next_start = simulation.next_start(@plan, @next_start)
-  bus
 }
 
 // Call this for each stop in turn, with the traffic's stream for the junction before it.
@@ -117,8 +132,6 @@ pub simd fn Fleet.open_stop(edit self, k: Stream, riders: Riders) {
   simd512.enable()
 
   @riders += riders.count()
-  if min(@riders, @plan.capacity) > u16.max_value() { return @give_up() }
-
   @open[k] = OpenStop {}
   @next_bus[k] = 0
   if not @has_junction(riders.stop) {
@@ -184,7 +197,10 @@ inline fn Fleet.serve_stop(edit self, number: Size, arrival: F64, k: Stream, rid
 
   edit bus = @buses[number]
   edit open = @open[k]
-  alighting = Int(@bound_for[Int(bus.row) + riders.stop])
+  place = Int(bus.row) + riders.stop
+  var alighting = Int(@bound_for[place])
+  if alighting == u8.max_value() { alighting += overflow_at(@overflow, place) }
+
   load = Int(bus.load) - alighting
   room = @plan.capacity - load
   var time = later(arrival, open.stop.last_departure) + F64(alighting) * alighting_seconds
@@ -207,7 +223,11 @@ inline fn Fleet.serve_stop(edit self, number: Size, arrival: F64, k: Stream, rid
 
   if not is_quick or boarding == window {
     while boarding < room and riders.arrivals[first + boarding] <= time {
-      @bound_for[bus.row + u32(riders.destinations[first + boarding])] += 1
+      count_rider(
+        edit @bound_for,
+        edit @overflow,
+        Int(bus.row) + riders.destinations[first + boarding],
+      )
       time += @plan.boarding_seconds
       boarding += 1
     }
@@ -220,8 +240,28 @@ inline fn Fleet.serve_stop(edit self, number: Size, arrival: F64, k: Stream, rid
 }
 
 inline fn Fleet.count_noted(edit self) {
-  for place in @noted[..@noted_count] { @bound_for[place] += 1 }
+  for place in @noted[..@noted_count] { count_rider(edit @bound_for, edit @overflow, place) }
   @noted_count = 0
+}
+
+inline fn count_rider(edit bound_for: [u8], edit overflow: Map<Int, Int>, place: Int) {
+  if bound_for[place] < u8.max_value() {
+    bound_for[place] += 1
+  } else {
+    add_overflow(edit overflow, place)
+  }
+}
+
+fn add_overflow(edit overflow: Map<Int, Int>, place: Int) {
+  hint.no_inline()
+  hint.cold_path()
+  overflow.increment(place)
+}
+
+fn overflow_at(overflow: Map<Int, Int>, place: Int) -> Size {
+  hint.no_inline()
+  hint.cold_path()
+  overflow.get(place) else 0
 }
 
 // Call this once every bus has been through the stop. It sends more until nobody is left there.
@@ -229,7 +269,9 @@ pub simd fn Fleet.close_stop(edit self, k: Stream, riders: Riders) {
   simd512.enable()
 
   while @open[k].next_rider < riders.count() {
-    bus = @add_bus() else return
+    if not @has_room_for(@buses.size) { return @give_up() }
+    bus = @buses.size - 1
+    @add_bus()
 
     // The cars and the earlier stops' riders are all gone, so only other buses can hold it up.
     var time = @buses[bus].time

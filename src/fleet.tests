@@ -1,3 +1,5 @@
+import ./study { Route }
+
 test "cars that cross without a break are rounded as in a loop" (bits: u32, cars: u8, scale: u8) {
   start = F64(bits) * 1.000_000_1 / F64(1 << (scale % 32))
   crossing = each(2.5, 2.75)
@@ -10,7 +12,7 @@ test "cars that cross without a break are rounded as in a loop" (bits: u32, cars
 }
 
 test "a wait that's too close to half a millisecond is left to the plain version" {
-  conditions = Conditions { riders_per_stop: 0.0, cars: 0.0, crossing_seconds: 2.5, seeds: [] }
+  conditions = Conditions(Route { stops: 2, riders_per_hour: 0, cars_per_hour: 0 }, 1, 0)
   var fleet = Fleet(Plan { name: "a", headway_minutes: 60.0 }, conditions)
   (fleet.riders, fleet.rounding) = (1000, 1e9)
 

@@ -37,7 +37,7 @@ pub simd fn draw(
   var unfinished: u8 = 0, choices = [u32(0); streams], choosers = Generators()
   for k in 0..min(streams, conditions.seeds.size - first) {
     seeds = conditions.seeds[first + k]
-    group[k].begin(first + k)
+    group[k].begin(first + k, conditions.most_riders_per_stop)
     gaps.start(k, arrivals.first_period_rng(seeds.riders))
     choosers.start(k, random.new(seeds.destinations))
     choices[k] = u32(conditions.seeds.size - (first + k))
@@ -50,8 +50,10 @@ pub simd fn draw(
     gaps.settle(edit block, unfinished)
     unsure |= choose(edit choosers, choices, edit chosen)
 
-    for k in 0..streams {
-      if unfinished & (u8(1) << k) == 0 { continue }
+    var left = unfinished
+    while left != 0 {
+      k = left.trailing_zeros()
+      left &= left - 1
 
       edit riders = group[k]
       riders.add_destinations(chosen, k)
@@ -87,9 +89,14 @@ inline fn choose(
   unsure
 }
 
-fn Riders.begin(edit self, stop: Size) {
+fn Riders.begin(edit self, stop: Size, per_hour: F64) {
+  // Lists that grew as needed would leave freed memory of many sizes, so they all get one size.
+  expected = arrivals.expected_count(per_hour, peak_riders_factor)
+  room = (expected + 3.0 * expected.sqrt()).to_int(0) else panic("the rate is finite")
   @arrivals.clear()
+  @arrivals.reserve_exact(room + window)
   @destinations.clear()
+  @destinations.reserve_exact(room + 2 * rows)
   (@stop, @total_arrival, @time, @period) = (stop, 0.0, 0.0, 0)
 }
 

@@ -5,6 +5,7 @@ import ./simulation { Seeds }
 fn conditions_with(per_hour: F64, seeds: [u64]) -> Conditions {
   Conditions {
     riders_per_stop: per_hour,
+    most_riders_per_stop: per_hour,
     cars: 0.0,
     crossing_seconds: 2.5,
     seeds: seeds.map(seed => Seeds { riders: ~seed, destinations: seed, cars: 0 }),

@@ -27,6 +27,7 @@ pub data Seeds { riders: u64, destinations: u64, cars: u64 }
 // What every plan meets on one day. The rates are by the hour, off peak.
 pub data Conditions {
   riders_per_stop: F64,
+  most_riders_per_stop: F64,  // The same on the busiest day that there could be.
   cars: F64,
   crossing_seconds: F64,
   seeds: List<Seeds>,  // Nobody boards at the last stop, so it has none.
@@ -37,9 +38,11 @@ pub fn Conditions.new(route: Route, seed: u64, number: Size) -> Conditions {
   pick = rng.weighted(DayKind.all.map(kind => kind.chance)) else panic("the chances add up to 1")
   kind = DayKind.all[pick]
   bustle = 0.9 + 0.2 * rng.float()
+  most_riders = F64(route.riders_per_hour) * DayKind.event.riders * (0.9 + 0.2)
 
   Conditions {
     riders_per_stop: F64(route.riders_per_hour) * kind.riders * bustle / F64(route.stops - 1),
+    most_riders_per_stop: most_riders / F64(route.stops - 1),
     cars: F64(route.cars_per_hour) * kind.cars * bustle,
     crossing_seconds: car_crossing_seconds * kind.crossing,
     seeds: List.filled_by(route.stops - 1, _ => {

@@ -73,15 +73,16 @@ test "canceling plans partway doesn't change the others' waits" (number: u16, ca
 }
 
 test "a plan with too many buses is given up, at the start or partway, and the others aren't" {
-  route = Route { stops: 200, riders_per_hour: 200, cars_per_hour: 1 }
+  route = Route { stops: 300, riders_per_hour: 300, cars_per_hour: 1 }
   plans = [Plan { ..plan, headway_minutes: 0.1 }, Plan { ..plan, capacity: 1 }, plan]
   expect swept(route, plans, 0) == [none, none, plain(route, [plan], 0)[0]]
 }
 
-test "a bus that could have too many riders to count is given up" {
+test "a bus can have more riders for one stop than a byte can count" {
   route = Route { stops: 9, riders_per_hour: 8000, cars_per_hour: 0 }
-  plans = [Plan { ..plan, capacity: 65_536 }, Plan { ..plan, capacity: 65_535 }]
-  expect swept(route, plans, 0) == [none, plain(route, plans, 0)[1]]
+  daily = Plan { ..plan, headway_minutes: 1440.0, capacity: 1_000_000 }
+  plans = [daily, Plan { ..plan, capacity: 65_535 }]
+  expect swept(route, plans, 0) == plain(route, plans, 0)
 }
 
 expect swept(Route { ..town, riders_per_hour: 100_000 }, [plan], 0) == [none]
