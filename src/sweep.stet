@@ -3,16 +3,35 @@
 // Drawing the cars is most of a day's work. So this goes down the route once, with up to eight
 // junctions open at a time, and every plan's buses share the cars and riders that are drawn.
 import arrays
+import ./arrivals { expected_count }
 import ./draws { Block, Draws, rows, streams }
 import ./fleet { Fleet }
 import ./lane { Wait }
 import ./riders { Riders }
-import ./simulation { Conditions, peak_cars_factor }
+import ./simulation { Conditions, peak_cars_factor, peak_riders_factor }
 import ./study { Plan }
 import ./traffic { Traffic, stream_of }
 
-// A stop's riders are all in memory at once, so a day with more than this an hour is given up.
-const most_riders_per_stop = 3000.0
+// Sixteen stops' riders are in memory at once. This many an hour at each takes about 3 MB.
+const most_riders_per_stop = 1000.0
+
+// Rough costs, in units of the time that `simulation.Day` takes over one car or rider.
+const cost_of_stop = 300.0
+const cost_of_row = 2.0
+const cost_of_rider = 0.5
+
+// Whether a sweep fits in memory, and is likely to be quicker than a `Day` for each plan.
+pub fn suits(conditions: Conditions, plans: [Plan]) -> Bool {
+  if conditions.most_riders_per_stop > most_riders_per_stop { return false }
+
+  road_plans = plans.count(plan => not plan.bus_lane)
+  cars = if road_plans > 0 { expected_count(conditions.cars, peak_cars_factor) } else { 0.0 }
+  riders = expected_count(conditions.riders_per_stop, peak_riders_factor)
+  busy_streams = (conditions.seeds.size - 1).clamp(1, streams)
+
+  cost_of_stop + cost_of_row * cars / F64(busy_streams) + cost_of_rider * riders
+    < F64(road_plans) * cars + F64(plans.size) * riders
+}
 
 pub type Sweep {
   conditions: Conditions,
@@ -26,11 +45,7 @@ pub type Sweep {
 }
 
 pub fn Sweep.new(take conditions: Conditions, plans: [Plan]) -> Sweep {
-  var fleets = plans.map(plan => Fleet(plan, conditions))
-  if conditions.riders_per_stop > most_riders_per_stop {
-    for edit fleet in fleets { fleet.give_up() }
-  }
-
+  fleets = plans.map(plan => Fleet(plan, conditions))
   traffic = Box.of(Traffic(conditions.cars, peak_cars_factor, conditions.crossing_seconds))
   nobody: [Riders; streams] = arrays.filled_by(_ => Riders())
   Sweep { conditions, traffic, open_riders: nobody, drawn_riders: nobody, fleets }

@@ -85,4 +85,10 @@ test "a bus can have more riders for one stop than a byte can count" {
   expect swept(route, plans, 0) == plain(route, plans, 0)
 }
 
-expect swept(Route { ..town, riders_per_hour: 100_000 }, [plan], 0) == [none]
+test "a sweep suits a city, but not a nearly empty road or a crowd that wouldn't fit in memory" {
+  expect suits(Conditions(city, 1, 0), [plan])
+  expect not suits(Conditions(Route { ..city, riders_per_hour: 10, cars_per_hour: 1 }, 1, 0), [
+    plan,
+  ])
+  expect not suits(Conditions(Route { ..city, riders_per_hour: 100_000 }, 1, 0), [plan])
+}

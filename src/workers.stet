@@ -83,20 +83,31 @@ pub fn run(
 // Drops a plan's day partway through if that plan stops meanwhile.
 fn run_batch(batch: [Job], study: Study, seed: u64, slice_steps: Size) {
   conditions = Conditions(study.route, seed, batch[0].day)
-  var sweep = Sweep(conditions, batch.map(job => study.plans[job.plan]))
-  while not sweep.advance(slice_steps) {
-    for at, job in batch {
-      if not Dispatch.is_wanted(job) { sweep.cancel(at) }
-    }
+  plans = batch.map(job => study.plans[job.plan])
+  waits: List<Wait?> = if sweep.suits(conditions, plans) {
+    run_sweep(batch, Sweep(conditions, plans), slice_steps)
+  } else {
+    List.filled(batch.size, none)
   }
 
   for at, job in batch {
-    if sweep.average_wait(at) is some(wait) {
+    if waits[at] is some(wait) {
       Dispatch.report(job, wait)
     } else if Dispatch.is_wanted(job) {
       run_plainly(job, Day(study.route, study.plans[job.plan], seed, job.day), slice_steps)
     }
   }
+}
+
+// Returns none for each job that was dropped, or that the sweep gave up on.
+fn run_sweep(batch: [Job], take day: Sweep, slice_steps: Size) -> List<Wait?> {
+  while not day.advance(slice_steps) {
+    for at, job in batch {
+      if not Dispatch.is_wanted(job) { day.cancel(at) }
+    }
+  }
+
+  List.filled_by(batch.size, at => day.average_wait(at))
 }
 
 fn run_plainly(job: Job, take day: Day, slice_steps: Size) {

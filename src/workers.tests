@@ -14,13 +14,16 @@ const village = Study {
   ],
 }
 
+// This is busy enough to be swept.
+const town = Study { ..village, route: Route { stops: 5, riders_per_hour: 8, cars_per_hour: 120 } }
+
 // The plain version has no threads, lanes or slices.
-fn judged_in_order() -> Judge {
-  var judge = Judge(rules, village.plans.size)
+fn judged_in_order(study: Study) -> Judge {
+  var judge = Judge(rules, study.plans.size)
   while not judge.is_over() {
     var waits = List<Wait?>()
-    for number, plan in village.plans {
-      var day = Day(village.route, plan, seed, judge.days)
+    for number, plan in study.plans {
+      var day = Day(study.route, plan, seed, judge.days)
       waits.push(if judge.is_racing(number) { day.advance(1_000_000) } else { none })
     }
 
@@ -33,8 +36,15 @@ fn judged_in_order() -> Judge {
 test "workers reach the plain version's verdicts, however they interleave" {
   race = Race(rules, 3, each(1, 3))
   finished = simulate(only: [], () => run(race, village, seed, 4, slice_steps: 50))
-  expect finished.judge == judged_in_order()
+  expect finished.judge == judged_in_order(village)
   expect finished.judge.standings.map(standing => standing.days) == [9, 4, 9]
+}
+
+test "so do workers that sweep" {
+  expect sweep.suits(Conditions(town.route, seed, 0), town.plans[..1])
+  race = Race(rules, 3, each(1, 3))
+  finished = simulate(only: [], () => run(race, town, seed, 2, slice_steps: 3000))
+  expect finished.judge == judged_in_order(town)
 }
 
 test "one worker wastes nothing" {
@@ -71,7 +81,7 @@ test "a day that's running when its plan is retired is dropped after one slice" 
 
 test "so is a batch, which is asked about once more in case it needs a plain run" {
   with Dispatch = just_after_retirement() {
-    run_batch([unwanted], Study { ..village, route: Route { ..village.route, stops: 9 } }, seed, 10)
+    run_batch([unwanted], town, seed, 10)
     expect Dispatch.is_wanted.calls.size == 2
     expect Dispatch.report never called
   }
@@ -79,16 +89,19 @@ test "so is a batch, which is asked about once more in case it needs a plain run
 
 test "the rest of a batch goes on without a retired plan" {
   with Dispatch = just_after_retirement() {
-    run_batch([wanted, unwanted], village, seed, 10)
+    run_batch([wanted, unwanted], town, seed, 10)
     expect Dispatch.report.calls.map(call => call.args.job) == [wanted]
   }
 }
 
 test "a day that a sweep gives up on is run plainly" {
-  crowded = Study { ..village, route: Route { ..village.route, riders_per_hour: 7000 } }
-  var day = Day(crowded.route, crowded.plans[0], seed, 4)
+  route = Route { stops: 50, riders_per_hour: 1, cars_per_hour: 50 }
+  frequent = Study { route, plans: [Plan { name: "a", headway_minutes: 0.1 }] }
+  expect sweep.suits(Conditions(route, seed, 4), frequent.plans)
+
+  var day = Day(route, frequent.plans[0], seed, 4)
   with Dispatch = just_after_retirement() {
-    run_batch([wanted], crowded, seed, 1000)
+    run_batch([wanted], frequent, seed, 100_000)
     expect Dispatch.report.calls[0].args.wait == day.advance(1_000_000)
   }
 }
