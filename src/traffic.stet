@@ -170,18 +170,23 @@ fn Traffic.mend_overrun(edit self, k: Stream, limit: F64) {
 // Adds one stream up again from the row in which its period ends, as `Arrivals.advance` would.
 fn Traffic.add_up_across_periods(edit self, k: Stream) {
   var first = 0
-  while first < rows and @times[cell(first + 1, k)] < @period_end[k] { first += 1 }
+  for step in [32, 16, 8, 4, 2, 1] {
+    first = if @times[cell(first + step, k)] < @period_end[k] { first + step } else { first }
+  }
 
+  (side, car_rows, crossing) = (1 - @drawn, @car_rows[k], @crossing_seconds)
   var time = @times[cell(first, k)], clear = @clears[cell(first, k)]
+  var end = @period_end[k], mean_gap = @mean_gap[k]
   for row in first..rows {
-    if @car_rows[k] & row_bits[row] != 0 {
-      time += @mean_gap[k] * @blocks[1 - @drawn].values[cell(row, k)]
-      if time < @period_end[k] {
-        clear = later(clear, time) + @crossing_seconds
+    if car_rows & row_bits[row] != 0 {
+      time += mean_gap * @blocks[side].values[cell(row, k)]
+      if time < end {
+        clear = later(clear, time) + crossing
       } else if @period[k] + 1 < periods.size {
         @car_rows[k] &= ~row_bits[row]
         time = @period_end[k]
         @enter_period(k, @period[k] + 1)
+        (end, mean_gap) = (@period_end[k], @mean_gap[k])
       } else {
         time = F64.infinity()
       }
