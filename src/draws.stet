@@ -3,10 +3,10 @@
 // A block takes one step of every generator for each of its rows, with no branches. About one step
 // in 40 needs more than the ziggurat's first test, and those are settled afterward. A step that
 // turns out to give no number, such as one that was used for a height, is left as a hole.
-import arrays
 import random { Rng }
 import cpu/simd
 import ./exponential { layers, tail_start, widths }
+import ./tables { tabulate }
 
 pub const streams = 8
 pub const rows = 64  // A stream's rows are the bits of a u64.
@@ -15,7 +15,7 @@ pub type Stream = Int where 0 <= it < streams
 pub type Row = Int where 0 <= it < rows
 
 const zeros = [u64(0); streams]
-pub const row_bits: [u64; rows] = arrays.filled_by(row => u64(1) << row)
+pub const row_bits: [u64; rows] = tabulate(row => u64(1) << row)
 
 pub inline fn cell(row: Int, stream: Int) -> Int { row * streams + stream }
 
@@ -93,7 +93,7 @@ pub fn Draws.rewind(edit self, k: Stream) {
 }
 
 // A layer's width for each unit of a 53-bit number.
-const unit_widths: [F64; layers] = arrays.filled_by(layer => widths[layer] / F64(1 << 53))
+const unit_widths: [F64; layers] = tabulate(layer => widths[layer] / F64(1 << 53))
 
 // The least 53-bit number that's outside the layer above, and so fails the first test.
 fn edge(layer: Int) -> u64 {
@@ -117,7 +117,7 @@ fn edge(layer: Int) -> u64 {
 const low_bytes: u64 = (1 << 56) - 1
 const top_width: u64 = unit_widths[layers - 1].bits()
 
-const first_tests: [u64; layers] = arrays.filled_by(layer => {
+const first_tests: [u64; layers] = tabulate(layer => {
   difference = unit_widths[layer].bits() ^ top_width
   (((edge(layer) << 11) - difference) & ~low_bytes) | difference
 })
@@ -162,7 +162,7 @@ pub inline fn Draws.fill(edit self, edit block: Block, meanwhile: fn(Row)) {
 // A layer's *wedge* is the part beyond its edge. The curve crosses that from corner to corner, and
 // sags a little below the diagonal. Each entry has the edge in its top 53 bits, and in the rest a
 // bound on the sag, in units of 2^-17 of the layer's width.
-const wedges: [u64; layers] = arrays.filled_by(layer => (edge(layer) << 11) | sag(layer))
+const wedges: [u64; layers] = tabulate(layer => (edge(layer) << 11) | sag(layer))
 const sag_bits: u64 = (1 << 11) - 1
 
 // Over a distance d, exp(-x) sags by at most d / 8 of its fall. The 2 more are for rounding.
@@ -188,9 +188,7 @@ pub inline fn Draws.settle(edit self, edit block: Block, wanted: u8) {
     var bit = zeros, at = zeros, bits = zeros, height = zeros
     for k in 0..streams { bit[k] = left[k] & (0 -% left[k]) }
     for k in 0..streams { left[k] ^= bit[k] }
-    for k in 0..streams {
-      at[k] = (u64(63 - (bit[k] | 1).leading_zeros()) * streams + u64(k)) % (rows * streams)
-    }
+    for k in 0..streams { at[k] = u64(cell(63 - (bit[k] | 1).leading_zeros(), k)) }
 
     for k in 0..streams { bits[k] = @bits[Int(at[k])] }
     for k in 0..streams { height[k] = @bits[Int(at[k]) + streams] }
@@ -206,12 +204,13 @@ pub inline fn Draws.settle(edit self, edit block: Block, wanted: u8) {
       diagonal = ((height[k] >> 32) * (~wedge[k] >> 32)) >> 32
       depth = Int(~bits[k] >> 32) + slack - Int(diagonal)
       above[k] |= if depth < 0 { in_wedge } else { 0 }
-      close[k] |= if u64.wrap(depth) <= (wedge[k] & sag_bits) << 15 { in_wedge } else { 0 }
+      close[k] |= if depth <= Int((wedge[k] & sag_bits) << 15) { in_wedge } else { 0 }
     }
   }
 
   for k in 0..streams { block.present[k] = ~(heights[k] | above[k] | tails[k]) }
   for k in 0..streams { @position.used[k] = tested[k] >> (rows - 1) }
+  for k in 0..streams { close[k] &= ~above[k] }
   @close = close
   @tails = tails
 

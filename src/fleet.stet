@@ -4,11 +4,9 @@
 // the bus before it at this one. So the calls can be made in any order that keeps those two, with
 // the same times as in `simulation.Day`.
 //
-// That adds a delay to the time once for each car or rider. If the delay is whole quarters of a
+// `Day` adds a delay to the time once for each car or rider. If the delay is whole quarters of a
 // second, such sums are only rounded where they pass a power of two. So if together they're less
-// than the time itself, one addition gives the very same result, and here that's what is done.
-import arrays
-import hint
+// than the time itself, one addition gives the very same result.
 import cpu/simd
 import cpu/simd512
 import ./arrivals { day_end }
@@ -17,6 +15,7 @@ import ./lane { Wait }
 import ./riders { Riders, window }
 import ./simulation { Conditions, alighting_seconds, cars_per_bus }
 import ./study { Plan }
+import ./tables { tabulate }
 import ./traffic { Traffic, later }
 
 // A fleet takes memory for every bus at every stop, so it gives up on a day that needs more than
@@ -84,7 +83,7 @@ pub fn Fleet.new(take plan: Plan, conditions: Conditions) -> Fleet {
     plan,
     crossing_seconds: conditions.crossing_seconds,
     stops,
-    boarding_delays: arrays.filled_by(riders => F64(riders) * seconds),
+    boarding_delays: tabulate(riders => F64(riders) * seconds),
     quick_boarding_after: if is_quarters { window * seconds } else { F64.infinity() },
   }
 
@@ -177,9 +176,7 @@ inline fn behind_cars(start: F64, cars: Int, crossing: F64, earliest: F64) -> F6
   delay = F64(cars) * crossing
   if delay < start { return later(earliest, start + delay) }
 
-  hint.cold_path()
-
-  // The second is for rounding.
+  // A second is far more than any rounding.
   if start + delay + 1.0 < earliest { return earliest }
   var time = start
   for _ in 0..cars { time += crossing }
@@ -199,7 +196,7 @@ inline fn Fleet.serve_stop(edit self, number: Size, arrival: F64, k: Stream, rid
   edit open = @open[k]
   place = Int(bus.row) + riders.stop
   var alighting = Int(@bound_for[place])
-  if alighting == u8.max_value() { alighting += overflow_at(@overflow, place) }
+  if alighting == u8.max_value() { alighting += @overflow.get(place) else 0 }
 
   load = Int(bus.load) - alighting
   room = @plan.capacity - load
@@ -245,23 +242,7 @@ inline fn Fleet.count_noted(edit self) {
 }
 
 inline fn count_rider(edit bound_for: [u8], edit overflow: Map<Int, Int>, place: Int) {
-  if bound_for[place] < u8.max_value() {
-    bound_for[place] += 1
-  } else {
-    add_overflow(edit overflow, place)
-  }
-}
-
-fn add_overflow(edit overflow: Map<Int, Int>, place: Int) {
-  hint.no_inline()
-  hint.cold_path()
-  overflow.increment(place)
-}
-
-fn overflow_at(overflow: Map<Int, Int>, place: Int) -> Size {
-  hint.no_inline()
-  hint.cold_path()
-  overflow.get(place) else 0
+  if bound_for[place] < u8.max_value() { bound_for[place] += 1 } else { overflow.increment(place) }
 }
 
 // Call this once every bus has been through the stop. It sends more until nobody is left there.

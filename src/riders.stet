@@ -34,13 +34,13 @@ pub simd fn draw(
 ) {
   simd512.enable()
 
-  var unfinished: u8 = 0, choices = [u32(0); streams], choosers = Generators()
+  var unfinished: u8 = 0, choices = [u16(0); streams], choosers = Generators()
   for k in 0..min(streams, conditions.seeds.size - first) {
     seeds = conditions.seeds[first + k]
     group[k].begin(first + k, conditions.most_riders_per_stop)
     gaps.start(k, arrivals.first_period_rng(seeds.riders))
     choosers.start(k, random.new(seeds.destinations))
-    choices[k] = u32(conditions.seeds.size - (first + k))
+    choices[k] = u16(conditions.seeds.size - (first + k))
     unfinished |= u8(1) << k
   }
 
@@ -70,7 +70,7 @@ pub simd fn draw(
 // this returns a mask of the streams where it might have, which is about once in 2^32 draws.
 inline fn choose(
   edit choosers: Generators,
-  choices: [u32; streams],
+  choices: [u16; streams],
   edit chosen: [u16; rows * streams],
 ) -> u8 {
   var unsure: u8 = 0
@@ -82,7 +82,7 @@ inline fn choose(
       scaled[k] = (bits[k] >> 32) * count + (((bits[k] & 0xffff_ffff) * count) >> 32)
     }
 
-    for k in 0..streams { chosen[cell(row, k)] = u16.wrap(scaled[k] >> 32) }
+    for k in 0..streams { chosen[cell(row, k)] = u16(scaled[k] >> 32) }
     unsure |= mask_of(k => scaled[k] & 0xffff_ffff == 0)
   }
 

@@ -1,4 +1,3 @@
-import arrays
 import ./arrivals { Arrivals }
 import ./simulation { Seeds }
 
@@ -13,7 +12,7 @@ fn conditions_with(per_hour: F64, seeds: [u64]) -> Conditions {
 }
 
 fn expect_plain_riders(conditions: Conditions) {
-  var group: [Riders; streams] = arrays.filled_by(_ => Riders()), gaps = Draws(), block = Block {}
+  var group = [Riders(); streams], gaps = Draws(), block = Block {}
   for stop, seeds in conditions.seeds {
     if stop % streams == 0 { draw(conditions, stop, edit group, edit gaps, edit block) }
 

@@ -2,7 +2,6 @@
 //
 // Drawing the cars is most of a day's work. So this goes down the route once, with up to eight
 // junctions open at a time, and every plan's buses share the cars and riders that are drawn.
-import arrays
 import ./arrivals { expected_count }
 import ./draws { Block, Draws, rows, streams }
 import ./fleet { Fleet }
@@ -47,7 +46,7 @@ pub type Sweep {
 pub fn Sweep.new(take conditions: Conditions, plans: [Plan]) -> Sweep {
   fleets = plans.map(plan => Fleet(plan, conditions))
   traffic = Box.of(Traffic(conditions.cars, peak_cars_factor, conditions.crossing_seconds))
-  nobody: [Riders; streams] = arrays.filled_by(_ => Riders())
+  nobody = [Riders(); streams]
   Sweep { conditions, traffic, open_riders: nobody, drawn_riders: nobody, fleets }
 }
 

@@ -4,10 +4,10 @@
 // block is kept, so that it stays in the fastest cache. A junction's *horizon* is the time at which
 // its block ends. It's kept behind the last horizon of the junction before, so any bus that gets
 // there during the block is already on its way.
-import arrays
 import cpu/simd512
 import ./arrivals { periods }
 import ./draws { Block, Draws, Stream, cell, mask_of, row_bits, rows, streams }
+import ./tables { tabulate }
 
 // How many cars have reached a junction by some time, and when the last of them would be across.
 pub data Queue { cars: Size, clear: F64 }
@@ -42,7 +42,7 @@ pub type Traffic {
 
 pub fn Traffic.new(per_hour: F64, peak_factor: F64, crossing_seconds: F64) -> Traffic {
   Traffic {
-    mean_gaps: arrays.filled_by(period => periods[period].mean_gap(per_hour, peak_factor)),
+    mean_gaps: tabulate(period => periods[period].mean_gap(per_hour, peak_factor)),
     crossing_seconds,
   }
 }
