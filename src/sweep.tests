@@ -51,7 +51,10 @@ test "so do a city's plans, on each kind of day" {
     Plan { ..plan, headway_minutes: 18.0, capacity: 110, bus_lane: true },
   ]
 
-  number = each(0..4)
+  // The kinds differ in their cars, which a day then varies by up to a tenth.
+  (least, most) = each((0.0, 500.0), (675.0, 775.0), (830.0, 910.0), (950.0, 1200.0))
+  var number = 0
+  while not (least < Conditions(city, 1, number).cars < most) { number += 1 }
   expect swept(city, plans, number) == plain(city, plans, number)
 }
 

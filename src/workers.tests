@@ -18,8 +18,8 @@ const village = Study {
 const town = Study { ..village, route: Route { stops: 5, riders_per_hour: 8, cars_per_hour: 120 } }
 
 // The plain version has no threads, lanes or slices.
-fn judged_in_order(study: Study) -> Judge {
-  var judge = Judge(rules, study.plans.size)
+fn judged_in_order(study: Study, under: Rules = rules) -> Judge {
+  var judge = Judge(under, study.plans.size)
   while not judge.is_over() {
     var waits = List<Wait?>()
     for number, plan in study.plans {
@@ -45,6 +45,13 @@ test "so do workers that sweep" {
   race = Race(rules, 3, each(1, 3))
   finished = simulate(only: [], () => run(race, town, seed, 2, slice_steps: 3000))
   expect finished.judge == judged_in_order(town)
+}
+
+test "so do they in a race that's short enough to try many orders" {
+  brief = Rules { ..rules, budget: 2 }
+  study = Study { ..town, plans: town.plans[..2].list() }
+  finished = simulate(only: [], () => run(Race(brief, 2, 2), study, seed, 3, slice_steps: 3000))
+  expect finished.judge == judged_in_order(study, brief)
 }
 
 test "one worker wastes nothing" {
