@@ -18,6 +18,7 @@
 5. Workers never run further ahead than I allow, or past my budget, and a retired plan's surplus
    work is canceled.
 6. A run always ends: the workers are never all left waiting for each other.
+7. A plan's wait on a day is the plain model's, whichever plans it's run with and on any processor.
 
 ## Other rules
 - The budget's last day is a checkpoint too. A larger budget has more checkpoints, so its margins

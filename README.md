@@ -55,6 +55,16 @@ input. It has a `route`, with a junction after each stop, and a list of `plans`.
 | | `boarding_seconds` | For each rider, 3 by default and up to 3,600 |
 | | `bus_lane` | Whether buses pass the queues at junctions, false by default |
 
+## Speed
+[studies/city.json](studies/city.json) has 16 plans on 40 stops. It takes about 1.4 s and 4.5 MB on
+4 cores with AVX-512, and about twice as long with only AVX2.
+
+The model is src/simulation.stet, which runs one plan's day a bus at a time. Most days are *swept*
+instead (src/sweep.stet): a worker takes the same day of up to 16 plans, draws its cars and riders
+once, in vectors, and moves all the buses down the route together. The waits are the same to the
+millisecond. A day is left to the plain model if it's nearly empty, if it has too many riders or
+buses to keep in memory, or if the sweep's rounding might change its wait.
+
 ## What's proved
 These hold for any order in which days are handed out and reported, in a run that doesn't panic.
 - Two runs with the same rules, in which each plan's days give the same results, end with the same
@@ -72,6 +82,8 @@ These hold for any order in which days are handed out and reported, in a run tha
 - That the margins are right, that every clear loser is retired, and that a winner stops at its
   precision.
 - The bus simulation, including that a day's result depends only on the route, plan, seed and day.
+- That a sweep gives the plain model's waits. The two are compared on generated routes and plans,
+  and the city's tables are pinned to what the plain model printed.
 - The threads: that waiting workers are woken, that a run ends, and that surplus days are dropped
   partway. They're compared with a plain loop under simulated schedules, and with one thread on real
   ones.
