@@ -1,5 +1,7 @@
 // Decides when each plan stops. A Judge is given whole days, one after another, and knows nothing
 // of workers, so its verdicts can't depend on them.
+part verdicts
+
 import ./lane { Wait }
 import ./statistics { Estimate, Spread }
 
@@ -29,6 +31,7 @@ pub type Standing {
   pub readonly total_wait: i128 = 0,
   spread: Spread = Spread(),
 }
+  claim @total_wait >= 0
 
 pub fn Standing.is_racing(self) -> Bool { @status is :racing }
 
@@ -43,13 +46,44 @@ pub type Judge {
 }
   // Plans that are racing have counted the same days, and plans only stop at checkpoints.
   claim every standing in @standings {
-    if standing.is_racing() { standing.days == @days } else { @rules.is_checkpoint(standing.days) }
+    if standing.is_racing() {
+      standing.days == @days
+    } else {
+      standing.days <= @days and @rules.is_checkpoint(standing.days)
+    }
   }
 
-  // A plan is only called best once all the others are retired.
+  // Each spread has a value for every day that its plan, or its pair of racing plans, has counted.
+  claim @gaps.size == @standings.size
   claim every plan, standing in @standings {
-    if standing.status is :best(_) {
-      every rival, other in @standings { rival == plan or other.status is :retired(_, _) }
+    standing.spread.count == standing.days and @gaps[plan].size == plan
+  }
+
+  claim every plan, standing in @standings {
+    every rival in 0..plan {
+      if standing.is_racing() and @standings[rival].is_racing() {
+        @gaps[plan][rival].count == @days
+      }
+    }
+  }
+
+  // A plan is only called best once all the others are retired. Its verdict says whether it reached
+  // the precision, and it only stops short of that if the budget is spent.
+  claim every plan, standing in @standings {
+    if standing.status is :best(is_precise) {
+      (every rival, other in @standings { rival == plan or other.status is :retired(_, _) })
+        and is_precise == (margin_seconds(@normal_cutoff, standing.spread) <= @rules.precision)
+        and (is_precise or standing.days == @rules.budget)
+    }
+  }
+
+  // There's always a plan left that isn't retired.
+  claim any standing in @standings { standing.status is not :retired(_, _) }
+
+  // It takes two plans to be too close to call.
+  claim every plan, standing in @standings {
+    if standing.status is :too_close {
+      any rival, other in @standings { rival != plan and other.status is :too_close }
     }
   }
 
@@ -63,6 +97,16 @@ pub fn Judge.new(rules: Rules, plans: Size) -> Judge {
 
   claim result.days == 0 and result.standings.size == plans
   claim every standing in result.standings { standing.is_racing() and standing.total_wait == 0 }
+  claim every standing in result.standings { standing.spread.is_empty() }
+  claim every row in result.gaps {
+    every spread in row { spread.is_empty() }
+  }
+
+  claim identical(result.rules, rules)
+  claim identical(
+    result.normal_cutoff,
+    statistics.joint_cutoff(rules.confidence, plans, rules.budget.ceil_div(rules.interval)),
+  )
 
   checkpoints = rules.budget.ceil_div(rules.interval)
   Judge {
@@ -79,6 +123,11 @@ pub fn Judge.is_over(self) -> Bool { @standings.all(standing => not standing.is_
 
 // The plan's average wait over the days that it counted, in seconds.
 pub fn Judge.average_wait(self, plan: Size) -> Estimate {
+  require plan < @standings.size, @standings[plan].days >= 2
+
+  claim identical(result.mean, mean_seconds(@standings[plan].total_wait, @standings[plan].days))
+  claim identical(result.margin, margin_seconds(@normal_cutoff, @standings[plan].spread))
+
   standing = @standings[plan]
   @estimate(standing.total_wait, standing.spread, standing.days)
 }
@@ -111,6 +160,11 @@ pub fn Judge.count_day(edit self, waits: [Wait?]) {
     }
   }
 
+  // A plan's spread takes in its wait, and a pair's takes in the difference between their waits.
+  claim identical(@normal_cutoff, old @normal_cutoff)
+  claim has_added_waits(old @standings, @standings, waits)
+  claim has_added_gaps(old @gaps, @gaps, waits)
+
   // A plan is only retired for one that did better on the same days, so the leader never is.
   claim every plan, standing in @standings {
     if waits[plan] is not none and standing.status is :retired(rival, gap) {
@@ -121,15 +175,56 @@ pub fn Judge.count_day(edit self, waits: [Wait?]) {
     }
   }
 
+  // At a checkpoint, each plan that's clearly beaten is retired.
+  claim every plan, standing in @standings {
+    if waits[plan] is not none and @rules.is_checkpoint(@days) {
+      @is_fair(plan, standing.status, waits.size)
+    }
+  }
+
+  // A plan that's left alone there stops if it's precise enough.
+  claim every plan, standing in @standings {
+    if waits[plan] is not none
+        and @rules.is_checkpoint(@days)
+        and @is_last_left(plan)
+        and @is_precise(plan) {
+      standing.status is :best(true)
+    }
+  }
+
   @add_waits(waits)
   if @rules.is_checkpoint(@days) {
+    spec counted = self
     @retire_losers()
+    spec judged = self
     @stop_survivors()
+    prove every plan in 0..waits.size {
+      if @is_last_left(plan) { judged.is_alone(plan) }
+    }
+
+    prove every plan in 0..waits.size { @is_precise(plan) == judged.is_precise(plan) }
+    prove every plan, standing in @standings {
+      if waits[plan] is not none { @is_fair(plan, standing.status, waits.size) }
+    } by {
+      statuses_move_no_gap(self, counted, plan, standing.status)
+    }
   }
 }
 
 fn Judge.add_waits(edit self, waits: [Wait?]) {
   proved require @can_count(waits)
+
+  claim identical(@rules, old @rules) and identical(@normal_cutoff, old @normal_cutoff)
+  claim @days == old @days + 1
+  claim has_added_waits(old @standings, @standings, waits)
+  claim has_added_gaps(old @gaps, @gaps, waits)
+  claim every plan, before in old @standings {
+    if waits[plan] is some(wait) {
+      @is_racing(plan) and @standings[plan].total_wait == before.total_wait + wait
+    } else {
+      identical(@standings[plan], before)
+    }
+  }
 
   for plan, entry in waits {
     wait = entry else continue
@@ -144,9 +239,21 @@ fn Judge.add_waits(edit self, waits: [Wait?]) {
 }
 
 fn add_gaps(edit gaps: [List<Spread>], waits: [Wait?]) {
+  proved require gaps.size == waits.size and every plan, row in gaps { row.size == plan }
+
+  claim has_added_gaps(old gaps, gaps, waits)
+
   for plan, entry in waits {
+    invariant every done in 0..plan {
+      has_added_row((old gaps)[done], gaps[done], waits, done, done)
+    }
+
+    invariant every later in plan..waits.size { identical(gaps[later], (old gaps)[later]) }
+
     wait = entry else continue
     for rival in 0..plan {
+      invariant has_added_row((old gaps)[plan], gaps[plan], waits, plan, rival)
+
       if waits[rival] is some(rival_wait) { gaps[plan][rival].add(F64(wait - rival_wait)) }
     }
   }
@@ -155,23 +262,32 @@ fn add_gaps(edit gaps: [List<Spread>], waits: [Wait?]) {
 // All the plans are judged before any is retired, so the order that they're listed in can't matter.
 fn Judge.retire_losers(edit self) {
   require @rules.is_checkpoint(@days)
+  proved require @has_none_stopped_today()
 
+  claim @has_figures_of(old self)
+  claim every plan, before in old @standings {
+    status = @standings[plan].status
+    if before.is_racing() {
+      status is :racing | :retired(_, _) and (old self).is_fair(plan, status, @standings.size)
+    } else {
+      identical(status, before.status)
+    }
+  }
+
+  spec leader = leader_of(@standings)
   statuses = List.filled_by(@standings.size, plan => @status_against_rivals(plan))
   set_statuses(edit @standings, statuses)
-}
 
-spec fn Judge.is_fair(self, plan: Int, status: Status) -> Bool {
-  :retired(rival, gap) = status else return status is :racing
-  rival < @standings.size
-    and @standings[rival].is_racing()
-    and @standings[rival].total_wait < @standings[plan].total_wait
-    and gap.mean > gap.margin
+  // Nobody has shorter waits than the leader, so it's left.
+  prove if leader is some(plan) { @standings[plan].is_racing() }
 }
 
 // Of the rivals that clearly beat a plan, it's retired by the one with the shortest waits.
 fn Judge.status_against_rivals(self, plan: Size) -> Status {
+  proved require @rules.is_checkpoint(@days) and @has_none_stopped_today()
+
   claim if @is_racing(plan) {
-    @is_fair(plan, result)
+    result is :racing | :retired(_, _) and @is_fair(plan, result, @standings.size)
   } else {
     identical(result, @standings[plan].status)
   }
@@ -180,7 +296,12 @@ fn Judge.status_against_rivals(self, plan: Size) -> Status {
   if not @is_racing(plan) { return status }
 
   for rival, standing in @standings {
-    invariant widest >= 0 and @is_fair(plan, status)
+    invariant @is_fair(plan, status, rival)
+    invariant if status is :retired(winner, _) {
+      widest == @standings[plan].total_wait - @standings[winner].total_wait
+    } else {
+      status is :racing and widest == 0
+    }
 
     excess = @standings[plan].total_wait - standing.total_wait
     if not standing.is_racing() or excess <= widest { continue }
@@ -198,21 +319,17 @@ fn Judge.status_against_rivals(self, plan: Size) -> Status {
 fn Judge.stop_survivors(edit self) {
   require @rules.is_checkpoint(@days)
 
+  claim @has_figures_of(old self)
+  claim every plan, standing in @standings { (old self).is_survivor_status(plan, standing.status) }
+
   statuses = List.filled_by(@standings.size, plan => @status_as_survivor(plan))
   set_statuses(edit @standings, statuses)
 }
 
 fn Judge.status_as_survivor(self, plan: Size) -> Status {
-  claim if @is_racing(plan) {
-    match result {
-      :racing => @days != @rules.budget
-      :retired(_, _) => false
-      :best(_) => @is_alone(plan)
-      :too_close => @days == @rules.budget and not @is_alone(plan)
-    }
-  } else {
-    identical(result, @standings[plan].status)
-  }
+  proved require @rules.is_checkpoint(@days)
+
+  claim @is_survivor_status(plan, result)
 
   if not @is_racing(plan) { return @standings[plan].status }
 

@@ -72,3 +72,37 @@ test "equally good plans are separated in under 5% of runs, despite ten looks" {
 
   expect wrong < 20
 }
+
+// The claims take the statistics as given, so this works a margin out afresh from all the values.
+fn textbook_margin(values_ms: [Int], plans: Size) -> F64 {
+  count = F64(values_ms.size)
+  mean = F64(values_ms.sum()) / count
+  variance = values_ms.sum(value => (F64(value) - mean).powi(2)) / (count - 1.0)
+
+  // There are two tails for each plan and each pair, at days 10, 20 and so on to 90, and at day 95.
+  tails = 2 * (plans + plans * (plans - 1) / 2) * 10
+  cutoff = statistics.student_cutoff(statistics.normal_cutoff(0.05 / F64(tails)), values_ms.size)
+  cutoff * (variance / count).sqrt() / 1000.0
+}
+
+type Handicaps = List<u8> where 1 <= it.size <= 5
+
+test "every margin is the textbook's, on the days that were counted" (
+  handicaps: Handicaps,
+  seed: u32,
+) {
+  var rng = random.new(seed)
+  waits = List.filled_by(95, _ => handicaps.map(handicap => Int(handicap) * 80 + rng.below(9000)))
+  judge = judged(handicaps.size, (plan, day) => waits[day][plan])
+
+  for plan, standing in judge.standings {
+    days = waits[..standing.days]
+    own = textbook_margin(days.map(day => day[plan]), handicaps.size)
+    expect (judge.average_wait(plan).margin - own).abs() < 1e-9
+
+    if standing.status is :retired(rival, gap) {
+      paired = textbook_margin(days.map(day => day[plan] - day[rival]), handicaps.size)
+      expect (gap.margin - paired).abs() < 1e-9
+    }
+  }
+}

@@ -4,11 +4,27 @@ pub data Estimate { mean: F64, margin: F64 }
 
 // The spread of a series, by Welford's method, which stays accurate when the values are large and
 // close together. Its rounding depends on their order, so they must be added in day order.
-pub type Spread { count: Size = 0, mean: F64 = 0.0, squared_deviations: F64 = 0.0 }
+pub type Spread { pub readonly count: Size = 0, mean: F64 = 0.0, squared_deviations: F64 = 0.0 }
 
 pub fn Spread.new() -> Spread { Spread {} }
 
+pub spec fn Spread.is_empty(self) -> Bool {
+  @count == 0 and @mean == 0.0 and @squared_deviations == 0.0
+}
+
+// Whether this is the spread of the series `before` with one more value.
+pub spec fn Spread.has_added(self, before: Spread, value: F64) -> Bool {
+  @count == before.count + 1
+    and identical(@mean, before.mean + (value - before.mean) / F64(@count))
+    and identical(
+      @squared_deviations,
+      before.squared_deviations + (value - before.mean) * (value - @mean),
+    )
+}
+
 pub fn Spread.add(edit self, value: F64) {
+  claim @has_added(old self, value)
+
   @count += 1
   deviation = value - @mean
   @mean += deviation / F64(@count)

@@ -1,0 +1,149 @@
+// The terms in which the judge's claims say what a verdict means. None of this runs.
+part of judge
+
+spec fn mean_seconds(total_ms: i128, days: Size) -> F64 { F64(total_ms) / F64(days) / 1000.0 }
+
+spec fn margin_seconds(normal_cutoff: F64, spread: Spread) -> F64 {
+  if spread.count < 2 { return F64.infinity() }
+  statistics.student_cutoff(normal_cutoff, spread.count) * spread.standard_error() / 1000.0
+}
+
+// How much longer the plan's waits are than the rival's. Both have to have counted the same days.
+spec fn Judge.gap(self, plan: Int, rival: Int) -> Estimate {
+  require 0 <= plan < @standings.size, 0 <= rival < @standings.size, plan != rival
+
+  Estimate {
+    mean: mean_seconds(@standings[plan].total_wait - @standings[rival].total_wait, @days),
+    margin: margin_seconds(
+      @normal_cutoff,
+      if rival < plan { @gaps[plan][rival] } else { @gaps[rival][plan] },
+    ),
+  }
+}
+
+// The rival has counted every day so far, and its waits are shorter by more than the gap's margin.
+spec fn Judge.clearly_beats(self, rival: Int, plan: Int) -> Bool {
+  0 <= plan < @standings.size
+    and 0 <= rival < @standings.size
+    and @standings[rival].days == @days
+    and @standings[rival].total_wait < @standings[plan].total_wait
+    and @gap(plan, rival).mean > @gap(plan, rival).margin
+}
+
+// The plan is retired exactly if one of the first `rivals` plans clearly beats it. Its status then
+// names the one of those with the shortest waits, or the first if they tie, and has their gap.
+spec fn Judge.is_fair(self, plan: Int, status: Status, rivals: Int) -> Bool {
+  :retired(winner, gap) = status
+    else return every rival in 0..rivals { not @clearly_beats(rival, plan) }
+
+  winner < rivals
+    and @clearly_beats(winner, plan)
+    and identical(gap, @gap(plan, winner))
+    and every rival in 0..rivals {
+      if @clearly_beats(rival, plan) {
+        (@standings[winner].total_wait, winner) <= (@standings[rival].total_wait, rival)
+      }
+    }
+}
+
+// A plan with the shortest waits of those that are racing.
+spec fn leader_of(standings: [Standing]) -> Int? {
+  claim if result is some(plan) {
+    0 <= plan < standings.size and standings[plan].is_racing() and every other in standings {
+      if other.is_racing() { standings[plan].total_wait <= other.total_wait }
+    }
+  } else {
+    every other in standings { not other.is_racing() }
+  }
+
+  last = standings.last() else return none
+  earlier = leader_of(standings[..standings.size - 1])
+  if not last.is_racing() { return earlier }
+  if earlier is some(plan) and standings[plan].total_wait <= last.total_wait { return earlier }
+  standings.size - 1
+}
+
+spec fn Judge.is_last_left(self, plan: Int) -> Bool {
+  every rival, standing in @standings { rival == plan or standing.status is :retired(_, _) }
+}
+
+spec fn Judge.is_precise(self, plan: Int) -> Bool {
+  0 <= plan < @standings.size
+    and margin_seconds(@normal_cutoff, @standings[plan].spread) <= @rules.precision
+}
+
+// What a plan's status has to be at a checkpoint, once the losers are retired.
+spec fn Judge.is_survivor_status(self, plan: Size, status: Status) -> Bool {
+  require plan < @standings.size
+
+  if @is_racing(plan) {
+    match status {
+      :racing => @days != @rules.budget and not (@is_alone(plan) and @is_precise(plan))
+      :retired(_, _) => false
+      :best(is_precise) => @is_alone(plan)
+        and is_precise == @is_precise(plan)
+        and (is_precise or @days == @rules.budget)
+      :too_close => @days == @rules.budget and not @is_alone(plan)
+    }
+  } else {
+    identical(status, @standings[plan].status)
+  }
+}
+
+spec fn Judge.has_none_stopped_today(self) -> Bool {
+  every standing in @standings { standing.is_racing() or standing.days < @days }
+}
+
+spec fn has_added_waits(before: [Standing], after: [Standing], waits: [Wait?]) -> Bool {
+  before.size == waits.size and after.size == waits.size and every plan, entry in waits {
+    if entry is some(wait) { after[plan].spread.has_added(before[plan].spread, F64(wait)) }
+  }
+}
+
+spec fn has_added_gaps(before: [List<Spread>], after: [List<Spread>], waits: [Wait?]) -> Bool {
+  before.size == waits.size
+    and after.size == waits.size
+    and every plan in 0..waits.size { has_added_row(before[plan], after[plan], waits, plan, plan) }
+}
+
+// The plan's gaps to the first `rivals` plans have taken in the day, and its others haven't
+// changed.
+spec fn has_added_row(
+  before: [Spread],
+  after: [Spread],
+  waits: [Wait?],
+  plan: Int,
+  rivals: Int,
+) -> Bool {
+  before.size == plan and after.size == plan and plan < waits.size and every rival in 0..plan {
+    if rival < rivals and waits[plan] is some(wait) and waits[rival] is some(rival_wait) {
+      after[rival].has_added(before[rival], F64(wait - rival_wait))
+    } else {
+      identical(after[rival], before[rival])
+    }
+  }
+}
+
+// Nothing differs but the plans' statuses.
+spec fn Judge.has_figures_of(self, other: Judge) -> Bool {
+  identical(@rules, other.rules)
+    and @days == other.days
+    and identical(@gaps, other.gaps)
+    and identical(@normal_cutoff, other.normal_cutoff)
+    and @standings.size == other.standings.size
+    and every plan, standing in @standings {
+      standing.days == other.standings[plan].days
+        and standing.total_wait == other.standings[plan].total_wait
+        and identical(standing.spread, other.standings[plan].spread)
+    }
+}
+
+proof fn statuses_move_no_gap(a: Judge, b: Judge, plan: Int, status: Status) {
+  require a.has_figures_of(b), b.is_fair(plan, status, b.standings.size)
+
+  claim a.is_fair(plan, status, a.standings.size)
+
+  prove every rival in 0..a.standings.size {
+    a.clearly_beats(rival, plan) == b.clearly_beats(rival, plan)
+  }
+}
