@@ -48,16 +48,29 @@ pub fn Race.is_over(self) -> Bool { @judge.is_over() }
 
 pub fn Race.is_wanted(self, job: Job) -> Bool { @judge.is_racing(job.plan) }
 
+// How many of the plan's days have ever been handed out.
+pub spec fn Race.days_handed_out(self, plan: Int) -> Int {
+  if 0 <= plan < @lanes.size { @lanes[plan].reported.size } else { 0 }
+}
+
+// Whether a worker that asks for a job has to wait.
+pub spec fn Race.is_held_up(self) -> Bool {
+  not @is_over() and every plan in 0..@lanes.size { not @has_room(plan) }
+}
+
 // Returns the earliest day that any plan still needs, since the judge is waiting for that one.
 // Returns none if every such day is too far ahead, or past the budget.
 pub fn Race.hand_out(edit self) -> Job? {
+  claim (result is none) == (@is_over() or (old self).is_held_up())
   claim if result is some(job) {
-    @is_wanted(job)
+    job.plan < @lanes.size
+      and @is_wanted(job)
       and job.day == (old @lanes)[job.plan].reported.size
       and job.day < min(@judge.days + @lead, @judge.rules.budget)
   }
 
   // Handing out a day counts nothing, and changes no result.
+  claim identical(@judge, old @judge) and @lead == old @lead
   claim identical(@history, old @history)
   claim every plan, lane in old @lanes {
     @lanes[plan].reported
@@ -83,6 +96,7 @@ pub fn Race.hand_out_if_next(edit self, job: Job) -> Bool {
       and job.day == (old @lanes)[job.plan].reported.size
       and job.day < min(@judge.days + @lead, @judge.rules.budget))
 
+  claim identical(@judge, old @judge) and @lead == old @lead
   claim identical(@history, old @history)
   claim every plan, lane in old @lanes {
     @lanes[plan].reported
@@ -137,12 +151,22 @@ pub fn Race.report(edit self, job: Job, wait: Wait) {
   claim identical(@history.judges[0], (old @history).judges[0])
   claim adds_report(old @lanes, @lanes, job, wait)
 
+  // A job that isn't wanted never will be, so it's safe to drop.
+  claim keeps_stopped(old @judge, @judge)
+
+  // Only counting a day can make room for more jobs, or end the race.
+  claim @judge.days > old @judge.days or @is_held_up() == (old self).is_held_up()
+
   @lanes[job.plan].report(job.day, wait)
   while has_next_day(@judge, @lanes) {
     invariant is_in_step(@judge, @lanes) and is_within(@lanes, @lead, @judge.rules.budget)
     invariant is_history(@history, @judge) and is_as_reported(@history, @lanes)
     invariant identical(@history.judges[0], (old @history).judges[0])
     invariant adds_report(old @lanes, @lanes, job, wait)
+    invariant keeps_stopped(old @judge, @judge)
+    invariant @judge.days > old @judge.days
+      or (identical(@judge, old @judge)
+        and every plan, lane in @lanes { lane.ahead.size == (old @lanes)[plan].ahead.size })
 
     waits = admit_day(@judge, edit @lanes)
     @judge.count_day(waits)
@@ -156,6 +180,12 @@ spec fn adds_report(before: [Lane], after: [Lane], job: Job, wait: Wait) -> Bool
     lane.reported.size == before[plan].reported.size and every day, entry in lane.reported {
       entry == if plan == job.plan and day == job.day { wait } else { before[plan].reported[day] }
     }
+  }
+}
+
+spec fn keeps_stopped(before: Judge, after: Judge) -> Bool {
+  after.standings.size == before.standings.size and every plan, standing in before.standings {
+    standing.is_racing() or identical(after.standings[plan], standing)
   }
 }
 

@@ -24,23 +24,61 @@ locked port Dispatch = Dispatcher { next_order, is_wanted, report, outcome }
 
 type Dispatcher { race: Race, threads: Threads }
 
-// A batch of jobs is the same day of several plans.
-type Order = run(List<Job>) | stop
+// The same day of several plans.
+type Batch { day: Size, plans: List<Size> }
+  claim 1 <= @plans.size <= most_plans_in_batch
+  claim every at, plan in @plans {
+    every earlier in 0..at { @plans[earlier] < plan }
+  }
+
+fn Batch.job(self, at: Size) -> Job { Job { plan: @plans[at], day: @day } }
+
+type Order = run(Batch) | stop
 
 // Returns none if the worker has to wait for someone else's result.
 fn Dispatcher.next_order(edit self) -> Order? {
+  claim (result is some(:stop)) == (old @race).is_over()
+  claim (result is none) == (old @race).is_held_up()
+
+  // The order has every job that this hands out, so none is lost, and it has no others.
+  claim if result is some(:run(batch)) {
+    is_handed_out(old @race, @race, batch.day, batch.plans)
+  } else {
+    is_handed_out(old @race, @race, 0, [])
+  }
+
   if @race.is_over() { return :stop }
 
   first = try @race.hand_out()
   size = @batch_size()
-  var batch: List<Job> = [first]
+  var plans: List<Size> = [first.plan]
   for plan in first.plan + 1..@race.judge.standings.size {
-    if batch.size == size { break }
-    job = Job { plan, day: first.day }
-    if @race.hand_out_if_next(job) { batch.push(job) }
+    invariant is_handed_out(old @race, @race, first.day, plans)
+    invariant 1 <= plans.size <= most_plans_in_batch
+    invariant every at, taken in plans {
+      taken < plan and every earlier in 0..at { plans[earlier] < taken }
+    }
+
+    if plans.size >= size { break }
+    if @race.hand_out_if_next(Job { plan, day: first.day }) { plans.push(plan) }
   }
 
-  :run(batch)
+  :run(Batch { day: first.day, plans })
+}
+
+// This day was the next for each of these plans, which are racing, and nothing else was handed out.
+spec fn is_handed_out(before: Race, after: Race, day: Int, plans: [Size]) -> Bool {
+  identical(after.judge, before.judge)
+    and (every plan in plans {
+      plan < after.judge.standings.size and after.judge.is_racing(plan)
+    })
+    and every plan in 0..after.judge.standings.size {
+      if plans.has(plan) {
+        before.days_handed_out(plan) == day and after.days_handed_out(plan) == day + 1
+      } else {
+        after.days_handed_out(plan) == before.days_handed_out(plan)
+      }
+    }
 }
 
 // If there are fewer days in reach than threads, a day's plans are split among several of them.
@@ -50,14 +88,25 @@ fn Dispatcher.batch_size(self) -> Int {
   min(racing.ceil_div(threads_per_day), most_plans_in_batch)
 }
 
-fn Dispatcher.is_wanted(self, job: Job) -> Bool { @race.is_wanted(job) }
+fn Dispatcher.is_wanted(self, job: Job) -> Bool {
+  claim result == @race.judge.is_racing(job.plan)
 
-// Only counting a day can make room for more jobs, or end the race.
+  @race.is_wanted(job)
+}
+
 fn Dispatcher.report(edit self, job: Job, wait: Wait) {
+  claim Race.report(_, job, wait) called
+
+  // Workers that were told to wait are woken once there's anything else to tell them.
+  claim if (old @race).is_held_up() and not @race.is_held_up() { wake_workers called }
+
   days = @race.judge.days
   @race.report(job, wait)
-  if @race.judge.days > days { day_counted.wake_all() }
+  if @race.judge.days > days { wake_workers() }
 }
+
+// A claim can't name a function of `tasks`, so it names this one.
+fn wake_workers() { day_counted.wake_all() }
 
 fn Dispatcher.outcome(self) -> Race { @race }
 
@@ -70,47 +119,77 @@ pub fn run(
   slice_steps: Size = steps_between_checks,
 ) -> Race {
   with Dispatch = Dispatcher { race, threads } {
-    cores.each(threads, _ => {
-      while day_counted.wait_for_item(() => Dispatch.next_order()) is :ok(:run(batch)) {
-        run_batch(batch, study, seed, slice_steps)
-      }
-    })
-
+    cores.each(threads, _ => work(study, seed, slice_steps))
     Dispatch.outcome()
   }
 }
 
+fn work(study: Study, seed: u64, slice_steps: Size) {
+  claim after wait_for_batch() returned some(batch) { run_batch(batch) returned _ }
+
+  while wait_for_batch() is some(batch) { run_batch(batch, study, seed, slice_steps) }
+}
+
+// Returns none once the race is over.
+fn wait_for_batch() -> Batch? {
+  :ok(:run(batch)) = day_counted.wait_for_item(() => Dispatch.next_order()) else return none
+  batch
+}
+
+// The job has been reported, or its plan has stopped. The race would wait forever for any other.
+spec fn is_settled(job: Job) -> Bool {
+  Dispatch.report(job) called or Dispatch.is_wanted(job) returned false
+}
+
 // Drops a plan's day partway through if that plan stops meanwhile.
-fn run_batch(batch: [Job], study: Study, seed: u64, slice_steps: Size) {
-  conditions = Conditions(study.route, seed, batch[0].day)
-  plans = batch.map(job => study.plans[job.plan])
+fn run_batch(batch: Batch, study: Study, seed: u64, slice_steps: Size) {
+  claim every plan in batch.plans { is_settled(Job { plan, day: batch.day }) }
+
+  // It only reports its own jobs, and none of them twice.
+  claim before Dispatch.report(job, _) {
+    job.day == batch.day
+      and batch.plans.has(job.plan)
+      and every Dispatch.report(earlier, _) returned _ { earlier != job }
+  }
+
+  conditions = Conditions(study.route, seed, batch.day)
+  plans = batch.plans.map(plan => study.plans[plan])
   waits: List<Wait?> = if sweep.suits(conditions, plans) {
     run_sweep(batch, Sweep(conditions, plans), slice_steps)
   } else {
-    List.filled(batch.size, none)
+    List.filled(plans.size, none)
   }
 
-  for at, job in batch {
+  for at, plan in plans {
+    invariant every done in 0..at { is_settled(Job { plan: batch.plans[done], day: batch.day }) }
+    invariant every Dispatch.report(reported, _) returned _ {
+      at == plans.size or reported.plan < batch.plans[at]
+    }
+
+    job = batch.job(at)
     if waits[at] is some(wait) {
       Dispatch.report(job, wait)
     } else if Dispatch.is_wanted(job) {
-      run_plainly(job, Day(study.route, study.plans[job.plan], seed, job.day), slice_steps)
+      run_plainly(job, Day(study.route, plan, seed, job.day), slice_steps)
     }
   }
 }
 
 // Returns none for each job that was dropped, or that the sweep gave up on.
-fn run_sweep(batch: [Job], take day: Sweep, slice_steps: Size) -> List<Wait?> {
+fn run_sweep(batch: Batch, take day: Sweep, slice_steps: Size) -> List<Wait?> {
   while not day.advance(slice_steps) {
-    for at, job in batch {
-      if not Dispatch.is_wanted(job) { day.cancel(at) }
+    for at in 0..batch.plans.size {
+      if not Dispatch.is_wanted(batch.job(at)) { day.cancel(at) }
     }
   }
 
-  List.filled_by(batch.size, at => day.average_wait(at))
+  List.filled_by(batch.plans.size, at => day.average_wait(at))
 }
 
 fn run_plainly(job: Job, take day: Day, slice_steps: Size) {
+  claim is_settled(job)
+  claim every Dispatch.report(reported, _) returned _ { reported == job }
+
   loop {
     if day.advance(slice_steps) is some(wait) { return Dispatch.report(job, wait) }
     if not Dispatch.is_wanted(job) { return }

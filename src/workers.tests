@@ -63,8 +63,19 @@ test "a worker takes every plan's day, unless that would leave other workers idl
   (lead, batches) = each((3, [3, 3, 3]), (2, [2, 1, 2]), (1, [1, 1, 1]))
   var dispatcher = Dispatcher { race: Race(rules, 3, lead), threads: 3 }
   for size in batches {
-    expect dispatcher.next_order() is some(:run(batch)) and batch.size == size
+    expect dispatcher.next_order() is some(:run(batch)) and batch.plans.size == size
   }
+}
+
+test "more plans than fit in a batch are all run, as others retire between them" {
+  plans = List.filled_by(19, at => {
+    Plan { name: "{at}", headway_minutes: if at % 3 == 1 { 600.0 } else { 60.0 } }
+  })
+
+  study = Study { ..village, plans }
+  finished = run(Race(rules, plans.size, each(1, 5)), study, seed, each(1, 3))
+  expect finished.judge == judged_in_order(study)
+  expect finished.judge.standings[..3].map(standing => standing.days) == [9, 4, 9]
 }
 
 // Plan 1 is retired, and both plans' day 4 is running.
@@ -88,7 +99,7 @@ test "a day that's running when its plan is retired is dropped after one slice" 
 
 test "so is a batch, which is asked about once more in case it needs a plain run" {
   with Dispatch = just_after_retirement() {
-    run_batch([unwanted], town, seed, 10)
+    run_batch(Batch { day: 4, plans: [1] }, town, seed, 10)
     expect Dispatch.is_wanted.calls.size == 2
     expect Dispatch.report never called
   }
@@ -96,7 +107,7 @@ test "so is a batch, which is asked about once more in case it needs a plain run
 
 test "the rest of a batch goes on without a retired plan" {
   with Dispatch = just_after_retirement() {
-    run_batch([wanted, unwanted], town, seed, 10)
+    run_batch(Batch { day: 4, plans: [0, 1] }, town, seed, 10)
     expect Dispatch.report.calls.map(call => call.args.job) == [wanted]
   }
 }
@@ -108,7 +119,7 @@ test "a day that a sweep gives up on is run plainly" {
 
   var day = Day(route, frequent.plans[0], seed, 4)
   with Dispatch = just_after_retirement() {
-    run_batch([wanted], frequent, seed, 100_000)
+    run_batch(Batch { day: 4, plans: [0] }, frequent, seed, 100_000)
     expect Dispatch.report.calls[0].args.wait == day.advance(1_000_000)
   }
 }
