@@ -60,3 +60,104 @@ test "congested days take more work, and a bus lane helps on them" {
 expect DayKind.all.all(kind => (4.0 * car_crossing_seconds * kind.crossing).floor_mod(1.0) == 0.0)
 
 expect wait_on(Route { ..route, riders_per_hour: 0 }, plan, 0) == 0
+
+// The rest of these waits are worked out by hand. Wherever there are riders or cars, there are
+// three, and they come at the same times, in seconds.
+fn three() -> Arrivals { Arrivals(121_223, 0.1875, 1.0) }
+fn nobody() -> Arrivals { Arrivals(0, 0.0, 1.0) }
+
+test "the three come at these times, which average 1458.0856" {
+  var stream = three()
+  for time in ["845.8438", "1561.7551", "1966.6577"] {
+    expect stream.next.to_fixed(4) == time
+    stream.advance()
+  }
+
+  expect stream.is_over()
+}
+
+// The first bus sets out at 0, and the next at 3600.
+const hourly = Plan { name: "a", headway_minutes: 60.0, boarding_seconds: 10.0 }
+
+fn stop_with(riders: Arrivals, cars: Arrivals = nobody(), destinations: u64 = 0) -> Stop {
+  Stop { riders, cars, destinations: random.new(destinations) }
+}
+
+fn wait_at(stops: [Stop], under: Plan, crossing_seconds: F64 = 0.0) -> Wait {
+  bound_for: List<Size> = List.filled(stops.size + 1, 0)
+  var day = Day { plan: under, crossing_seconds, stops: stops.list(), bound_for }
+  day.finish()
+}
+
+test "a wait lasts until the bus leaves" {
+  expect wait_at([stop_with(three())], hourly) == 3_630_000 - 1_458_086
+}
+
+test "a full bus leaves riders behind" {
+  // Two leave at 3620, and one at 7210. That's 4816.6667 on average.
+  expect wait_at([stop_with(three())], Plan { ..hourly, capacity: 2 }) == 3_358_581
+}
+
+test "a rider who comes while others are boarding gets on too" {
+  // Two are on by 2000, and the third by 2100.
+  slow = Plan { ..hourly, headway_minutes: 30.0, boarding_seconds: 100.0 }
+  expect wait_at([stop_with(three())], slow) == 2_100_000 - 1_458_086
+
+  // Two leave at 1960, just before the third comes, who leaves at 3680. That's 2533.3333.
+  expect wait_at([stop_with(three())], Plan { ..slow, boarding_seconds: 80.0 }) == 1_075_248
+}
+
+test "a bus waits for the one in front to leave the stop" {
+  // They come at 900, 1800 and 2700, and leave at 1900, 2900 and 3900.
+  bunched = Plan { ..hourly, headway_minutes: 15.0, capacity: 1, boarding_seconds: 1000.0 }
+  expect wait_at([stop_with(three())], bunched) == 2_900_000 - 1_458_086
+}
+
+test "a bus that sets out in a rush hour is followed at the peak headway" {
+  // They leave at 3610, 4210 and 4810.
+  rush = Plan { ..hourly, peak_headway_minutes: 10.0, capacity: 1 }
+  expect wait_at([stop_with(three())], rush) == 4_210_000 - 1_458_086
+}
+
+test "riders who get off take a second each, and free their seats" {
+  // Three fill the bus and leave the first stop at 3630. The seed chooses where they're going.
+  (seed, bound_for, average_departure) = each(
+    (9, [1, 1, 1], 3_646_500),  // All three at the second stop leave at 3633 + 30.
+    (2, [1, 2, 1], 4_234_000),  // Two leave at 3632 + 20, and one at 7210.
+    (1, [2, 2, 2], 5_430_000),  // All three leave at 7230.
+  )
+
+  var rng = random.new(seed)
+  expect List.filled_by(3, _ => rng.between(1, 2)) == bound_for
+
+  stops = [stop_with(three(), destinations: u64(seed)), stop_with(three())]
+  expect wait_at(stops, Plan { ..hourly, capacity: 3 }) == average_departure - 1_458_086
+}
+
+// The cars are at the junction before the riders' stop.
+fn wait_beyond_junction(under: Plan, crossing_seconds: F64) -> Wait {
+  wait_at([stop_with(nobody(), cars: three()), stop_with(three())], under, crossing_seconds)
+}
+
+test "a bus queues behind the cars that came first, unless it has a lane" {
+  // The first bus takes two cars' time, so the cars are across at 3000, 4000 and 5000.
+  expect wait_beyond_junction(hourly, 1000.0) == 5_030_000 - 1_458_086
+  expect wait_beyond_junction(Plan { ..hourly, bus_lane: true }, 1000.0) == 3_630_000 - 1_458_086
+}
+
+test "a queue that has cleared holds up no bus" {
+  expect wait_beyond_junction(hourly, 100.0) == 3_630_000 - 1_458_086
+}
+
+test "a bus waits for a car that's crossing" {
+  // The second car is across at 1861.7551, so two riders leave at 1881.7551. The other does at
+  // 3610, which makes 2457.8367 on average.
+  expect wait_beyond_junction(Plan { ..hourly, headway_minutes: 30.0 }, 300.0) == 999_751
+}
+
+test "a car that comes after a bus queues behind it, and holds up the next bus" {
+  // The bus from 1800 crosses at 4000, and two riders leave at 4020. The third car then crosses
+  // from 6000 to 7000, so the last rider leaves at 7010. That's 5016.6667 on average.
+  small = Plan { ..hourly, headway_minutes: 30.0, capacity: 2 }
+  expect wait_beyond_junction(small, 1000.0) == 3_558_581
+}
