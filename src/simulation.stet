@@ -74,6 +74,10 @@ pub type Day {
   // A measure of the work done: one for each rider, each car and each call at a stop.
   steps: Size = 0,
 }
+  // The bus is never over its capacity, and all who are on it get off at a stop that's still ahead.
+  claim @bound_for.size == @stops.size + 1 and @bus.stop <= @stops.size
+  claim @bus.load == @bound_for.sum() and @bus.load <= @plan.capacity
+  claim every passed in 0..@bus.stop { @bound_for[passed] == 0 }
 
 pub fn Day.new(route: Route, plan: read Plan, seed: u64, number: Size) -> Day {
   conditions = Conditions(route, seed, number)
@@ -92,6 +96,10 @@ pub fn Day.new(route: Route, plan: read Plan, seed: u64, number: Size) -> Day {
 // Does about this many more steps of the day, and returns its result if that finished it. Buses
 // keep coming until the last rider has boarded, so no plan gains by stranding people.
 pub fn Day.advance(edit self, steps: Size) -> Wait? {
+  claim if result is not none {
+    every stop in @stops { stop.riders.is_over() }
+  }
+
   start = @steps
   while @steps - start < steps {
     if @bus.stop < @stops.size {
@@ -120,12 +128,25 @@ pub fn next_start(plan: Plan, start: F64) -> F64 {
 }
 
 fn Day.start_next_bus(edit self) {
+  proved require @bus.stop == @stops.size
+
   start = next_start(@plan, @bus.start)
   @bus = Bus { start, time: start }
   @bound_for[@stops.size] = 0
 }
 
 fn Day.serve_stop(edit self) {
+  proved require @bus.stop < @stops.size
+
+  claim @bus.stop == old @bus.stop and @stops.size == (old @stops).size
+
+  // Those who are bound for this stop get off, and each who gets on is counted once.
+  claim @bound_for[@bus.stop] == 0
+  claim @bus.load == old @bus.load - (old @bound_for)[@bus.stop] + (@boarded - old @boarded)
+
+  // Only a full bus leaves anyone behind.
+  claim if @stops[@bus.stop].riders.next <= @bus.time { @bus.load == @plan.capacity }
+
   edit bus = @bus
   edit stop = @stops[bus.stop]
   alighting = replace(edit @bound_for[bus.stop], 0)
@@ -134,6 +155,9 @@ fn Day.serve_stop(edit self) {
 
   var boarding = 0, arrival_times = 0.0
   while bus.load + boarding < @plan.capacity and stop.riders.next <= bus.time {
+    invariant @bound_for.sum() == bus.load + boarding and bus.load + boarding <= @plan.capacity
+    invariant every passed in 0..=bus.stop { @bound_for[passed] == 0 }
+
     boarding += 1
     arrival_times += stop.riders.next
     @bound_for[stop.destinations.between(bus.stop + 1, @bound_for.size - 1)] += 1

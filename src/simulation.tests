@@ -1,3 +1,5 @@
+import sim
+
 const route = Route { stops: 5, riders_per_hour: 200, cars_per_hour: 750 }
 const empty_road = Route { ..route, cars_per_hour: 0 }
 const plan = Plan { name: "a", headway_minutes: 10.0 }
@@ -160,4 +162,90 @@ test "a car that comes after a bus queues behind it, and holds up the next bus" 
   // from 6000 to 7000, so the last rider leaves at 7010. That's 5016.6667 on average.
   small = Plan { ..hourly, headway_minutes: 30.0, capacity: 2 }
   expect wait_beyond_junction(small, 1000.0) == 3_558_581
+}
+
+data Rider { arrival: F64, destination: Int }
+
+fn all_times(take stream: Arrivals) -> Deque<F64> {
+  var times = Deque<F64>()
+  while not stream.is_over() {
+    times.push_back(stream.next)
+    stream.advance()
+  }
+
+  times
+}
+
+// Follows each rider, where a Day only keeps counts and sums. Returns all their waits.
+fn each_riders_wait(conditions: Conditions, under: Plan) -> List<F64> {
+  stops = conditions.seeds.size
+  var waiting = conditions.seeds.map(seeds => {
+    all_times(Arrivals(seeds.riders, conditions.riders_per_stop, 2.2))
+  })
+
+  var cars = conditions.seeds.map(seeds => all_times(Arrivals(seeds.cars, conditions.cars, 1.6)))
+  var choosers = conditions.seeds.map(seeds => random.new(seeds.destinations))
+  var stop_free = List.filled(stops, 0.0), junction_free = List.filled(stops, 0.0)
+  var waits = List<F64>(), start = 0.0
+
+  while waiting.any(queue => queue.size > 0) {
+    var time = start, aboard = List<Rider>()
+    for stop in 0..stops {
+      time = max(time, stop_free[stop]) + F64(aboard.count(rider => rider.destination == stop))
+      aboard.retain(rider => rider.destination != stop)
+
+      staying = aboard.size
+      while aboard.size < under.capacity
+          and waiting[stop].first() is some(arrival)
+          and arrival <= time {
+        aboard.push(Rider { arrival, destination: choosers[stop].between(stop + 1, stops) })
+        waiting[stop].pop_front()
+        time += under.boarding_seconds
+      }
+
+      for rider in aboard[staying..] { waits.push(time - rider.arrival) }
+      stop_free[stop] = time
+      if under.bus_lane { continue }
+
+      while cars[stop].first() is some(car) and car <= time {
+        junction_free[stop] = max(junction_free[stop], car) + conditions.crossing_seconds
+        cars[stop].pop_front()
+      }
+
+      time = max(time, junction_free[stop])
+      junction_free[stop] = time + 2.0 * conditions.crossing_seconds
+    }
+
+    is_rush = 3600.0 <= start < 10_800.0 or 36_000.0 <= start < 43_200.0
+    peak = under.peak_headway_minutes else under.headway_minutes
+    start += 60.0 * if is_rush { peak } else { under.headway_minutes }
+  }
+
+  waits
+}
+
+test "a day's wait is the average of each rider's own, and none of those is negative" (
+  number: u16,
+) {
+  any_route = Route {
+    stops: sim.one_of([2, 3, 6]),
+    riders_per_hour: sim.one_of([3, 20, 90]),
+    cars_per_hour: sim.one_of([0, 100, 1200]),
+  }
+
+  any_plan = Plan {
+    name: "a",
+    headway_minutes: sim.one_of([4.0, 17.3, 90.0]),
+    peak_headway_minutes: sim.one_of([none, some(7.0)]),
+    capacity: sim.one_of([1, 6, 70]),
+    boarding_seconds: sim.one_of([0.0, 2.3, 200.0]),
+    bus_lane: Sim.below(3) == 0,
+  }
+
+  waits = each_riders_wait(Conditions(any_route, 1, number), any_plan)
+  expect waits.all(wait => wait >= 0.0)
+
+  // A day's wait is rounded to a millisecond.
+  milliseconds = 1000.0 * waits.sum() / F64(waits.size)
+  expect (F64(wait_on(any_route, any_plan, number)) - milliseconds).abs() < 0.501
 }
