@@ -11,9 +11,8 @@ import cpu/simd
 import cpu/simd512
 import ./arrivals { day_end }
 import ./draws { Stream, mask_of, streams }
-import ./lane { Wait }
 import ./riders { Riders, window }
-import ./simulation { Conditions, alighting_seconds, cars_per_bus }
+import ./simulation { Conditions, Waits, alighting_seconds, cars_per_bus }
 import ./study { Plan }
 import ./tables { tabulate }
 import ./traffic { Traffic, later }
@@ -69,9 +68,7 @@ pub type Fleet {
   noted: [u32; most_noted + window] = [0; most_noted + window],
   noted_count: Int where 0 <= it <= most_noted + window = 0,
 
-  riders: Size = 0,
-  waited_seconds: F64 = 0.0,
-  rounding: F64 = 0.0,  // A bound on the error in the closed stops' waits, in epsilons.
+  closed_waits: Waits = Waits {},
   pub readonly has_given_up: Bool = false,
 }
 
@@ -130,7 +127,6 @@ fn Fleet.add_bus(edit self) {
 pub simd fn Fleet.open_stop(edit self, k: Stream, riders: Riders) {
   simd512.enable()
 
-  @riders += riders.count()
   @open[k] = OpenStop {}
   @next_bus[k] = 0
   if not @has_junction(riders.stop) {
@@ -273,21 +269,11 @@ pub simd fn Fleet.close_stop(edit self, k: Stream, riders: Riders) {
   @count_noted()
   open = @open[k]
   @closed.push(open.stop)
-  @waited_seconds += open.total_departure - riders.total_arrival
-
-  // Here and in `simulation.Day`, each bus and each rider adds to a sum that's no more than this.
-  @rounding += F64(@buses.size + 2 * riders.count() + 4) * open.total_departure
+  @closed_waits.riders += riders.count()
+  @closed_waits.seconds += open.total_departure - riders.total_arrival
 }
 
-// Returns the day's result once every stop is closed, or none if it may not be `simulation.Day`'s.
-//
-// That adds up the same times in another order, which rounds differently. So this only answers if
-// every total within twice the worst error gives the same millisecond, as nearly all do.
-pub fn Fleet.average_wait(self) -> Wait? {
-  if @has_given_up { return none }
-
-  calls = F64(@buses.size * @stops)
-  error = F64.epsilon() * (@rounding + calls * @waited_seconds.abs())
-  wait = simulation.average_wait(@waited_seconds - error, @riders)
-  if wait == simulation.average_wait(@waited_seconds + error, @riders) { wait } else { none }
+// Returns the day's waits once every stop is closed, or none if this has given up.
+pub fn Fleet.waits(self) -> Waits? {
+  if @has_given_up { none } else { @closed_waits }
 }

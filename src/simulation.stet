@@ -58,7 +58,15 @@ type Stop {
   cars: Arrivals,
   last_departure: F64 = 0.0,
   junction_clear: F64 = 0.0,
+
+  // The sums of when each rider who has boarded here came, and when their bus left.
+  total_arrival: F64 = 0.0,
+  total_departure: F64 = 0.0,
 }
+
+// A day's waits. They're added up for each stop, and then along the route. A sweep adds them in
+// that order too, so that it rounds in just the same way.
+pub data Waits { riders: Size = 0, seconds: F64 = 0.0 }
 
 type Bus { start: F64, time: F64, stop: Size = 0, load: Size = 0 }
 
@@ -69,7 +77,6 @@ pub type Day {
   bus: Bus = Bus { start: 0.0, time: 0.0 },
   bound_for: List<Size>,  // How many of those on the bus get off at each stop.
   boarded: Size = 0,
-  waited_seconds: F64 = 0.0,
 
   // A measure of the work done: one for each rider, each car and each call at a stop.
   steps: Size = 0,
@@ -107,13 +114,19 @@ pub fn Day.advance(edit self, steps: Size) -> Wait? {
       if not @plan.bus_lane { @cross_junction() }
       @bus.stop += 1
     } else if @stops.all(stop => stop.riders.is_over()) {
-      return average_wait(@waited_seconds, @boarded)
+      return @waits().average()
     } else {
       @start_next_bus()
     }
   }
 
   none
+}
+
+pub fn Day.waits(self) -> Waits {
+  var seconds = 0.0
+  for stop in @stops { seconds += stop.total_departure - stop.total_arrival }
+  Waits { riders: @boarded, seconds }
 }
 
 // When the bus after the one that set out at `start` does.
@@ -153,13 +166,13 @@ fn Day.serve_stop(edit self) {
   bus.load -= alighting
   bus.time = max(bus.time, stop.last_departure) + F64(alighting) * alighting_seconds
 
-  var boarding = 0, arrival_times = 0.0
+  var boarding = 0
   while bus.load + boarding < @plan.capacity and stop.riders.next <= bus.time {
     invariant @bound_for.sum() == bus.load + boarding and bus.load + boarding <= @plan.capacity
     invariant every passed in 0..=bus.stop { @bound_for[passed] == 0 }
 
     boarding += 1
-    arrival_times += stop.riders.next
+    stop.total_arrival += stop.riders.next
     @bound_for[stop.destinations.between(bus.stop + 1, @bound_for.size - 1)] += 1
     bus.time += @plan.boarding_seconds
     stop.riders.advance()
@@ -167,7 +180,7 @@ fn Day.serve_stop(edit self) {
 
   // A wait lasts until the bus leaves. If it ended when the bus came, slow boarding would look
   // good.
-  @waited_seconds += F64(boarding) * bus.time - arrival_times
+  stop.total_departure += F64(boarding) * bus.time
   @boarded += boarding
   @steps += boarding + 1
   bus.load += boarding
@@ -192,8 +205,8 @@ fn Day.cross_junction(edit self) {
   stop.junction_clear = @bus.time + cars_per_bus * @crossing_seconds
 }
 
-pub fn average_wait(waited_seconds: F64, riders: Size) -> Wait {
-  if riders == 0 { return 0 }
-  milliseconds = (1000.0 * waited_seconds / F64(riders)).round()
+pub fn Waits.average(self) -> Wait {
+  if @riders == 0 { return 0 }
+  milliseconds = (1000.0 * @seconds / F64(@riders)).round()
   milliseconds.to_int(0) else panic("a study's limits keep every wait in range")
 }

@@ -5,9 +5,8 @@
 import ./arrivals { expected_count }
 import ./draws { Block, Draws, rows, streams }
 import ./fleet { Fleet }
-import ./lane { Wait }
 import ./riders { Riders }
-import ./simulation { Conditions, peak_cars_factor, peak_riders_factor }
+import ./simulation { Conditions, Waits, peak_cars_factor, peak_riders_factor }
 import ./study { Plan }
 import ./traffic { Traffic, stream_of }
 
@@ -52,8 +51,8 @@ pub fn Sweep.new(take conditions: Conditions, plans: [Plan]) -> Sweep {
 
 pub fn Sweep.cancel(edit self, plan: Size) { @fleets[plan].give_up() }
 
-// Returns a plan's result once the day is over, or none if it has to be left to `simulation.Day`.
-pub fn Sweep.average_wait(self, plan: Size) -> Wait? { @fleets[plan].average_wait() }
+// Returns a plan's waits once the day is over, or none if they have to be left to `simulation.Day`.
+pub fn Sweep.waits(self, plan: Size) -> Waits? { @fleets[plan].waits() }
 
 // Draws about this many more riders and cars, and says whether the day is over.
 pub fn Sweep.advance(edit self, steps: Size) -> Bool {

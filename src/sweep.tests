@@ -6,16 +6,18 @@ const city = Route { stops: 40, riders_per_hour: 700, cars_per_hour: 750 }
 const town = Route { stops: 4, riders_per_hour: 30, cars_per_hour: 60 }
 const plan = Plan { name: "a", headway_minutes: 20.0 }
 
-fn swept(route: Route, plans: [Plan], number: Size, slice: Size = 1_000_000) -> List<Wait?> {
+// These two give total waits, which a slip in the last bit of a time can change. An average that's
+// rounded to a millisecond would hide that.
+fn swept(route: Route, plans: [Plan], number: Size, slice: Size = 1_000_000) -> List<Waits?> {
   var sweep = Sweep(Conditions(route, 1, number), plans)
   while not sweep.advance(slice) {}
-  List.filled_by(plans.size, at => sweep.average_wait(at))
+  List.filled_by(plans.size, at => sweep.waits(at))
 }
 
-fn plain(route: Route, plans: [Plan], number: Size) -> List<Wait?> {
+fn plain(route: Route, plans: [Plan], number: Size) -> List<Waits?> {
   plans.map(each_plan => {
     var day = Day(route, each_plan, 1, number)
-    day.advance(1 << 40)
+    day.advance(1 << 40).map(_ => day.waits())
   })
 }
 
@@ -72,7 +74,7 @@ test "canceling plans partway doesn't change the others' waits" (number: u16, ca
   }
 
   while not sweep.advance(2000) {}
-  expect List.filled_by(plans.size, at => sweep.average_wait(at)) == expected
+  expect List.filled_by(plans.size, at => sweep.waits(at)) == expected
 }
 
 test "a plan with too many buses is given up, at the start or partway, and the others aren't" {

@@ -183,7 +183,7 @@ fn run_sweep(batch: Batch, take day: Sweep, slice_steps: Size) -> List<Wait?> {
     }
   }
 
-  List.filled_by(batch.plans.size, at => day.average_wait(at))
+  List.filled_by(batch.plans.size, at => day.waits(at).map(waits => waits.average()))
 }
 
 fn run_plainly(job: Job, take day: Day, slice_steps: Size) {
