@@ -18,17 +18,21 @@ const cost_of_stop = 300.0
 const cost_of_row = 2.0
 const cost_of_rider = 0.5
 
-// Whether a sweep fits in memory, and is likely to be quicker than a `Day` for each plan.
+// Each plan in a sweep takes memory, and beyond this many, sharing the cars saves little more.
+pub const most_plans = 16
+
+// Whether a sweep fits in memory, and is likely to be quicker than a `Day` for each plan. Give it
+// all of a study's plans and not a batch's, so that the threads can't change how a day is run.
 pub fn suits(conditions: Conditions, plans: [Plan]) -> Bool {
   if conditions.most_riders_per_stop > most_riders_per_stop { return false }
 
-  road_plans = plans.count(plan => not plan.bus_lane)
+  road_plans = min(plans.count(plan => not plan.bus_lane), most_plans)
   cars = if road_plans > 0 { expected_count(conditions.cars, peak_cars_factor) } else { 0.0 }
   riders = expected_count(conditions.riders_per_stop, peak_riders_factor)
   busy_streams = (conditions.seeds.size - 1).clamp(1, streams)
 
   cost_of_stop + cost_of_row * cars / F64(busy_streams) + cost_of_rider * riders
-    < F64(road_plans) * cars + F64(plans.size) * riders
+    < F64(road_plans) * cars + F64(min(plans.size, most_plans)) * riders
 }
 
 pub type Sweep {

@@ -97,3 +97,11 @@ test "a sweep suits a city, but not a nearly empty road or a crowd that wouldn't
   ])
   expect not suits(Conditions(Route { ..city, riders_per_hour: 100_000 }, 1, 0), [plan])
 }
+
+test "plans share a sweep's cost, but no more of them than fit in one" {
+  quiet = Conditions(Route { ..city, riders_per_hour: 10, cars_per_hour: 1 }, 1, 0)
+  expect suits(quiet, List.filled(most_plans, plan))
+
+  empty = Conditions(Route { ..city, riders_per_hour: 1, cars_per_hour: 0 }, 1, 0)
+  expect not suits(empty, List.filled(1000, plan))
+}

@@ -15,9 +15,6 @@ pub type Threads = Int where 1 <= it <= 256
 // so it's about a tenth of a millisecond's worth.
 const steps_between_checks = 80_000
 
-// Each plan in a batch takes memory, and beyond this many, sharing the cars saves little more.
-const most_plans_in_batch = 16
-
 const day_counted = tasks.Notify.new()
 
 locked port Dispatch = Dispatcher { next_order, is_wanted, report, outcome }
@@ -26,7 +23,7 @@ type Dispatcher { race: Race, threads: Threads }
 
 // The same day of several plans.
 type Batch { day: Size, plans: List<Size> }
-  claim 1 <= @plans.size <= most_plans_in_batch
+  claim 1 <= @plans.size <= sweep.most_plans
   claim every at, plan in @plans {
     every earlier in 0..at { @plans[earlier] < plan }
   }
@@ -54,7 +51,7 @@ fn Dispatcher.next_order(edit self) -> Order? {
   var plans: List<Size> = [first.plan]
   for plan in first.plan + 1..@race.judge.standings.size {
     invariant is_handed_out(old @race, @race, first.day, plans)
-    invariant 1 <= plans.size <= most_plans_in_batch
+    invariant 1 <= plans.size <= sweep.most_plans
     invariant every at, taken in plans {
       taken < plan and every earlier in 0..at { plans[earlier] < taken }
     }
@@ -85,7 +82,7 @@ spec fn is_handed_out(before: Race, after: Race, day: Int, plans: [Size]) -> Boo
 fn Dispatcher.batch_size(self) -> Int {
   racing = @race.judge.standings.count(standing => standing.is_racing())
   threads_per_day = @threads.ceil_div(@race.days_in_reach())
-  min(racing.ceil_div(threads_per_day), most_plans_in_batch)
+  min(racing.ceil_div(threads_per_day), sweep.most_plans)
 }
 
 fn Dispatcher.is_wanted(self, job: Job) -> Bool {
@@ -152,9 +149,14 @@ fn run_batch(batch: Batch, study: Study, seed: u64, slice_steps: Size) {
       and every Dispatch.report(earlier, _) returned _ { earlier != job }
   }
 
+  // Whether a day is swept doesn't depend on which plans are in its batch.
+  claim if succeeds {
+    (run_sweep called) == sweep.suits(Conditions(study.route, seed, batch.day), study.plans)
+  }
+
   conditions = Conditions(study.route, seed, batch.day)
   plans = batch.plans.map(plan => study.plans[plan])
-  waits: List<Wait?> = if sweep.suits(conditions, plans) {
+  waits: List<Wait?> = if sweep.suits(conditions, study.plans) {
     run_sweep(batch, Sweep(conditions, plans), slice_steps)
   } else {
     List.filled(plans.size, none)
