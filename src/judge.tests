@@ -1,9 +1,15 @@
 import random
+import ./simulation { Day }
+import ./study { Capacity, Headway, HourlyCount, Plan, Route }
 
 const rules = Rules { budget: 95, interval: 10, confidence: 95.0, precision: 1.0 }
 
 fn judged(plans: Size, wait_on: fn(Size, Size) -> Wait) -> Judge {
-  var judge = Judge(rules, plans)
+  judged_under(rules, plans, wait_on)
+}
+
+fn judged_under(under: Rules, plans: Size, wait_on: fn(Size, Size) -> Wait) -> Judge {
+  var judge = Judge(under, plans)
   while not judge.is_over() {
     waits: List<Wait?> = List.filled_by(plans, plan => {
       if judge.is_racing(plan) { wait_on(plan, judge.days) } else { none }
@@ -105,4 +111,59 @@ test "every margin is the textbook's, on the days that were counted" (
       expect (gap.margin - paired).abs() < 1e-9
     }
   }
+}
+
+// A thousand simulated days of two plans. The small buses are better on most days, and far worse
+// when they fill up.
+fn crowded_days(riders_per_hour: HourlyCount, small: Plan, large: Plan) -> List<List<Wait>> {
+  route = Route { stops: 2, riders_per_hour, cars_per_hour: 0 }
+  plans = [small, large]
+  List.filled_by(1000, number => List.filled_by(2, plan => {
+    var day = Day(route, plans[plan], 1, number)
+    day.advance(1 << 40) else panic("the day ends")
+  }))
+}
+
+// Counts the runs, out of 200, in which any margin misses. Each run picks its days from these, so
+// the true averages are known exactly.
+fn misses(days: [List<Wait>], under: Rules) -> Int {
+  truth = List.filled_by(2, plan => F64(days.sum(day => day[plan])) / F64(days.size) / 1000.0)
+  var rng = random.new(1), missed = 0
+  for _ in 0..200 {
+    picks = List.filled_by(under.budget, _ => rng.below(days.size))
+    judge = judged_under(under, 2, (plan, day) => days[picks[day]][plan])
+
+    var holds = true
+    for plan, standing in judge.standings {
+      if not judge.average_wait(plan).has(truth[plan]) { holds = false }
+      if standing.status is :retired(rival, gap) and not gap.has(truth[plan] - truth[rival]) {
+        holds = false
+      }
+    }
+
+    if not holds { missed += 1 }
+  }
+
+  missed
+}
+
+fn Estimate.has(self, truth: F64) -> Bool { (@mean - truth).abs() <= @margin }
+
+fn buses(headway_minutes: Headway, capacity: Capacity) -> Plan {
+  Plan { name: "a", headway_minutes, capacity }
+}
+
+test "where a few bad days make most of an average, 95% of runs hold, but only after enough days" {
+  // The small buses are worse on average in the first study, and better in the second.
+  (riders, small, large) =
+    each((48, buses(0.5, 1), buses(3.0, 70)), (56, buses(0.8, 2), buses(3.5, 70)))
+  days = crowded_days(riders, small, large)
+  waits = days.map(day => day[0]).sorted()
+  expect waits[875..].sum() > waits[..875].sum()
+
+  patient = Rules { budget: 1000, interval: enough_days, confidence: 95.0, precision: 10.0 }
+  expect misses(days, patient) <= 10
+
+  // This is why the table warns of fewer days.
+  expect misses(days, Rules { ..patient, interval: 10 }) > 10
 }

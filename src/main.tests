@@ -29,6 +29,7 @@ const village_table = """
 
   The margins hold together with about 95% confidence.
   Each gap is measured on matching days. Don't compare averages over different days.
+  Rows with under 100 days may have met too few bad ones, so trust them less.
 
   """
 

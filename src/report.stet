@@ -1,6 +1,6 @@
 // The final table. It's made from the Judge alone, so nothing about the threads can get into it.
 import unicode
-import ./judge { Judge, Status }
+import ./judge { Judge, Status, enough_days }
 import ./statistics { Estimate }
 
 pub fn render(judge: Judge, names: [Text]) -> Text {
@@ -16,6 +16,12 @@ pub fn render(judge: Judge, names: [Text]) -> Text {
   unicode.format_table(rows, [:left, :right, :right])
     + "\nThe margins hold together with about {judge.rules.confidence}% confidence.\n"
     + "Each gap is measured on matching days. Don't compare averages over different days.\n"
+    + warning(judge)
+}
+
+fn warning(judge: Judge) -> Text {
+  if judge.standings.all(standing => standing.days >= enough_days) { return "" }
+  "Rows with under {enough_days} days may have met too few bad ones, so trust them less.\n"
 }
 
 // Plans that lasted longer come first, so totals are only compared if they cover the same days.

@@ -16,6 +16,7 @@ test "survivors come first, and then the retired, from the shortest wait" {
 
     The margins hold together with about 97.5% confidence.
     Each gap is measured on matching days. Don't compare averages over different days.
+    Rows with under 100 days may have met too few bad ones, so trust them less.
 
     """
 }
@@ -27,4 +28,14 @@ test "a winner says whether it reached the precision" {
 
   expect render(steady, ["a"]).contains("  best\n")
   expect render(noisy, ["a"]).contains("  best, but the budget ran out short of the precision\n")
+}
+
+test "the table warns if any plan stopped before 100 days" {
+  (interval, warns) = each((99, true), (100, false))
+  var judge = Judge(Rules { ..rules, budget: 200, interval }, 3)
+  for day in 0..200 {
+    judge.count_day([1000, 1000, if day < interval { 2000 } else { none }])
+  }
+
+  expect render(judge, ["a", "b", "c"]).contains("too few bad ones") == warns
 }
