@@ -225,8 +225,12 @@ pub inline fn Draws.settle(edit self, edit block: Block, wanted: u8) {
 
 // Has a bit for each stream that passes the test.
 pub inline fn mask_of(is_set: fn(Stream) -> Bool) -> u8 {
+  claim every k in 0..streams { has_bit(result, k) == is_set(k) }
+
   var mask: u8 = 0
   for k in 0..streams {
+    invariant every bit in 0..streams { has_bit(mask, bit) == (bit < k and is_set(bit)) }
+
     mask |= if is_set(k) { u8(1) << k } else { 0 }
   }
 

@@ -10,6 +10,7 @@
 import cpu/simd
 import cpu/simd512
 import ./arrivals { day_end }
+import ./calls { Call, after_delays }
 import ./draws { Stream, mask_of, streams }
 import ./riders { Riders, window }
 import ./simulation { Conditions, Waits, alighting_seconds, cars_per_bus }
@@ -188,20 +189,52 @@ inline fn Stop.cross_junction(edit self, time: F64, crossing_seconds: F64) -> F6
 inline fn Fleet.serve_stop(edit self, number: Size, arrival: F64, k: Stream, riders: Riders) {
   if @noted_count > most_noted { @count_noted() }
 
-  edit bus = @buses[number]
-  edit open = @open[k]
+  bus = @buses[number]
   place = Int(bus.row) + riders.stop
   var alighting = Int(@bound_for[place])
   if alighting == u8.max_value() { alighting += @overflow.get(place) else 0 }
 
   load = Int(bus.load) - alighting
-  room = @plan.capacity - load
-  var time = later(arrival, open.stop.last_departure) + F64(alighting) * alighting_seconds
+  ready = later(arrival, @open[k].stop.last_departure) + F64(alighting) * alighting_seconds
+  first = @open[k].next_rider
+  (boarding, time) = @board(bus.row, ready, @plan.capacity - load, riders, first)
+
+  (@buses[number].time, @buses[number].load) = (time, u32(load + boarding))
+  edit open = @open[k]
+  open.total_departure += F64(boarding) * time
+  open.next_rider = first + boarding
+  open.stop.last_departure = time
+}
+
+// Whether one addition does for several riders' boarding, as the top of this file says that it
+// does. The prover can't follow a rounding that's exact, so that's left to tests.
+spec fn Fleet.adds_at_once(self, ready: F64) -> Bool {
+  if ready > @quick_boarding_after {
+    every count in 0..=window {
+      identical(ready + @boarding_delays[count], after_delays(ready, @plan.boarding_seconds, count))
+    }
+  }
+}
+
+// Returns how many riders get on, from the one numbered `first`, and when the bus leaves.
+inline fn Fleet.board(
+  edit self,
+  row: Place,
+  ready: F64,
+  room: Int,
+  riders: Riders,
+  first: Size,
+) -> (Int, F64) {
+  spec call = Call { ready, room, boarding_seconds: (old @plan).boarding_seconds }
+  spec is_covered = room >= 0 and first <= riders.arrivals.size and (old self).adds_at_once(ready)
+  claim if is_covered {
+    call.boards(riders.arrivals[first..], result.0)
+      and identical(result.1, call.time_after(result.0))
+  }
 
   // Each rider has to come before the one ahead is on. A whole window of them is noted, and the
   // next bus overwrites those who didn't board.
-  first = open.next_rider
-  var boarding = 0
+  var boarding = 0, time = ready
   is_quick = time > @quick_boarding_after
   if is_quick {
     arrivals = riders.arrivals[first..first + window]
@@ -210,26 +243,28 @@ inline fn Fleet.serve_stop(edit self, number: Size, arrival: F64, k: Stream, rid
     time += @boarding_delays[boarding]
 
     edit noted = @noted[@noted_count..@noted_count + window]
-    for at in 0..window { noted[at] = bus.row + u32(destinations[at]) }
+    for at in 0..window { noted[at] = row + u32(destinations[at]) }
     @noted_count += boarding
   }
 
   if not is_quick or boarding == window {
     while boarding < room and riders.arrivals[first + boarding] <= time {
-      count_rider(
-        edit @bound_for,
-        edit @overflow,
-        Int(bus.row) + riders.destinations[first + boarding],
-      )
+      invariant if is_covered {
+        0 <= boarding <= room
+          and first + boarding <= riders.arrivals.size
+          and identical(time, call.time_after(boarding))
+          and every rider in 0..boarding {
+            riders.arrivals[first + rider] <= call.time_after(rider)
+          }
+      }
+
+      count_rider(edit @bound_for, edit @overflow, Int(row) + riders.destinations[first + boarding])
       time += @plan.boarding_seconds
       boarding += 1
     }
   }
 
-  (bus.time, bus.load) = (time, u32(load + boarding))
-  open.total_departure += F64(boarding) * time
-  open.next_rider = first + boarding
-  open.stop.last_departure = time
+  (boarding, time)
 }
 
 inline fn Fleet.count_noted(edit self) {

@@ -19,6 +19,7 @@ pub type Riders {
   time: F64 = 0.0,
   period: Size = 0,
 }
+  claim every time in @arrivals { not time.is_nan() }
 
 pub fn Riders.new() -> Riders { Riders {} }
 

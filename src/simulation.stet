@@ -3,6 +3,7 @@
 // stop by the same amount, so it's left out, and the clock moves only for delays.
 import random { Rng }
 import ./arrivals { Arrivals }
+import ./calls { Call }
 import ./lane { Wait }
 import ./study { Plan, Route }
 
@@ -62,6 +63,9 @@ type Stop {
   // The sums of when each rider who has boarded here came, and when their bus left.
   total_arrival: F64 = 0.0,
   total_departure: F64 = 0.0,
+
+  // When the riders came whom the latest bus took on.
+  latest_riders: ProofOnly<List<F64>> = proof_only([]),
 }
 
 // A day's waits. They're added up for each stop, and then along the route. A sweep adds them in
@@ -148,6 +152,18 @@ fn Day.start_next_bus(edit self) {
   @bound_for[@stops.size] = 0
 }
 
+// The bus waits for the one ahead to leave, and then for its own riders to get off.
+spec fn Day.call(self) -> Call {
+  require @bus.stop < @stops.size
+
+  alighting = @bound_for[@bus.stop]
+  Call {
+    ready: max(@bus.time, @stops[@bus.stop].last_departure) + F64(alighting) * alighting_seconds,
+    room: @plan.capacity - (@bus.load - alighting),
+    boarding_seconds: @plan.boarding_seconds,
+  }
+}
+
 fn Day.serve_stop(edit self) {
   proved require @bus.stop < @stops.size
 
@@ -160,6 +176,13 @@ fn Day.serve_stop(edit self) {
   // Only a full bus leaves anyone behind.
   claim if @stops[@bus.stop].riders.next <= @bus.time { @bus.load == @plan.capacity }
 
+  spec call = (old self).call()
+  claim call.boards(
+    @stops[@bus.stop].latest_riders + [@stops[@bus.stop].riders.next],
+    @boarded - old @boarded,
+  )
+  claim identical(@bus.time, call.time_after(@boarded - old @boarded))
+
   edit bus = @bus
   edit stop = @stops[bus.stop]
   alighting = replace(edit @bound_for[bus.stop], 0)
@@ -167,11 +190,15 @@ fn Day.serve_stop(edit self) {
   bus.time = max(bus.time, stop.last_departure) + F64(alighting) * alighting_seconds
 
   var boarding = 0
+  stop.latest_riders = proof_only([])
   while bus.load + boarding < @plan.capacity and stop.riders.next <= bus.time {
     invariant @bound_for.sum() == bus.load + boarding and bus.load + boarding <= @plan.capacity
     invariant every passed in 0..=bus.stop { @bound_for[passed] == 0 }
+    invariant stop.latest_riders.size == boarding and identical(bus.time, call.time_after(boarding))
+    invariant every rider, time in stop.latest_riders { time <= call.time_after(rider) }
 
     boarding += 1
+    stop.latest_riders = proof_only(stop.latest_riders + [stop.riders.next])
     stop.total_arrival += stop.riders.next
     @bound_for[stop.destinations.between(bus.stop + 1, @bound_for.size - 1)] += 1
     bus.time += @plan.boarding_seconds
