@@ -30,3 +30,27 @@ pub proof fn boarding_is_fixed(call: Call, known: [F64], a: Int, queue: [F64], b
 
   claim a == b
 }
+
+// When a junction that's free from `start` has seen these cars across, each after the one before.
+pub spec fn across(start: F64, cars: [F64], crossing: F64) -> F64 {
+  car = cars.last() else return start
+  free = across(start, cars[..cars.size - 1], crossing)
+  (if free > car { free } else { car }) + crossing
+}
+
+// A sweep works out one queue for all plans, as if there were no buses. That's enough, because the
+// cars behind a bus either cross without a break from when it's gone, or catch up with that queue.
+// `empty_road` is when that queue has cleared the earlier cars, and `start` is when the bus has
+// gone.
+pub proof fn queue_is_shared(empty_road: F64, start: F64, cars: [F64], crossing: F64) {
+  require 0.0 <= empty_road <= start, crossing >= 0.0, every car in cars { car >= 0.0 }
+
+  claim across(empty_road, cars, crossing) >= 0.0
+    and after_delays(start, crossing, cars.size) >= 0.0
+  claim across(start, cars, crossing)
+    == max(after_delays(start, crossing, cars.size), across(empty_road, cars, crossing))
+
+  if cars.size > 0 {
+    queue_is_shared(empty_road, start, cars[..cars.size - 1], crossing)
+  }
+}

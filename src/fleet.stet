@@ -170,14 +170,36 @@ pub simd fn Fleet.follow(edit self, traffic: Traffic, riders: [Riders; streams])
 // Returns when these cars are across if they cross without a break from `start`, or else `earliest`
 // if that's later.
 inline fn behind_cars(start: F64, cars: Int, crossing: F64, earliest: F64) -> F64 {
+  // That's proved for more cars than any study has, if one addition is exact where it's used.
+  spec across = after_delays(start, crossing, cars)
+  spec is_covered = 0 <= cars <= 1 << 22 and 0.0 <= crossing <= 3.0 and start >= 0.0
+  claim if is_covered
+      and (F64(cars) * crossing >= start or start + F64(cars) * crossing == across) {
+    result == later(earliest, across) or earliest.is_nan()
+  }
+
   delay = F64(cars) * crossing
   if delay < start { return later(earliest, start + delay) }
 
   // A second is far more than any rounding.
+  proof if is_covered { rounding_is_small(start, crossing, cars) }
   if start + delay + 1.0 < earliest { return earliest }
   var time = start
-  for _ in 0..cars { time += crossing }
+  for car in 0..cars {
+    invariant identical(time, after_delays(start, crossing, car))
+
+    time += crossing
+  }
+
   later(earliest, time)
+}
+
+proof fn rounding_is_small(start: F64, crossing: F64, cars: Int) {
+  require 0 <= cars <= 1 << 22, 0.0 <= crossing <= 3.0, 0.0 <= start <= 2e7
+
+  claim 0.0 <= after_delays(start, crossing, cars) <= start + F64(cars) * (crossing + 1e-7)
+
+  if cars > 0 { rounding_is_small(start, crossing, cars - 1) }
 }
 
 // Returns when a bus crosses, if no car that's ahead of it is in its way after `time`.

@@ -48,3 +48,15 @@ test "wherever riders' delays are added at once, that rounds as a loop would" {
     }
   }
 }
+
+// And so is `behind_cars`.
+test "so it does wherever cars' delays are" {
+  crossing = each(2.5, 2.75)
+  for start in times_below_powers(12.0 * crossing) {
+    var time = start
+    for cars in 0..=12 {
+      expect behind_cars(start, cars, crossing, 0.0) == time
+      time += crossing
+    }
+  }
+}

@@ -3,7 +3,7 @@
 // stop by the same amount, so it's left out, and the clock moves only for delays.
 import random { Rng }
 import ./arrivals { Arrivals }
-import ./calls { Call }
+import ./calls { Call, across }
 import ./lane { Wait }
 import ./study { Plan, Route }
 
@@ -64,8 +64,9 @@ type Stop {
   total_arrival: F64 = 0.0,
   total_departure: F64 = 0.0,
 
-  // When the riders came whom the latest bus took on.
+  // When the riders came whom the latest bus took on, and the cars that it let go first.
   latest_riders: ProofOnly<List<F64>> = proof_only([]),
+  latest_cars: ProofOnly<List<F64>> = proof_only([]),
 }
 
 // A day's waits. They're added up for each stop, and then along the route. A sweep adds them in
@@ -216,11 +217,25 @@ fn Day.serve_stop(edit self) {
 
 // The bus queues behind every car that reached the junction first.
 fn Day.cross_junction(edit self) {
+  proved require @bus.stop < @stops.size
+
+  spec at = (old @bus).stop
+  spec arrival = (old @bus).time
+  spec free = (old @stops)[at].junction_clear
+  claim @bus.stop == at and @bound_for == old @bound_for
+  claim every car in @stops[at].latest_cars { car <= arrival }
+  claim not (@stops[at].cars.next <= arrival)
+  claim identical(@bus.time, max(arrival, across(free, @stops[at].latest_cars, @crossing_seconds)))
+
   edit stop = @stops[@bus.stop]
 
   // Most of a day goes on this loop. Locals stay in registers, and the `if` is quicker than `max`.
   var cars = stop.cars, clear = stop.junction_clear, crossed = 0
+  stop.latest_cars = proof_only([])
   while cars.next <= @bus.time {
+    invariant identical(clear, across(free, stop.latest_cars, @crossing_seconds))
+
+    stop.latest_cars = proof_only(stop.latest_cars + [cars.next])
     clear = (if clear > cars.next { clear } else { cars.next }) + @crossing_seconds
     crossed += 1
     cars.advance()
