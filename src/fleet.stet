@@ -300,6 +300,8 @@ inline fn count_rider(edit bound_for: [u8], edit overflow: Map<Int, Int>, place:
 
 // Call this once every bus has been through the stop. It sends more until nobody is left there.
 pub simd fn Fleet.close_stop(edit self, k: Stream, riders: Riders) {
+  claim @has_given_up or @open[k].next_rider >= riders.count()
+
   simd512.enable()
 
   while @open[k].next_rider < riders.count() {

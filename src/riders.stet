@@ -78,16 +78,22 @@ inline fn choose(
   for row in 0..rows {
     bits = choosers.next()
     var scaled = [u64(0); streams]
-    for k in 0..streams {
-      count = u64(choices[k])
-      scaled[k] = (bits[k] >> 32) * count + (((bits[k] & 0xffff_ffff) * count) >> 32)
-    }
-
+    for k in 0..streams { scaled[k] = scale(bits[k], choices[k]) }
     for k in 0..streams { chosen[cell(row, k)] = u16(scaled[k] >> 32) }
     unsure |= mask_of(k => scaled[k] & 0xffff_ffff == 0)
   }
 
   unsure
+}
+
+// The top half is the choice that `Rng.below` makes from these bits. It only passes over them if
+// the bottom half is 0.
+inline fn scale(bits: u64, choices: u16) -> u64 {
+  claim result >> 32 == random.scale_to_range(choices, bits)
+  claim if choices >= 1 and result & 0xffff_ffff != 0 { random.is_unbiased_draw(choices, bits) }
+
+  count = u64(choices)
+  (bits >> 32) * count + (((bits & 0xffff_ffff) * count) >> 32)
 }
 
 fn Riders.begin(edit self, stop: Size, per_hour: F64) {

@@ -83,6 +83,16 @@ pub inline fn Traffic.horizon(self, k: Stream) -> F64 { @times[cell(rows, k)] }
 
 // The time has to be before the horizon, and not before the previous one.
 pub inline fn Traffic.queue_at(self, k: Stream, time: F64) -> Queue {
+  claim if @times[k] <= time < @horizon(k) {
+    any row in 0..rows {
+      @times[cell(row, k)] <= time
+        and not (@times[cell(row + 1, k)] <= time)
+        and identical(result.clear, @clears[cell(row, k)])
+        and result.cars
+          == Int(@earlier_cars[k]) + (@car_rows[k] & ((u64(1) << row) - 1)).count_ones()
+    }
+  }
+
   var at: Int = k
   for step in [32, 16, 8, 4, 2, 1] {
     probe = at + step * streams
@@ -99,6 +109,18 @@ pub inline fn Traffic.queue_at(self, k: Stream, time: F64) -> Queue {
 
 // Moves each open junction on to its next block, unless that would take it too far.
 pub simd fn Traffic.advance(edit self) {
+  // Each block begins where the last one ended, so no time is skipped.
+  claim every k in 0..streams { identical(@times[k], (old self).horizon(k)) }
+
+  // No junction but the first gets ahead of where the one before it was. So a bus never reaches a
+  // junction at a time that's already gone by there.
+  claim every k in 0..streams {
+    if has_bit(old @open_streams, k) and k != stream_of(old @closed) {
+      @horizon(k) <= (old self).horizon((k + streams - 1) % streams)
+        or identical(@horizon(k), (old self).horizon(k))
+    }
+  }
+
   simd512.enable()
 
   var limits = [0.0; streams]
@@ -112,14 +134,34 @@ pub simd fn Traffic.advance(edit self) {
   within = mask_of(k => (@horizon(k) < @period_end[k]) & (@horizon(k) <= limits[k]))
   var overruns = @open_streams & ~within
   while overruns != 0 {
+    invariant every k in 0..streams { identical(@times[k], (old self).horizon(k)) }
+    invariant every k in 0..streams {
+      if has_bit(old @open_streams, k) and not has_bit(overruns, k) { @keeps_to(k, limits[k]) }
+    }
+
     k = overruns.trailing_zeros()
     overruns &= overruns - 1
     @mend_overrun(k, limits[k])
   }
 }
 
+// The stream's block is within the limit, or else it's empty.
+spec fn Traffic.keeps_to(self, k: Stream, limit: F64) -> Bool {
+  @horizon(k) <= limit or identical(@horizon(k), @times[k])
+}
+
+// No block's start has changed, and no horizon but this stream's.
+spec fn Traffic.only_moved(self, before: Traffic, moved: Stream) -> Bool {
+  every k in 0..streams {
+    identical(@times[k], before.times[k])
+      and (k == moved or identical(@horizon(k), before.horizon(k)))
+  }
+}
+
 // Each car has to wait for the sum before it, and drawing the next block fills that time.
 inline fn Traffic.add_up_and_draw(edit self) {
+  claim every k in 0..streams { identical(@times[k], (old self).horizon(k)) }
+
   var time = [0.0; streams], clear = [0.0; streams]
   for k in 0..streams { time[k] = @times[cell(rows, k)] }
   for k in 0..streams { clear[k] = @clears[cell(rows, k)] }
@@ -151,6 +193,8 @@ pub inline fn later(a: F64, b: F64) -> F64 {
 
 // Deals with a block that ran past the end of its period, or past its limit.
 fn Traffic.mend_overrun(edit self, k: Stream, limit: F64) {
+  claim @keeps_to(k, limit) and @only_moved(old self, k)
+
   period = @period[k]
   if @period_end[k] <= limit { @add_up_across_periods(k) }
   if @horizon(k) <= limit { return }
@@ -169,6 +213,8 @@ fn Traffic.mend_overrun(edit self, k: Stream, limit: F64) {
 
 // Adds one stream up again from the row in which its period ends, as `Arrivals.advance` would.
 fn Traffic.add_up_across_periods(edit self, k: Stream) {
+  claim @only_moved(old self, k)
+
   var first = 0
   for step in [32, 16, 8, 4, 2, 1] {
     first = if @times[cell(first + step, k)] < @period_end[k] { first + step } else { first }
