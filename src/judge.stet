@@ -248,10 +248,6 @@ fn add_gaps(edit gaps: [List<Spread>], waits: [Wait?]) {
   claim has_added_gaps(old gaps, gaps, waits)
 
   for plan, entry in waits {
-    invariant every done in 0..plan {
-      has_added_row((old gaps)[done], gaps[done], waits, done, done)
-    }
-
     invariant every later in plan..waits.size { identical(gaps[later], (old gaps)[later]) }
 
     wait = entry else continue

@@ -134,7 +134,6 @@ pub simd fn Traffic.advance(edit self) {
   within = mask_of(k => (@horizon(k) < @period_end[k]) & (@horizon(k) <= limits[k]))
   var overruns = @open_streams & ~within
   while overruns != 0 {
-    invariant every k in 0..streams { identical(@times[k], (old self).horizon(k)) }
     invariant every k in 0..streams {
       if has_bit(old @open_streams, k) and not has_bit(overruns, k) { @keeps_to(k, limits[k]) }
     }

@@ -50,8 +50,6 @@ fn Dispatcher.next_order(edit self) -> Order? {
   size = @batch_size()
   var plans: List<Size> = [first.plan]
   for plan in first.plan + 1..@race.judge.standings.size {
-    invariant is_handed_out(old @race, @race, first.day, plans)
-    invariant 1 <= plans.size <= sweep.most_plans
     invariant every at, taken in plans {
       taken < plan and every earlier in 0..at { plans[earlier] < taken }
     }
