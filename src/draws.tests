@@ -82,3 +82,45 @@ test "the curve stays between each wedge's diagonal and its sag" {
     }
   }
 }
+
+// Whether the plain version keeps the point. `along` and `height` are 53-bit numbers.
+fn is_kept_plainly(layer: Size, along: Int, height: Int) -> Bool {
+  x = F64(along) / F64(1 << 53) * widths[layer]
+  x < widths[layer + 1] or exponential.is_under_curve(layer, x, F64(height) / F64(1 << 53))
+}
+
+// Whether `settle` keeps it, as the first row of a block.
+simd fn is_kept(layer: Size, along: Int, height: Int) -> Bool {
+  var draws = Draws(), block = Block {}
+  draws.bits[cell(0, 0)] = (u64(along) << 11) | u64(layer)
+  draws.bits[cell(1, 0)] = u64(height) << 11
+  draws.doubtful[0] = 1
+  block.values[cell(0, 0)] = F64(along) * unit_widths[layer]
+  draws.settle(edit block, 1)
+  block.present[0] & 1 == 1
+}
+
+// Random draws hardly ever come this close, but a large study makes billions of them.
+test "a point that's right on the curve, or at a corner of its wedge, is settled as it is plainly" {
+  most = (1 << 53) - 1
+  for layer in 1..layers {
+    inner = Int(edge(layer))
+    var places: List<Int> = [max(inner - 1, 0)]
+    for shift in 0..53 by 4 {
+      inset = (most - inner) >> (shift + 1)
+      places.append([inner + inset, most - inset])
+    }
+
+    for along in places {
+      var low = 0, high = most
+      while high - low > 1 {
+        middle = (low + high) / 2
+        if is_kept_plainly(layer, along, middle) { low = middle } else { high = middle }
+      }
+
+      for height in [0, low, high, most] {
+        expect is_kept(layer, along, height) == is_kept_plainly(layer, along, height)
+      }
+    }
+  }
+}

@@ -11,8 +11,8 @@ test "cars that cross without a break are rounded as in a loop" (bits: u32, cars
   }
 }
 
-// A sum of whole quarters can only be rounded as it passes a power of two, and then only the last
-// two bits say which way. This has each ending, at each quarter of a second up to `reach` below
+// A sum of whole quarters can only be rounded as it passes a power of two, and then its last bits
+// say which way. This has each ending of four bits, at each quarter of a second up to `reach` below
 // each such power. A sweep's limits on buses and riders keep its times under 2^37 s.
 fn times_below_powers(reach: F64) -> List<F64> {
   var times = List<F64>()
@@ -20,7 +20,7 @@ fn times_below_powers(reach: F64) -> List<F64> {
     var start = F64(1 << power)
     while start > 0.0 and start >= F64(1 << power) - reach {
       var time = start
-      for _ in 0..4 {
+      for _ in 0..16 {
         times.push(time)
         time = time.nextafter(0.0)
       }
