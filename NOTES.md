@@ -1,6 +1,11 @@
 # Notes
 
 ## Open questions
+- **Should a plan be allowed to stop before 100 days?** Until it has met some bad days its margins
+  are too narrow: with `--checkpoint 10`, the crosstown study retires a plan for a worse one in
+  about 1 run in 8, at a confidence of 95%. Here the option is obeyed, and the table warns. A least
+  number of days, or a fixed share of each kind of day, would be safer, but would change the
+  verdicts.
 - **What does "stops each by its precision" ask of plans that are still level?** SPEC.md also has
   them exhaust the budget. So here a loser stops once its gap is precise enough to be sure of, the
   last plan left stops once its own average is as precise as was asked, and level plans keep going.
@@ -12,8 +17,8 @@
 ## Rules that must always hold
 1. I get the same days counted, the same plans retired and the same table on any number of threads.
 2. A day's result never counts before all of that plan's earlier days, and never counts twice.
-3. A plan is only retired at a checkpoint, for being clearly worse than another on the same days.
-   The plan that's ahead is never retired.
+3. A plan is only retired at a checkpoint, for being clearly worse than another on the same days,
+   and then it always is. The plan that's ahead is never retired.
 4. Plans that use up the budget without separating are too close to call, and none is called best.
 5. Workers never run further ahead than I allow, or past my budget, and a retired plan's surplus
    work is canceled.

@@ -37,7 +37,9 @@ is spent, they're `too close to call`.
 The margins are Student's, widened for the number of plans, pairs and checkpoints. They assume that
 an average is roughly normal, so leave enough days before the first checkpoint to meet some bad
 ones, which are about 1 in 12. With the defaults, 3 of 200 seeds of the study above had any margin
-that missed the value from 30,000 days.
+that missed the value from 30,000 days. With `--checkpoint 10`, 28 did, so the table warns if any
+row has under 100 days. Where only the very worst days fill a bus, even 100 can be too few: one such
+study retired the better of two close plans in 6% of runs, and in 1% with `--checkpoint 300`.
 
 ## A study
 A study is a JSON file like [studies/crosstown.json](studies/crosstown.json), or `-` for standard
@@ -62,31 +64,75 @@ input. It has a `route`, with a junction after each stop, and a list of `plans`.
 The model is src/simulation.stet, which runs one plan's day a bus at a time. Most days are *swept*
 instead (src/sweep.stet): a worker takes the same day of up to 16 plans, draws its cars and riders
 once, in vectors, and moves all the buses down the route together. The waits are the same to the
-millisecond. A day is left to the plain model if it's nearly empty, if it has too many riders or
-buses to keep in memory, or if the sweep's rounding might change its wait.
+last bit. A day is left to the plain model if it's nearly empty, or if it has too many riders or
+buses to keep in memory.
 
 ## What's proved
 These hold for any order in which days are handed out and reported, in a run that doesn't panic.
+
+**Counting days**
 - Two runs with the same rules, in which each plan's days give the same results, end with the same
   days counted, verdicts and statistics, whatever their leads (src/determinism.stet).
 - A result counts only after all of its plan's earlier days, and only once. A plan that has stopped
   never changes.
-- A plan only stops at a checkpoint. It's only retired for a rival with shorter waits on the same
-  days, by a gap that's larger than the gap's margin. So the plan that's ahead is never retired.
-- A plan is only best if all the others are retired, and only too close to call once the budget is
-  spent. By then every plan has a verdict.
 - No day is handed out twice, beyond the lead, past the budget or for a plan that has stopped.
+
+**Verdicts** (src/verdicts.stet has their terms)
+- A plan only stops at a checkpoint. There it's retired exactly if a rival has shorter waits on the
+  same days, by a gap that's larger than the gap's margin. So the plan that's ahead is never
+  retired, and one is always left.
+- A retired plan's verdict names the best of those rivals. Its gap is the difference between the two
+  plans' averages, and the gap's margin comes from their differences on each of those days.
+- A plan is only best if all the others are retired. It then stops at the first checkpoint where its
+  margin is within the precision, or else at the budget, and its verdict says which.
+- Plans are only too close to call once the budget is spent, and if there are at least two of them.
+  By then every plan has a verdict.
+
+These take the formulas for a margin, and which days are checkpoints, as given.
+
+**Workers**
+- A batch is one day of up to 16 plans, and has exactly the jobs that were handed out for it.
+- A worker that finishes a batch has reported each job once, unless it was told that the job's plan
+  had stopped. It has reported no others.
 - While the race is on, a worker is only refused a job if a day that's needed next is already out.
+  A report that ends that wait always calls for the waiting workers to be woken.
+- Whether a sweep is tried depends on the study, the seed and the day, and not on the batch.
+
+The dispatcher and a worker are each proved alone. The lock and the waiting between them aren't.
+
+**The plain model**
+- A bus is never over its capacity, and only leaves a rider behind if it's full. Everyone on board
+  gets off at a later stop, and a day only ends once nobody is left waiting.
+- A bus takes on riders, and waits for the cars at a junction, by the rules in src/calls.stet.
+
+**Parts of the sweep**
+- Given the same queue, time and room, it boards the same riders as the plain model, and leaves at
+  the same time. That's wherever adding several delays at once is exact, which is only tested.
+- One queue of cars, worked out with no buses, is enough to find when any plan's bus can cross. The
+  shortcut past a long queue allows enough for rounding.
+- A junction's cars are never moved on past the time that the open junction before it has reached.
+- A stop isn't closed while riders are waiting there, unless the sweep gives up on that plan.
 
 ## What's only tested
-- That the margins are right, that every clear loser is retired, and that a winner stops at its
-  precision.
-- The bus simulation, including that a day's result depends only on the route, plan, seed and day.
-- That a sweep gives the plain model's waits. The two are compared on generated routes and plans,
+- **That a whole sweep gives the plain model's waits.** The proofs above don't cover its random
+  numbers, who gets off where, or how the parts fit together. The same table on any number of
+  threads rests on one part of this: that a plan's swept wait doesn't depend on the other plans in
+  its batch. The two versions' totals are compared to the last bit on generated routes and plans,
   and the city's tables are pinned to what the plain model printed.
-- The threads: that waiting workers are woken, that a run ends, and that surplus days are dropped
-  partway. They're compared with a plain loop under simulated schedules, and with one thread on real
-  ones.
+- **That every processor gives the same waits.** test/widths.sh compares 10,000 swept days of plans
+  with the plain model and a pinned digest, in builds with and without AVX-512, and 500 with no
+  vectors. It only runs AVX-512 on a machine that has it, and doesn't reach the version for x86-64
+  processors that lack AVX2, which was compared once by hand. Nothing has been run on arm64.
+- **The margins and the confidence.** The formulas are checked against the textbook's, and the
+  confidence on simulated days of which a few make most of the average. slow/confidence.py repeats
+  the 200 seeds above, with the built program's path in `PROGRAM`.
+- **The rest of the plain model:** its arrivals, its timetable, its sums, that each bus calls at
+  every stop and junction in turn, and that a day's result depends only on the route, plan, seed and
+  day. It's checked against waits that were worked out by hand, and against a model that follows
+  each rider.
+- **The threads:** that a job is reported with its own day's wait, that waiting workers wake, that a
+  run ends, and that surplus days are dropped partway. They're compared with a plain loop under
+  simulated schedules, and with one thread on real ones.
 - Reading the options and the study, and laying out the table.
 
 That a reported day is one that's running is checked on every call.
