@@ -134,8 +134,27 @@ pub fn Day.waits(self) -> Waits {
   Waits { riders: @boarded, seconds }
 }
 
+// By when a plan promises a bus to someone who's at the first stop at this time.
+spec fn promised_by(plan: Plan, time: F64) -> F64 {
+  is_rush = 3600.0 <= time < 10_800.0 or 36_000.0 <= time < 43_200.0
+  peak = plan.peak_headway_minutes else plan.headway_minutes
+  time + 60.0 * if is_rush { peak } else { plan.headway_minutes }
+}
+
 // When the bus after the one that set out at `start` does.
 pub fn next_start(plan: Plan, start: F64) -> F64 {
+  // Nobody who has missed that bus has to wait longer than the plan promises.
+  claim every time: F64 {
+    if 0.0 <= start <= time { result <= promised_by(plan, time) }
+  }
+
+  // Nor does a plan get a bus before it's due to someone.
+  claim if start >= 0.0 {
+    any time in [start, 3600.0, 10_800.0, 36_000.0, 43_200.0] {
+      time >= start and result == promised_by(plan, time)
+    }
+  }
+
   minutes = if arrivals.is_peak(start) and plan.peak_headway_minutes is some(peak) {
     peak
   } else {
