@@ -33,6 +33,8 @@
 - Rows go from the plans that lasted longest, then from the shortest wait, then in the study's order.
 - Riders and cars arrive from 06:00 to 22:00, with rush hours at 07:00 to 09:00 and 16:00 to 18:00.
   A day is quiet, ordinary, wet or has an event, and every plan meets the same riders and cars on it.
+- The first bus sets out at 06:00, and each is followed after the headway for the time that it set
+  out. But when a rush hour begins or ends, the next bus is never later than the new headway.
 - A wait lasts until the rider's bus leaves the stop. Buses keep coming until everyone has boarded.
   A day with no riders has a wait of 0.
 - Only waits are compared. What a plan costs, and how long its rides take, aren't.

@@ -12,10 +12,10 @@ prints
 
     plan              days       average wait  verdict
     bus lane          1400    278.35 ± 9.60 s  best
-    rush hour extras   200  416.03 ± 148.03 s  retired: 143.88 ± 129.66 s behind bus lane
+    rush hour extras   200  411.44 ± 146.33 s  retired: 139.29 ± 127.93 s behind bus lane
     bigger buses       200  419.21 ± 139.67 s  retired: 147.05 ± 121.13 s behind bus lane
-    prepaid fares      100  463.23 ± 250.47 s  retired: 50.57 ± 40.14 s behind rush hour extras
-    today              100  478.13 ± 257.57 s  retired: 65.46 ± 47.36 s behind rush hour extras
+    prepaid fares      100  463.23 ± 250.47 s  retired: 55.04 ± 43.03 s behind rush hour extras
+    today              100  478.13 ± 257.57 s  retired: 69.94 ± 50.23 s behind rush hour extras
 
     The margins hold together with about 95% confidence.
     Each gap is measured on matching days. Don't compare averages over different days.
@@ -37,7 +37,7 @@ is spent, they're `too close to call`.
 The margins are Student's, widened for the number of plans, pairs and checkpoints. They assume that
 an average is roughly normal, so leave enough days before the first checkpoint to meet some bad
 ones, which are about 1 in 12. With the defaults, 3 of 200 seeds of the study above had any margin
-that missed the value from 30,000 days. With `--checkpoint 10`, 28 did, so the table warns if any
+that missed the value from 30,000 days. With `--checkpoint 10`, 33 did, so the table warns if any
 row has under 100 days. Where only the very worst days fill a bus, even 100 can be too few: one such
 study retired the better of two close plans in 6% of runs, and in 1% with `--checkpoint 300`.
 
@@ -103,6 +103,8 @@ The dispatcher and a worker are each proved alone. The lock and the waiting betw
 **The plain model**
 - A bus is never over its capacity, and only leaves a rider behind if it's full. Everyone on board
   gets off at a later stop, and a day only ends once nobody is left waiting.
+- Whenever a rider comes to the first stop, a bus sets out within the headway for that time of day.
+  No bus sets out sooner than that calls for.
 - A bus takes on riders, and waits for the cars at a junction, by the rules in src/calls.stet.
 
 **Parts of the sweep**
@@ -126,10 +128,10 @@ The dispatcher and a worker are each proved alone. The lock and the waiting betw
 - **The margins and the confidence.** The formulas are checked against the textbook's, and the
   confidence on simulated days of which a few make most of the average. slow/confidence.py repeats
   the 200 seeds above, with the built program's path in `PROGRAM`.
-- **The rest of the plain model:** its arrivals, its timetable, its sums, that each bus calls at
-  every stop and junction in turn, and that a day's result depends only on the route, plan, seed and
-  day. It's checked against waits that were worked out by hand, and against a model that follows
-  each rider.
+- **The rest of the plain model:** its arrivals, its sums, that each bus in the timetable is sent
+  and calls at every stop and junction in turn, and that a day's result depends only on the route,
+  plan, seed and day. It's checked against waits that were worked out by hand, and against a model
+  that follows each rider.
 - **The threads:** that a job is reported with its own day's wait, that waiting workers wake, that a
   run ends, and that surplus days are dropped partway. They're compared with a plain loop under
   simulated schedules, and with one thread on real ones.

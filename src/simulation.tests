@@ -1,5 +1,4 @@
 import sim
-import ./study { Headway }
 
 const route = Route { stops: 5, riders_per_hour: 200, cars_per_hour: 750 }
 const empty_road = Route { ..route, cars_per_hour: 0 }
@@ -234,9 +233,15 @@ fn each_riders_wait(conditions: Conditions, under: Plan) -> List<F64> {
       junction_free[stop] = time + 2.0 * conditions.crossing_seconds
     }
 
-    is_rush = 3600.0 <= start < 10_800.0 or 36_000.0 <= start < 43_200.0
+    // The next bus is the first that's due, counting from this one or from any later hour.
     peak = under.peak_headway_minutes else under.headway_minutes
-    start += 60.0 * if is_rush { peak } else { under.headway_minutes }
+    later_hours = List.filled_by(17, hour => 3600.0 * F64(hour)).filter(hour => hour > start)
+    due = (later_hours + [start]).map(from => {
+      is_rush = 3600.0 <= from < 10_800.0 or 36_000.0 <= from < 43_200.0
+      from + 60.0 * if is_rush { peak } else { under.headway_minutes }
+    })
+
+    start = due.min() else panic("the list isn't empty")
   }
 
   waits
