@@ -16,6 +16,7 @@ import ./riders { Riders, window }
 import ./simulation { Conditions, Waits, alighting_seconds, cars_per_bus }
 import ./study { Plan }
 import ./tables { tabulate }
+import ./timetable
 import ./traffic { Traffic, later }
 
 // A fleet takes memory for every bus at every stop, so it gives up on a day that needs more than
@@ -102,7 +103,7 @@ pub fn Fleet.new(take plan: Plan, conditions: Conditions) -> Fleet {
 fn scheduled_buses(plan: Plan) -> Size {
   var buses = 1, start = 0.0
   while start < day_end {
-    start = simulation.next_start(plan, start)
+    start = timetable.next_start(plan, start)
     buses += 1
   }
 
@@ -121,7 +122,7 @@ fn Fleet.add_bus(edit self) {
   @buses[@buses.size - 1] = Bus { time: @next_start, row: u32(@bound_for.size) }
   @buses.push(no_bus)
   @bound_for.grow_by(@stops, 0)
-  @next_start = simulation.next_start(@plan, @next_start)
+  @next_start = timetable.next_start(@plan, @next_start)
 }
 
 // Call this for each stop in turn, with the traffic's stream for the junction before it.

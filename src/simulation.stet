@@ -5,7 +5,8 @@ import random { Rng }
 import ./arrivals { Arrivals }
 import ./calls { Call, across }
 import ./lane { Wait }
-import ./study { Headway, Plan, Route }
+import ./study { Plan, Route }
+import ./timetable
 
 pub const peak_riders_factor = 2.2
 pub const peak_cars_factor = 1.6
@@ -134,89 +135,10 @@ pub fn Day.waits(self) -> Waits {
   Waits { riders: @boarded, seconds }
 }
 
-spec fn promised_headway(plan: Plan, time: F64) -> Headway {
-  is_rush = 3600.0 <= time < 10_800.0 or 36_000.0 <= time < 43_200.0
-  if is_rush and plan.peak_headway_minutes is some(peak) { peak } else { plan.headway_minutes }
-}
-
-// By when a plan promises a bus to someone who's at the first stop at this time.
-spec fn promised_by(plan: Plan, time: F64) -> F64 { time + 60.0 * promised_headway(plan, time) }
-
-// The bus is just in time for someone who missed the one at `start`, or came as the hours changed.
-spec fn is_due(plan: Plan, start: F64, bus: F64) -> Bool {
-  any time in [start, 3600.0, 10_800.0, 36_000.0, 43_200.0] {
-    time >= start and bus == promised_by(plan, time)
-  }
-}
-
-// When a rush hour last began or ended, or 0 before the first.
-spec fn last_change(time: F64) -> F64 {
-  if time >= 43_200.0 { return 43_200.0 }
-  if time >= 36_000.0 { return 36_000.0 }
-  if time >= 10_800.0 { return 10_800.0 }
-  if time >= 3600.0 { 3600.0 } else { 0.0 }
-}
-
-// While the headway stays the same, someone who comes later is promised a bus no sooner.
-proof fn promises_keep_order(plan: Plan, earlier: F64, later: F64) {
-  claim if last_change(later) <= earlier <= later {
-    promised_by(plan, earlier) <= promised_by(plan, later)
-  } by {
-    prove identical(promised_headway(plan, earlier), promised_headway(plan, later))
-    adding_keeps_order(earlier, later, 60.0 * promised_headway(plan, later))
-  }
-}
-
-proof fn adding_keeps_order(a: F64, b: F64, delay: F64) {
-  claim if 0.0 <= a <= b and 0.0 <= delay <= 100_000.0 { a + delay <= b + delay }
-}
-
-// When the bus after the one that set out at `start` does.
-pub fn next_start(plan: Plan, start: F64) -> F64 {
-  // Nobody who has missed that bus has to wait longer than the plan promises.
-  claim every time: F64 {
-    if 0.0 <= start <= time { result <= promised_by(plan, time) }
-  } by {
-    promises_keep_order(plan, start, time)
-    promises_keep_order(plan, last_change(time), time)
-  }
-
-  // Nor does a plan get a bus before it's due to someone.
-  claim if start >= 0.0 { is_due(plan, start, result) }
-
-  // Where the headway changes, a shorter one cuts short the wait for the next bus.
-  var next = headway_after(plan, start)
-  for at, period in arrivals.periods {
-    invariant if start >= 0.0 {
-      next <= promised_by(plan, start) and is_due(plan, start, next)
-    }
-
-    invariant every earlier in arrivals.periods[..at] {
-      if 0.0 <= start < earlier.end { next <= promised_by(plan, earlier.end) }
-    }
-
-    if start < period.end < next { next = min(next, headway_after(plan, period.end)) }
-  }
-
-  next
-}
-
-fn headway_after(plan: Plan, time: F64) -> F64 {
-  claim if time >= 0.0 { result == promised_by(plan, time) }
-
-  minutes = if arrivals.is_peak(time) and plan.peak_headway_minutes is some(peak) {
-    peak
-  } else {
-    plan.headway_minutes
-  }
-
-  time + 60.0 * minutes
-}
-
 fn Day.start_next_bus(edit self) {
   proved require @bus.stop == @stops.size
 
-  start = next_start(@plan, @bus.start)
+  start = timetable.next_start(@plan, @bus.start)
   @bus = Bus { start, time: start }
   @bound_for[@stops.size] = 0
 }

@@ -24,23 +24,6 @@ test "riders wait half the headway for buses that keep time" {
   expect (wait_on(shuttle, Plan { ..roomy, peak_headway_minutes: 2.0 }, 0) - 198_462).abs() < 3000
 }
 
-// The times of a plan's first buses, in minutes from 06:00.
-fn timetable(headway_minutes: Headway, peak_headway_minutes: Headway, buses: Size) -> List<F64> {
-  under = Plan { ..plan, headway_minutes, peak_headway_minutes }
-  var starts: List<F64> = [0.0]
-  for bus in 1..buses { starts.push(next_start(under, starts[bus - 1])) }
-  starts.map(start => start / 60.0)
-}
-
-test "a rush hour gets its buses, however long the headway before it" {
-  expect timetable(240.0, 5.0, 4) == [0.0, 65.0, 70.0, 75.0]
-  expect timetable(29.0, 5.0, 5) == [0.0, 29.0, 58.0, 65.0, 70.0]
-}
-
-test "and so do the hours after it" {
-  expect timetable(30.0, 1440.0, 5) == [0.0, 30.0, 60.0, 210.0, 240.0]
-}
-
 test "slow boarding doesn't shorten the waits" {
   quick = wait_on(empty_road, Plan { ..plan, boarding_seconds: 0.0 }, 0)
   expect wait_on(empty_road, Plan { ..plan, boarding_seconds: 10.0 }, 0) > quick
