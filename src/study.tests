@@ -28,3 +28,16 @@ expect refusal(`{"name": "a", "headway_minutes": 5, "buslane": true}`).contains(
 
 expect refusal(`{"name": "a", "headway_minutes": 5}, {"name": "a ", "headway_minutes": 6}`)
   == "two plans have the same name"
+
+fn refusal_of_names(first: Str, second: Str) -> Text {
+  plans = [first, second].map(name => json.encode(Plan { name, headway_minutes: 5.0 }))
+  refusal(plans.join(", "))
+}
+
+test "names that the table can't tell apart are refused" {
+  (first, second) =
+    each(("caf\u{e9}", "cafe\u{301}"), ("bus lane", "bus\u{a0}lane"), ("a\u{1}", "a\u{2}"))
+  expect refusal_of_names(first, second) == "two plans have the same name"
+}
+
+expect refusal(`{"name": "\u200e", "headway_minutes": 5}`) == `"plans[0].name": can't be blank`
