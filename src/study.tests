@@ -1,3 +1,5 @@
+import sim
+
 const route = `{"stops": 3, "riders_per_hour": 9, "cars_per_hour": 0}`
 
 fn with_plans(plans: Str) -> Text { `{"route": ` + route + `, "plans": [` + plans + "]}" }
@@ -41,3 +43,33 @@ test "names that the table can't tell apart are refused" {
 }
 
 expect refusal(`{"name": "\u200e", "headway_minutes": 5}`) == `"plans[0].name": can't be blank`
+
+// Each row has some ways to type what a reader takes for the same thing.
+const spellings: List<List<Text>> = [
+  ["", "\u{200b}", "\u{200e}", "\u{ad}", "\u{1}", "\u{202e}", "\u{fffd}"],
+  [" ", "\u{a0}", "\u{2009}"],
+  ["\u{e9}", "e\u{301}", "e\u{200e}\u{301}"],
+  ["e"],
+  ["E"],
+]
+
+type Letter = Int where 0 <= it < spellings.size
+
+fn typed(letters: [Letter]) -> Text {
+  letters.map(letter => sim.one_of(spellings[letter])).join("")
+}
+
+fn seen(letters: [Letter]) -> Text { letters.map(letter => spellings[letter][0]).join("").trim() }
+
+test "names are accepted exactly if they can be seen and told apart" (
+  shared: List<Letter>,
+  ends: [Letter; 2],
+) {
+  (first, second) = (shared + [ends[0]], shared + [ends[1]])
+  plans = [first, second].map(letters => {
+    `{"headway_minutes": 5, "name": ` + json.encode(typed(letters)) + "}"
+  })
+
+  are_clear = seen(first) != "" and seen(second) != "" and seen(first) != seen(second)
+  expect (refusal(plans.join(", ")) == "accepted") == are_clear
+}
