@@ -38,6 +38,7 @@
 - A wait lasts until the rider's bus leaves the stop. Buses keep coming until everyone has boarded.
   A day with no riders has a wait of 0.
 - Only waits are compared. What a plan costs, and how long its rides take, aren't.
-- A study with an unknown field is refused.
+- A study with an unknown field is refused. So is a name that's blank, or the same as another, apart
+  from invisible or control characters, spaces at its ends, and how its spaces and accents are typed.
 - The exit code is 0 for any verdict, 2 for a bad option or study, and 3 if output was lost.
 - The days discarded and canceled in `--effort` vary from run to run.

@@ -1,13 +1,14 @@
 // A study is one route and the plans to compare on it. The upper limits are far beyond any real
 // route. They keep the simulation's clock finite, and every wait within an Int of milliseconds.
 import json { Json }
+import unicode
 
 pub type Stops = Int where 2 <= it <= 1000
 pub type HourlyCount = Int where 0 <= it <= 100_000
 pub type Capacity = Int where it >= 1
 pub type Delay = F64 where 0.0 <= it <= 3600.0, "must be 0 to 3600"
 pub type Headway = F64 where 0.1 <= it <= 1440.0, "must be 0.1 to 1440"
-pub type Name = Text where not it.is_blank(), "can't be blank"
+pub type Name = Text where not as_seen(it).is_empty(), "can't be blank"
 
 // The hourly counts are for an ordinary day, outside the rush hours.
 pub data Route {
@@ -34,7 +35,18 @@ pub Plan is Json
 pub Study is Json
 
 fn has_distinct_names(plans: [Plan]) -> Bool {
-  Set.of(plans.map(plan => plan.name.trim())).size == plans.size
+  Set.of(plans.map(plan => as_seen(plan.name))).size == plans.size
+}
+
+// What a reader can make out of a name in the table, which shows every control character as U+FFFD.
+fn as_seen(name: Str) -> Text {
+  var seen = ""
+  for c in name.chars {
+    if unicode.is_default_ignorable(c) or c.is_unsafe_to_print() or c == '\u{fffd}' { continue }
+    seen.push_char(if c.is_space() { ' ' } else { c })
+  }
+
+  unicode.nfc(seen.trim())
 }
 
 // A misspelled field is refused, since a plan that silently took a default would be misjudged.
