@@ -78,6 +78,7 @@ These hold for any order in which days are handed out and reported, in a run tha
 - No day is handed out twice, beyond the lead, past the budget or for a plan that has stopped.
 
 **Verdicts** (src/verdicts.stet has their terms)
+- The checkpoints are each multiple of `--checkpoint` up to the budget, and the budget itself.
 - A plan only stops at a checkpoint. There it's retired exactly if a rival has shorter waits on the
   same days, by a gap that's larger than the gap's margin. So the plan that's ahead is never
   retired, and one is always left.
@@ -88,7 +89,7 @@ These hold for any order in which days are handed out and reported, in a run tha
 - Plans are only too close to call once the budget is spent, and if there are at least two of them.
   By then every plan has a verdict.
 
-These take the formulas for a margin, and which days are checkpoints, as given.
+These take the formulas for a margin as given.
 
 **Workers**
 - A batch is one day of up to 16 plans, and has exactly the jobs that were handed out for it.
@@ -101,8 +102,8 @@ These take the formulas for a margin, and which days are checkpoints, as given.
 The dispatcher and a worker are each proved alone. The lock and the waiting between them aren't.
 
 **The plain model**
-- A bus is never over its capacity, and only leaves a rider behind if it's full. Everyone on board
-  gets off at a later stop, and a day only ends once nobody is left waiting.
+- A bus is never over its capacity, and only leaves the rider at the head of a queue behind if it's
+  full. Everyone on board gets off at a later stop, and a day only ends once every queue is empty.
 - Whenever a rider comes to the first stop, a bus sets out within the headway for that time of day.
   No bus sets out sooner than that calls for.
 - A bus takes on riders, and waits for the cars at a junction, by the rules in src/calls.stet.
@@ -128,13 +129,13 @@ The dispatcher and a worker are each proved alone. The lock and the waiting betw
 - **The margins and the confidence.** The formulas are checked against the textbook's, and the
   confidence on simulated days of which a few make most of the average. slow/confidence.py repeats
   the 200 seeds above, with the built program's path in `PROGRAM`.
-- **The rest of the plain model:** its arrivals, its sums, that each bus in the timetable is sent
-  and calls at every stop and junction in turn, and that a day's result depends only on the route,
-  plan, seed and day. It's checked against waits that were worked out by hand, and against a model
-  that follows each rider.
-- **The threads:** that a job is reported with its own day's wait, that waiting workers wake, that a
-  run ends, and that surplus days are dropped partway. They're compared with a plain loop under
-  simulated schedules, and with one thread on real ones.
+- **The rest of the plain model:** its arrivals, that a queue skips and repeats nobody, its sums,
+  that each bus in the timetable is sent and calls at every stop and junction in turn, and that a
+  day's result depends only on the route, plan, seed and day. It's checked against waits that were
+  worked out by hand, and against a model that follows each rider.
+- **The threads:** that each batch reaches its worker, that a job is reported with its own day's
+  wait, that waiting workers wake, that a run ends, and that surplus days are dropped partway.
+  They're compared with a plain loop under simulated schedules, and with one thread on real ones.
 - Reading the options and the study, and laying out the table.
 
 That a reported day is one that's running is checked on every call.

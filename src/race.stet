@@ -37,7 +37,7 @@ spec fn is_within(lanes: [Lane], lead: Int, budget: Int) -> Bool {
 }
 
 pub fn Race.new(rules: Rules, plans: Size, lead: Lead) -> Race {
-  claim identical(result.history.judges[0], Judge(rules, plans))
+  claim identical(result.history.judges[0], Judge(rules, plans)) and result.lead == lead
 
   judge = Judge(rules, plans)
   history: ProofOnly<History> = proof_only(History { judges: [judge], days: [] })
@@ -148,7 +148,7 @@ spec fn Race.has_room(self, plan: Int) -> Bool {
 
 // Takes the result of a job that was handed out, and counts every day that this completes.
 pub fn Race.report(edit self, job: Job, wait: Wait) {
-  claim identical(@history.judges[0], (old @history).judges[0])
+  claim identical(@history.judges[0], (old @history).judges[0]) and @lead == old @lead
   claim adds_report(old @lanes, @lanes, job, wait)
 
   // A job that isn't wanted never will be, so it's safe to drop.

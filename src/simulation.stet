@@ -174,6 +174,9 @@ fn Day.serve_stop(edit self) {
   )
   claim identical(@bus.time, call.time_after(@boarded - old @boarded))
 
+  // The next bus will wait for this one to leave.
+  claim identical(@stops[@bus.stop].last_departure, @bus.time)
+
   edit bus = @bus
   edit stop = @stops[bus.stop]
   alighting = replace(edit @bound_for[bus.stop], 0)
@@ -216,6 +219,9 @@ fn Day.cross_junction(edit self) {
   claim every car in @stops[at].latest_cars { car <= arrival }
   claim not (@stops[at].cars.next <= arrival)
   claim identical(@bus.time, max(arrival, across(free, @stops[at].latest_cars, @crossing_seconds)))
+
+  // Whatever comes next has to wait until the bus is across.
+  claim identical(@stops[at].junction_clear, @bus.time + cars_per_bus * @crossing_seconds)
 
   edit stop = @stops[@bus.stop]
 

@@ -8,6 +8,16 @@ spec fn margin_seconds(normal_cutoff: F64, spread: Spread) -> F64 {
   statistics.student_cutoff(normal_cutoff, spread.count) * spread.standard_error() / 1000.0
 }
 
+// The checkpoints are an interval apart until the budget, and are as many as the margins allow for.
+pub proof fn checkpoints_are_fixed(rules: Rules, days: Size) {
+  require days <= rules.budget
+
+  spec look = days.ceil_div(rules.interval)
+  claim rules.is_checkpoint(days)
+    == (1 <= look <= rules.budget.ceil_div(rules.interval)
+      and days == min(look * rules.interval, rules.budget))
+}
+
 // How much longer the plan's waits are than the rival's. Both have to have counted the same days.
 spec fn Judge.gap(self, plan: Int, rival: Int) -> Estimate {
   require 0 <= plan < @standings.size, 0 <= rival < @standings.size, plan != rival
