@@ -127,8 +127,11 @@ fn work(study: Study, seed: u64, slice_steps: Size) {
 
 // Returns none once the race is over.
 fn wait_for_batch() -> Batch? {
-  :ok(:run(batch)) = day_counted.wait_for_item(() => Dispatch.next_order()) else return none
-  batch
+  match day_counted.wait_for_item(() => Dispatch.next_order()) {
+    :ok(:run(batch)) => batch
+    :ok(:stop) => none
+    :not_yet | :done => panic("nothing cancels a worker")
+  }
 }
 
 // The job has been reported, or its plan has stopped. The race would wait forever for any other.
