@@ -56,6 +56,29 @@ test "the seed and the confidence change the numbers" with scenarios {
   })
 }
 
+test "the precision and the budget say when the last plan stops" with scenarios {
+  (options, days, verdict) = each(
+    ("--budget 40 --precision 99", "10", "best"),
+    ("--budget 35 --precision 1", "35", "best, but the budget ran out short of the precision"),
+  )
+
+  with_tool(() => {
+    row = copy run_command("village --checkpoint 10 {options}").stdout.lines()[1]
+    expect row.words().get(1) == days and row.ends_with(" s  {verdict}")
+  })
+}
+
+// Without `simulate`, the first worker would run every day before the others began.
+test "with a lead of 1, no day is wasted, however the workers interleave" with scenarios {
+  with_tool(() => {
+    outcome = simulate(only: [], () => run_command("village {quick} --effort -j 3 --lead 1"))
+    expect outcome == CommandResult {
+      stdout: village_table,
+      stderr: "days: 30 counted, 0 discarded, 0 canceled\n",
+    }
+  })
+}
+
 test "bad options and studies are refused" with scenarios {
   with_tool(() => {
     expect run_command("x") == refusal(`"x": no such file or folder`)

@@ -25,6 +25,7 @@ grep -q '^nearly  *1010 .* too close to call$' expected
 grep -q '^later  *100 .* retired: .* behind nearly$' expected
 grep -q '^seldom  *50 .* retired: .* behind often$' expected
 
+wasted=0
 for threads in 2 3 8 256; do
   for lead in 1 7 5000; do
     run -j $threads --lead $lead > table 2> effort
@@ -32,5 +33,9 @@ for threads in 2 3 8 256; do
     read -r _ counted _ discarded _ canceled _ < effort
     test "$counted" = "$expected_count"
     test $((discarded + canceled)) -le $((2 * (lead - 1)))
+    wasted=$((wasted + discarded + canceled))
   done
 done
+
+# A lone worker wastes nothing, so this shows that the others ran.
+test $wasted -gt 0
