@@ -1,11 +1,12 @@
 # Notes
 
 ## Open questions
-- **Should a plan be allowed to stop before 100 days?** Until it has met some bad days its margins
-  are too narrow: with `--checkpoint 10`, the crosstown study retires a plan for a worse one in
-  about 1 run in 8, at a confidence of 95%. Here the option is obeyed, and the table warns. A least
-  number of days, or a fixed share of each kind of day, would be safer, but would change the
-  verdicts.
+- **How many days should a plan have before it can stop?** Until it has met some bad days its margins
+  are too narrow, whatever confidence the table states. At 95%, studies/close-call.json retires the
+  better plan in about 1 run in 6 with the defaults, and the crosstown study does in 1 in 17 with
+  `--checkpoint 10`. Here the option is obeyed, and the table only warns under 100 days. A later
+  first checkpoint, or a fixed share of the busiest days, would be safer, but would take longer or
+  change the verdicts.
 - **What does "stops each by its precision" ask of plans that are still level?** SPEC.md also has
   them exhaust the budget. So here a loser stops once its gap is precise enough to be sure of, the
   last plan left stops once its own average is as precise as was asked, and level plans keep going.

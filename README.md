@@ -38,8 +38,12 @@ The margins are Student's, widened for the number of plans, pairs and checkpoint
 an average is roughly normal, so leave enough days before the first checkpoint to meet some bad
 ones, which are about 1 in 12. With the defaults, 3 of 200 seeds of the study above had any margin
 that missed the value from 30,000 days. With `--checkpoint 10`, 33 did, so the table warns if any
-row has under 100 days. Where only the very worst days fill a bus, even 100 can be too few: one such
-study retired the better of two close plans in 6% of runs, and in 1% with `--checkpoint 300`.
+row has under 100 days.
+
+**Where only the very worst days fill a bus, 100 days are too few, and the table doesn't warn.** In
+[studies/close-call.json](studies/close-call.json), the plan that's ahead on nearly every day is
+0.2 s worse on average. With the defaults, 32 of 200 seeds called it best, and with
+`--checkpoint 1000` none did. The rarer such days are, the more days it takes.
 
 ## A study
 A study is a JSON file like [studies/crosstown.json](studies/crosstown.json), or `-` for standard
@@ -128,7 +132,7 @@ The dispatcher and a worker are each proved alone. The lock and the waiting betw
   processors that lack AVX2, which was compared once by hand. Nothing has been run on arm64.
 - **The margins and the confidence.** The formulas are checked against the textbook's, and the
   confidence on simulated days of which a few make most of the average. slow/confidence.py repeats
-  the 200 seeds above, with the built program's path in `PROGRAM`.
+  the runs of 200 seeds above, with the built program's path in `PROGRAM`.
 - **The rest of the plain model:** its arrivals, that a queue skips and repeats nobody, its sums,
   that each bus in the timetable is sent and calls at every stop and junction in turn, and that a
   day's result depends only on the route, plan, seed and day. It's checked against waits that were
