@@ -7,6 +7,10 @@
   `--checkpoint 10`. Here the option is obeyed, and the table only warns under 100 days. A later
   first checkpoint, or a fixed share of the busiest days, would be safer, but would take longer or
   change the verdicts.
+- **Is a plan that's behind by a few milliseconds a clear loser?** Here any gap that's larger than its
+  margin retires a plan, so a row can say `retired: 0.00 ± 0.00 s behind`. Gaps below a size that
+  planners care about could be too close to call instead. That would also stop the wrong verdicts in
+  close-call.json, but such plans would run to the budget.
 - **What does "stops each by its precision" ask of plans that are still level?** SPEC.md also has
   them exhaust the budget. So here a loser stops once its gap is precise enough to be sure of, the
   last plan left stops once its own average is as precise as was asked, and level plans keep going.
@@ -41,5 +45,6 @@
 - Only waits are compared. What a plan costs, and how long its rides take, aren't.
 - A study with an unknown field is refused. So is a name that's blank, or the same as another, apart
   from invisible or control characters, spaces at its ends, and how its spaces and accents are typed.
-- The exit code is 0 for any verdict, 2 for a bad option or study, and 3 if output was lost.
+- The exit code is 0 for any verdict, 2 for a bad option or study, and 3 if the table couldn't be
+  written, or 141 if that's because its pipe was closed.
 - The days discarded and canceled in `--effort` vary from run to run.

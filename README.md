@@ -63,7 +63,9 @@ input. It has a `route`, with a junction after each stop, and a list of `plans`.
 
 ## Speed
 [studies/city.json](studies/city.json) has 16 plans on 40 stops. It takes about 1.4 s and 4.5 MB on
-4 cores with AVX-512, and about twice as long with only AVX2.
+4 cores with AVX-512, and about twice as long with only AVX2. Every pair of plans is compared, so
+time and memory grow with the square of their number: 1,000 plans on a short route take 0.3 s and
+30 MB, and 10,000 take 50 s and 2.4 GB.
 
 The model is src/simulation.stet, which runs one plan's day a bus at a time. Most days are *swept*
 instead (src/sweep.stet): a worker takes the same day of up to 16 plans, draws its cars and riders
