@@ -7,10 +7,10 @@
   `--checkpoint 10`. Here the option is obeyed, and the table only warns under 100 days. A later
   first checkpoint, or a fixed share of the busiest days, would be safer, but would take longer or
   change the verdicts.
-- **Is a plan that's behind by a few milliseconds a clear loser?** Here any gap that's larger than its
-  margin retires a plan, so a row can say `retired: 0.00 ± 0.00 s behind`. Gaps below a size that
-  planners care about could be too close to call instead. That would also stop the wrong verdicts in
-  close-call.json, but such plans would run to the budget.
+- **Is a plan that's behind by a few milliseconds a clear loser?** Here any gap that's larger than
+  its margin retires a plan, so a row can say `retired: 0.00 ± 0.00 s behind`. Gaps of a second or
+  two, like the one in close-call.json, could be too close to call instead. Such plans would then
+  run to the budget.
 - **What does "stops each by its precision" ask of plans that are still level?** SPEC.md also has
   them exhaust the budget. So here a loser stops once its gap is precise enough to be sure of, the
   last plan left stops once its own average is as precise as was asked, and level plans keep going.

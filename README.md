@@ -41,7 +41,7 @@ that missed the value from 30,000 days. With `--checkpoint 10`, 33 did, so the t
 row has under 100 days.
 
 **Where only the very worst days fill a bus, 100 days are too few, and the table doesn't warn.** In
-[studies/close-call.json](studies/close-call.json), the plan that's ahead on nearly every day is
+[studies/close-call.json](studies/close-call.json), the plan that does better on ordinary days is
 0.2 s worse on average. With the defaults, 32 of 200 seeds called it best, and with
 `--checkpoint 1000` none did. The rarer such days are, the more days it takes.
 
