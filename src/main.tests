@@ -90,3 +90,32 @@ test "bad options and studies are refused" with scenarios {
       == refusal("--confidence: must be above 0 and below 100 (see --help)")
   })
 }
+
+const footer = """
+
+  The margins hold together with about 95% confidence.
+  Each gap is measured on matching days. Don't compare averages over different days.
+
+  """
+
+// In the long run, the lane is over 4 s ahead.
+const lane_or_road = `
+  {
+    "route": {"stops": 12, "riders_per_hour": 400, "cars_per_hour": 750},
+    "plans": [
+      {"name": "lane 10", "headway_minutes": 10, "bus_lane": true, "capacity": 110},
+      {"name": "road 8", "headway_minutes": 8, "capacity": 110}
+    ]
+  }
+  `
+
+test "comparing more often doesn't retire a plan before it has met bad days" with scenarios {
+  with_tool(() => {
+    expect run_command("- --checkpoint 20 --budget 500", input: lane_or_road).stdout == """
+      plan     days      average wait  verdict
+      road 8    500  309.31 ± 29.97 s  too close to call
+      lane 10   500   310.34 ± 0.67 s  too close to call
+      {footer}
+      """
+  })
+}
