@@ -16,6 +16,7 @@ pub const enough_days = 100
 
 pub data Rules {
   budget: Days,    // the most days for one plan
+  min_days: Days,  // the fewest days for one plan, unless the budget is smaller
   interval: Days,  // the days from one checkpoint to the next
   confidence: Percent,
   precision: Seconds,  // the margin at which the last plan left stops
@@ -55,6 +56,11 @@ pub type Judge {
     } else {
       standing.days <= @days and @rules.is_checkpoint(standing.days)
     }
+  }
+
+  // No plan stops, for any reason, with fewer days than were asked for and can be afforded.
+  claim every standing in @standings {
+    standing.is_racing() or standing.days >= min(@rules.min_days, @rules.budget)
   }
 
   // Each spread has a value for every day that its plan, or its pair of racing plans, has counted.

@@ -2,7 +2,7 @@ import random
 import ./simulation { Day }
 import ./study { Capacity, Headway, HourlyCount, Plan, Route }
 
-const rules = Rules { budget: 95, interval: 10, confidence: 95.0, precision: 1.0 }
+const rules = Rules { budget: 95, min_days: 2, interval: 10, confidence: 95.0, precision: 1.0 }
 
 fn judged(plans: Size, wait_on: fn(Size, Size) -> Wait) -> Judge {
   judged_under(rules, plans, wait_on)
@@ -161,7 +161,14 @@ test "where a few bad days make most of an average, 95% of runs hold, but only a
   waits = days.map(day => day[0]).sorted()
   expect waits[875..].sum() > waits[..875].sum()
 
-  patient = Rules { budget: 1000, interval: enough_days, confidence: 95.0, precision: 10.0 }
+  patient = Rules {
+    budget: 1000,
+    min_days: 2,
+    interval: enough_days,
+    confidence: 95.0,
+    precision: 10.0,
+  }
+
   expect misses(days, patient) <= 10
 
   // This is why the table warns of fewer days.

@@ -15,6 +15,7 @@ const default_lead_per_thread = 4
 data Options {
   file: cli.FileOrDash,
   budget: Days = 5000,         // the most days to simulate for one plan
+  min_days: Days = 300,        // no plan stops sooner, unless the budget is smaller
   checkpoint: Days = 100,      // compare the plans after every N days
   confidence: Percent = 95.0,  // how sure the verdicts must be, in percent
   precision: Seconds = 10.0,   // the last plan left stops at this margin, in seconds
@@ -36,6 +37,7 @@ fn main() -> u8 {
 
   rules = Rules {
     budget: options.budget,
+    min_days: options.min_days,
     interval: options.checkpoint,
     confidence: options.confidence,
     precision: options.precision,
