@@ -1,12 +1,6 @@
 # Notes
 
 ## Open questions
-- **How many days should a plan have before it can stop?** Until it has met some bad days its margins
-  are too narrow, whatever confidence the table states. At 95%, studies/close-call.json retires the
-  better plan in about 1 run in 6 with the defaults, and the crosstown study does in 1 in 17 with
-  `--checkpoint 10`. Here the option is obeyed, and the table only warns under 100 days. A later
-  first checkpoint, or a fixed share of the busiest days, would be safer, but would take longer or
-  change the verdicts.
 - **Is a plan that's behind by a few milliseconds a clear loser?** Here any gap that's larger than
   its margin retires a plan, so a row can say `retired: 0.00 ± 0.00 s behind`. Gaps of a second or
   two, like the one in close-call.json, could be too close to call instead. Such plans would then
@@ -29,10 +23,11 @@
    work is canceled.
 6. A run always ends: the workers are never all left waiting for each other.
 7. A plan's wait on a day is the plain model's, whichever plans it's run with and on any processor.
+8. No plan stops before the least number of days that I set, unless my budget is smaller than that.
 
 ## Other rules
-- The budget's last day is a checkpoint too. A larger budget has more checkpoints, so its margins
-  are a little wider, and a plan may be retired later.
+- A larger budget or a smaller `--min-days` can make more checkpoints, so the margins are a little
+  wider, and a plan may be retired later.
 - A retired plan's row names the rival with the shortest waits of those that clearly beat it, or the
   first in the study if they tie. That rival may be retired too.
 - Rows go from the plans that lasted longest, then from the shortest wait, then in the study's order.

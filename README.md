@@ -26,6 +26,7 @@ is spent, they're `too close to call`.
 | Option | Default | What it sets |
 |-|-|-|
 | `--budget N` | 5000 | The most days for one plan |
+| `--min-days N` | 300 | The fewest days before any plan stops, unless the budget is smaller. At least 2 |
 | `--checkpoint N` | 100 | The days between comparisons |
 | `--confidence N` | 95 | How sure all the margins and verdicts are together, in percent |
 | `--precision N` | 10 | The margin, in seconds, at which the last plan left stops |
@@ -84,7 +85,9 @@ These hold for any order in which days are handed out and reported, in a run tha
 - No day is handed out twice, beyond the lead, past the budget or for a plan that has stopped.
 
 **Verdicts** (src/verdicts.stet has their terms)
-- The checkpoints are each multiple of `--checkpoint` up to the budget, and the budget itself.
+- The checkpoints are each multiple of `--checkpoint` from `--min-days` up to the budget, and the
+  budget itself. The margins are widened for exactly that many.
+- No plan stops with fewer days than `--min-days`, unless it has spent the budget.
 - A plan only stops at a checkpoint. There it's retired exactly if a rival has shorter waits on the
   same days, by a gap that's larger than the gap's margin. So the plan that's ahead is never
   retired, and one is always left.

@@ -22,8 +22,17 @@ pub data Rules {
   precision: Seconds,  // the margin at which the last plan left stops
 }
 
-pub fn Rules.is_checkpoint(self, days: Size) -> Bool {
-  days > 0 and (days % @interval == 0 or days == @budget)
+pub fn Rules.is_checkpoint(self, days: Int) -> Bool {
+  (days >= @min_days and days % @interval == 0) or days == @budget
+}
+
+fn Rules.checkpoint_count(self) -> Int {
+  claim result == checkpoints_through(self, @budget)
+
+  proof multiples_are_counted(self, @budget - 1)
+  multiples_before_budget = (@budget - 1) / @interval
+  too_early = (min(@min_days, @budget) - 1) / @interval
+  multiples_before_budget - too_early + 1
 }
 
 pub type Status = racing | retired(rival: Size, gap: Estimate) | best(is_precise: Bool) | too_close
@@ -115,15 +124,14 @@ pub fn Judge.new(rules: Rules, plans: Size) -> Judge {
   claim identical(result.rules, rules)
   claim identical(
     result.normal_cutoff,
-    statistics.joint_cutoff(rules.confidence, plans, rules.budget.ceil_div(rules.interval)),
+    statistics.joint_cutoff(rules.confidence, plans, rules.checkpoint_count()),
   )
 
-  checkpoints = rules.budget.ceil_div(rules.interval)
   Judge {
     rules,
     standings: List.filled(plans, Standing {}),
     gaps: List.filled_by(plans, plan => List.filled(plan, Spread())),
-    normal_cutoff: statistics.joint_cutoff(rules.confidence, plans, checkpoints),
+    normal_cutoff: statistics.joint_cutoff(rules.confidence, plans, rules.checkpoint_count()),
   }
 }
 

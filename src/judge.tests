@@ -49,6 +49,33 @@ test "the last plan left stops at the first checkpoint where it's precise enough
   expect judge.average_wait(0).margin.to_fixed(2) == "0.95"
 }
 
+type Few = Int where 2 <= it <= 50
+
+fn checkpoints_of(under: Rules) -> List<Int> {
+  multiples = List.filled_by(under.budget, at => at * under.interval)
+  multiples.filter(days => under.min_days <= days < under.budget) + [under.budget]
+}
+
+expect checkpoints_of(Rules { ..rules, min_days: 25, budget: 47 }) == [30, 40, 47]
+expect Rules { ..rules, min_days: 300, interval: 100, budget: 5000 }.checkpoint_count() == 48
+
+test "even the clearest loser, or the only plan, lasts until the first checkpoint" (
+  min_days: Few,
+  interval: Few,
+  budget: Few,
+) {
+  under = Rules { ..rules, min_days, interval, budget }
+  checkpoints = checkpoints_of(under)
+  expect under.checkpoint_count() == checkpoints.size
+
+  alone = judged_under(under, 1, (_, _) => 5000)
+  expect alone.statuses() == [:best(true)] and alone.days_counted() == [checkpoints[0]]
+
+  pair = judged_under(under, 2, (plan, _) => plan * 60_000)
+  expect pair.statuses() is [:best(true), :retired(0, _)]
+  expect pair.days_counted() == [checkpoints[0], checkpoints[0]]
+}
+
 test "a loser is retired by the best of those that beat it" {
   judge = judged(3, (plan, _) => 9000 - plan * 1000)
   expect judge.statuses() is [:retired(2, _), :retired(2, _), :best(true)]

@@ -11,7 +11,7 @@ const village = `
   }
   `
 
-const quick = "--budget 40 --checkpoint 10 --precision 45"
+const quick = "--budget 40 --min-days 2 --checkpoint 10 --precision 45"
 
 fn with_tool(scene: fn()) {
   scenarios.run(main, autostart: false, files: [("village", village)], scene)
@@ -63,7 +63,7 @@ test "the precision and the budget say when the last plan stops" with scenarios 
   )
 
   with_tool(() => {
-    row = copy run_command("village --checkpoint 10 {options}").stdout.lines()[1]
+    row = copy run_command("village --min-days 2 --checkpoint 10 {options}").stdout.lines()[1]
     expect row.words().get(1) == days and row.ends_with(" s  {verdict}")
   })
 }
@@ -86,6 +86,10 @@ test "bad options and studies are refused" with scenarios {
     expect run_command("village -j 0") == refusal("--threads must be 1 to 256 (see --help)")
     expect run_command("village --lead 0") == refusal("--lead must be at least 1 (see --help)")
     expect run_command("village --budget 1") == refusal("--budget must be at least 2 (see --help)")
+    expect run_command("village --min-days 1")
+      == refusal("--min-days must be at least 2 (see --help)")
+    expect run_command("village --min-days 2.5")
+      == refusal("--min-days has to be an integer (see --help)")
     expect run_command("village --confidence 100")
       == refusal("--confidence: must be above 0 and below 100 (see --help)")
   })

@@ -8,14 +8,29 @@ spec fn margin_seconds(normal_cutoff: F64, spread: Spread) -> F64 {
   statistics.student_cutoff(normal_cutoff, spread.count) * spread.standard_error() / 1000.0
 }
 
-// The checkpoints are an interval apart until the budget, and are as many as the margins allow for.
+// The checkpoints are the multiples of the interval from the least number of days, and the budget.
 pub proof fn checkpoints_are_fixed(rules: Rules, days: Size) {
   require days <= rules.budget
 
-  spec look = days.ceil_div(rules.interval)
-  claim rules.is_checkpoint(days)
-    == (1 <= look <= rules.budget.ceil_div(rules.interval)
-      and days == min(look * rules.interval, rules.budget))
+  spec multiple = days.ceil_div(rules.interval) * rules.interval
+  claim rules.is_checkpoint(days) == (days == rules.budget or rules.min_days <= multiple == days)
+}
+
+// Counts the checkpoints a day at a time. The margins have to allow for just that many.
+spec fn checkpoints_through(rules: Rules, days: Int) -> Int {
+  require days <= rules.budget
+
+  if days <= 0 { return 0 }
+  checkpoints_through(rules, days - 1) + if rules.is_checkpoint(days) { 1 } else { 0 }
+}
+
+proof fn multiples_are_counted(rules: Rules, days: Int) {
+  require 0 <= days < rules.budget
+
+  claim checkpoints_through(rules, days)
+    == days / rules.interval - min(rules.min_days - 1, days) / rules.interval
+
+  if days > 0 { multiples_are_counted(rules, days - 1) }
 }
 
 // How much longer the plan's waits are than the rival's. Both have to have counted the same days.

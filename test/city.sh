@@ -3,7 +3,7 @@
 set -e
 
 study="$(dirname "$0")/../studies/city.json"
-check() { test "$("$PROGRAM" "$study" --seed "$1" | cksum)" = "$2"; }
+check() { test "$("$PROGRAM" "$study" --min-days 2 --seed "$1" | cksum)" = "$2"; }
 
 check 1 '2842437443 2038'
 check 2 '4208700544 2058'

@@ -27,6 +27,12 @@ test "$(grep -c retired table)" = 999
 # Memory doesn't depend on the budget or the lead, so both can be as good as unlimited.
 most=9223372036854775807
 study 2 10 0 '{"name": "a", "headway_minutes": 30}, {"name": "b", "headway_minutes": 60}' |
-  "$PROGRAM" - --budget $most --lead $most --checkpoint 2 --confidence 99.9999999999999 \
-    --seed 18446744073709551615 > table
+  "$PROGRAM" - --budget $most --lead $most --min-days 2 --checkpoint 2 \
+    --confidence 99.9999999999999 --seed 18446744073709551615 > table
 grep -q '^a .* best$' table
+
+# The budget is the only checkpoint if the others are out of reach.
+study 2 10 0 '{"name": "a", "headway_minutes": 30}, {"name": "b", "headway_minutes": 60}' |
+  "$PROGRAM" - --min-days $most --checkpoint $most > table
+grep -q '^a  *5000 .* best$' table
+grep -q '^b  *5000 .* retired' table
