@@ -11,8 +11,8 @@ pub type Percent = F64 where 0.0 < it < 100.0, "must be above 0 and below 100"
 pub type Seconds = F64 where it >= 0.0, "must be 0 or more"
 
 // A margin comes from the days so far, so it's too narrow if they happen to have few bad ones. With
-// fewer days than this, that happens more often than the confidence allows.
-pub const enough_days = 100
+// fewer days than this, that can happen far more often than the confidence allows.
+pub const enough_days = 300
 
 pub data Rules {
   budget: Days,    // the most days for one plan

@@ -188,16 +188,10 @@ test "where a few bad days make most of an average, 95% of runs hold, but only a
   waits = days.map(day => day[0]).sorted()
   expect waits[875..].sum() > waits[..875].sum()
 
-  patient = Rules {
-    budget: 1000,
-    min_days: 2,
-    interval: enough_days,
-    confidence: 95.0,
-    precision: 10.0,
-  }
-
-  expect misses(days, patient) <= 10
+  hasty = Rules { ..rules, budget: 1000, precision: 10.0 }
+  expect misses(days, Rules { ..hasty, interval: 100 }) <= 10
+  expect misses(days, Rules { ..hasty, min_days: enough_days }) <= 10
 
   // This is why the table warns of fewer days.
-  expect misses(days, Rules { ..patient, interval: 10 }) > 10
+  expect misses(days, hasty) > 10
 }

@@ -29,7 +29,7 @@ const village_table = """
 
   The margins hold together with about 95% confidence.
   Each gap is measured on matching days. Don't compare averages over different days.
-  Rows with under 100 days may have met too few bad ones, so trust them less.
+  Rows with under 300 days may have met too few bad ones, so trust them less.
 
   """
 
@@ -102,6 +102,14 @@ const footer = """
 
   """
 
+const warning = "Rows with under 300 days may have met too few bad ones, so trust them less.\n"
+
+fn expect_table(options: Str, input: Str, stdout: Str) {
+  with_tool(() => {
+    expect run_command("- {options}", input: input) == CommandResult { stdout }
+  })
+}
+
 // In the long run, the lane is over 4 s ahead.
 const lane_or_road = `
   {
@@ -114,12 +122,41 @@ const lane_or_road = `
   `
 
 test "comparing more often doesn't retire a plan before it has met bad days" with scenarios {
-  with_tool(() => {
-    expect run_command("- --checkpoint 20 --budget 500", input: lane_or_road).stdout == """
-      plan     days      average wait  verdict
-      road 8    500  309.31 ± 29.97 s  too close to call
-      lane 10   500   310.34 ± 0.67 s  too close to call
-      {footer}
-      """
-  })
+  expect_table("--checkpoint 20 --budget 500", lane_or_road, """
+    plan     days      average wait  verdict
+    road 8    500  309.31 ± 29.97 s  too close to call
+    lane 10   500   310.34 ± 0.67 s  too close to call
+    {footer}
+    """)
+}
+
+const three_headways = `
+  {
+    "route": {"stops": 3, "riders_per_hour": 40, "cars_per_hour": 0},
+    "plans": [
+      {"name": "every 12", "headway_minutes": 12},
+      {"name": "every 11", "headway_minutes": 11},
+      {"name": "every 10", "headway_minutes": 10}
+    ]
+  }
+  `
+
+test "the first checkpoint is the first multiple from the least number of days" with scenarios {
+  expect_table("--min-days 25 --checkpoint 10 --budget 47", three_headways, """
+    plan      days     average wait  verdict
+    every 10    30  305.21 ± 3.13 s  best
+    every 11    30  335.74 ± 4.13 s  retired: 30.53 ± 4.13 s behind every 10
+    every 12    30  365.61 ± 4.73 s  retired: 60.40 ± 5.72 s behind every 10
+    {footer}{warning}
+    """)
+}
+
+test "a budget under the least number of days is the only checkpoint" with scenarios {
+  expect_table("--budget 250", three_headways, """
+    plan      days     average wait  verdict
+    every 10   250  304.57 ± 0.92 s  best
+    every 11   250  333.88 ± 1.28 s  retired: 29.30 ± 1.51 s behind every 10
+    every 12   250  363.71 ± 1.36 s  retired: 59.14 ± 1.64 s behind every 10
+    {footer}{warning}
+    """)
 }

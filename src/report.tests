@@ -16,7 +16,7 @@ test "survivors come first, and then the retired, from the shortest wait" {
 
     The margins hold together with about 97.5% confidence.
     Each gap is measured on matching days. Don't compare averages over different days.
-    Rows with under 100 days may have met too few bad ones, so trust them less.
+    Rows with under 300 days may have met too few bad ones, so trust them less.
 
     """
 }
@@ -30,10 +30,10 @@ test "a winner says whether it reached the precision" {
   expect render(noisy, ["a"]).contains("  best, but the budget ran out short of the precision\n")
 }
 
-test "the table warns if any plan stopped before 100 days" {
-  (interval, warns) = each((99, true), (100, false))
-  var judge = Judge(Rules { ..rules, budget: 200, interval }, 3)
-  for day in 0..200 {
+test "the table warns if any plan stopped before 300 days, whatever the least that was allowed" {
+  (interval, warns) = each((299, true), (300, false))
+  var judge = Judge(Rules { ..rules, budget: 400, min_days: each(2, interval), interval }, 3)
+  for day in 0..400 {
     judge.count_day([1000, 1000, if day < interval { 2000 } else { none }])
   }
 

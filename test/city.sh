@@ -3,7 +3,13 @@
 set -e
 
 study="$(dirname "$0")/../studies/city.json"
-check() { test "$("$PROGRAM" "$study" --min-days 2 --seed "$1" | cksum)" = "$2"; }
+warning='Rows with under 300 days may have met too few bad ones, so trust them less.'
+
+check() {
+  table=$("$PROGRAM" "$study" --min-days 2 --seed "$1")
+  test "$(echo "$table" | tail -n 1)" = "$warning"
+  test "$(echo "$table" | sed '$d' | cksum)" = "$2"
+}
 
 check 1 '2842437443 2038'
 check 2 '4208700544 2058'
