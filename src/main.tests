@@ -160,3 +160,23 @@ test "a budget under the least number of days is the only checkpoint" with scena
     {footer}{warning}
     """)
 }
+
+const cash_or_card = `
+  {
+    "route": {"stops": 2, "riders_per_hour": 40, "cars_per_hour": 0},
+    "plans": [
+      {"name": "cash", "headway_minutes": 10, "boarding_seconds": 3},
+      {"name": "card", "headway_minutes": 10, "boarding_seconds": 2.9995}
+    ]
+  }
+  `
+
+test "a gap that no rider could notice is too close to call" with scenarios {
+  // This gap is only larger than its margin at day 100.
+  expect_table(each("", "--min-days 2"), cash_or_card, """
+    plan  days     average wait  verdict
+    card  5000  303.88 ± 0.32 s  too close to call
+    cash  5000  303.88 ± 0.32 s  too close to call
+    {footer}
+    """)
+}
