@@ -20,6 +20,7 @@ pub data Rules {
   interval: Days,  // the days from one checkpoint to the next
   confidence: Percent,
   precision: Seconds,  // the margin at which the last plan left stops
+  tolerance: Seconds,  // the smallest gap that can retire a plan
 }
 
 pub fn Rules.is_checkpoint(self, days: Int) -> Bool {

@@ -2,7 +2,14 @@ import random
 import ./simulation { Day }
 import ./study { Capacity, Headway, HourlyCount, Plan, Route }
 
-const rules = Rules { budget: 95, min_days: 2, interval: 10, confidence: 95.0, precision: 1.0 }
+const rules = Rules {
+  budget: 95,
+  min_days: 2,
+  interval: 10,
+  confidence: 95.0,
+  precision: 1.0,
+  tolerance: 0.0,
+}
 
 fn judged(plans: Size, wait_on: fn(Size, Size) -> Wait) -> Judge {
   judged_under(rules, plans, wait_on)
@@ -89,6 +96,22 @@ test "a plan can be retired by one that isn't in the lead" {
 test "a retired plan's total, which has stopped growing, retires nobody" {
   judge = judged(3, (plan, _) => [1000, 1000, 1001][plan])
   expect judge.statuses() is [:too_close, :too_close, :retired(0, _)]
+}
+
+type Gap = Int where 1000 <= it <= 99_999_999
+
+// Ten days' gaps add up to `total_ms`, so their average is that many ten-thousandths of a second.
+// The tolerance is read from a decimal, as the option is.
+test "a steady gap retires a plan exactly if it's at least the tolerance" (total_ms: Gap) {
+  beyond = each(-1, 0, 1)
+  tolerance = "{total_ms + beyond}e-4".to_float() else panic("it's a number")
+  under = Rules { ..rules, budget: 10, tolerance }
+  judge = judged_under(under, 2, (plan, day) => plan * ((total_ms + day) / 10))
+  if beyond > 0 {
+    expect judge.statuses() == [:too_close, :too_close]
+  } else {
+    expect judge.statuses() is [:best(true), :retired(0, _)]
+  }
 }
 
 test "the longest waits don't overflow" {

@@ -19,6 +19,7 @@ data Options {
   checkpoint: Days = 100,      // compare the plans after every N days
   confidence: Percent = 95.0,  // how sure the verdicts must be, in percent
   precision: Seconds = 10.0,   // the last plan left stops at this margin, in seconds
+  tolerance: Seconds = 1.0,    // no plan is retired for a smaller gap, in seconds
   seed: u64 = 1,               // chooses the simulated days
   threads: Threads?,           // how many workers, by default one for each core
   lead: Lead?,                 // how many days workers may run ahead, by default 4 per thread
@@ -41,6 +42,7 @@ fn main() -> u8 {
     interval: options.checkpoint,
     confidence: options.confidence,
     precision: options.precision,
+    tolerance: options.tolerance,
   }
 
   threads = options.threads else cores.count()

@@ -1,7 +1,14 @@
 import random
 import sim
 
-const rules = Rules { budget: 25, min_days: 2, interval: 6, confidence: 50.0, precision: 0.3 }
+const rules = Rules {
+  budget: 25,
+  min_days: 2,
+  interval: 6,
+  confidence: 50.0,
+  precision: 0.3,
+  tolerance: 0.0,
+}
 
 fn Race.hand_out_all(edit self) -> List<Job> {
   var jobs = List<Job>()

@@ -1,6 +1,13 @@
 import ./judge { Rules }
 
-const rules = Rules { budget: 3, min_days: 2, interval: 2, confidence: 97.5, precision: 1.0 }
+const rules = Rules {
+  budget: 3,
+  min_days: 2,
+  interval: 2,
+  confidence: 97.5,
+  precision: 1.0,
+  tolerance: 0.0,
+}
 
 test "survivors come first, and then the retired, from the shortest wait" {
   var judge = Judge(rules, 4)

@@ -46,13 +46,16 @@ spec fn Judge.gap(self, plan: Int, rival: Int) -> Estimate {
   }
 }
 
-// The rival has counted every day so far, and its waits are shorter by more than the gap's margin.
+// The rival has counted every day so far, and its waits are shorter by more than the gap's margin
+// and by at least the tolerance.
 spec fn Judge.clearly_beats(self, rival: Int, plan: Int) -> Bool {
   0 <= plan < @standings.size
     and 0 <= rival < @standings.size
     and @standings[rival].days == @days
     and @standings[rival].total_wait < @standings[plan].total_wait
     and @gap(plan, rival).mean > @gap(plan, rival).margin
+    and F64(@standings[plan].total_wait - @standings[rival].total_wait) / (F64(@days) * 1000.0)
+      >= @rules.tolerance
 }
 
 // The plan is retired exactly if one of the first `rivals` plans clearly beats it. Its status then

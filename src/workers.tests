@@ -2,7 +2,15 @@ import sim
 import ./judge { Judge, Rules }
 import ./study { Plan, Route }
 
-const rules = Rules { budget: 9, min_days: 2, interval: 4, confidence: 50.0, precision: 1.0 }
+const rules = Rules {
+  budget: 9,
+  min_days: 2,
+  interval: 4,
+  confidence: 50.0,
+  precision: 1.0,
+  tolerance: 0.0,
+}
+
 const seed = 5
 
 const village = Study {
