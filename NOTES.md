@@ -1,10 +1,6 @@
 # Notes
 
 ## Open questions
-- **Is a plan that's behind by a few milliseconds a clear loser?** Here any gap that's larger than
-  its margin retires a plan, so a row can say `retired: 0.00 ± 0.00 s behind`. Gaps of a second or
-  two, like the one in close-call.json, could be too close to call instead. Such plans would then
-  run to the budget.
 - **What does "stops each by its precision" ask of plans that are still level?** SPEC.md also has
   them exhaust the budget. So here a loser stops once its gap is precise enough to be sure of, the
   last plan left stops once its own average is as precise as was asked, and level plans keep going.
@@ -16,8 +12,9 @@
 ## Rules that must always hold
 1. I get the same days counted, the same plans retired and the same table on any number of threads.
 2. A day's result never counts before all of that plan's earlier days, and never counts twice.
-3. A plan is only retired at a checkpoint, for being clearly worse than another on the same days,
-   and then it always is. The plan that's ahead is never retired.
+3. A plan is only retired at a checkpoint, and there exactly if a rival clearly beats it: on the
+   same days, by more than the gap's margin and by at least my tolerance. The plan that's ahead is
+   never retired.
 4. Plans that use up the budget without separating are too close to call, and none is called best.
 5. Workers never run further ahead than I allow, or past my budget, and a retired plan's surplus
    work is canceled.
@@ -28,6 +25,8 @@
 ## Other rules
 - A larger budget or a smaller `--min-days` can make more checkpoints, so the margins are a little
   wider, and a plan may be retired later.
+- The tolerance is compared with the measured gap, before it's rounded for the table, and not with
+  the gap less its margin.
 - A retired plan's row names the rival with the shortest waits of those that clearly beat it, or the
   first in the study if they tie. That rival may be retired too.
 - Rows go from the plans that lasted longest, then from the shortest wait, then in the study's order.

@@ -30,6 +30,7 @@ is spent, they're `too close to call`.
 | `--checkpoint N` | 100 | The days between comparisons |
 | `--confidence N` | 95 | How sure all the margins and verdicts are together, in percent |
 | `--precision N` | 10 | The margin, in seconds, at which the last plan left stops |
+| `--tolerance N` | 1 | The smallest gap, in seconds, that can retire a plan. 0 or more |
 | `--seed N` | 1 | Which days are simulated |
 | `-j`, `--threads N` | one per core | The workers, up to 256 |
 | `--lead N` | 4 per thread | How many days of one plan may be started and not yet counted |
@@ -89,8 +90,8 @@ These hold for any order in which days are handed out and reported, in a run tha
   budget itself. The margins are widened for exactly that many.
 - No plan stops with fewer days than `--min-days`, unless it has spent the budget.
 - A plan only stops at a checkpoint. There it's retired exactly if a rival has shorter waits on the
-  same days, by a gap that's larger than the gap's margin. So the plan that's ahead is never
-  retired, and one is always left.
+  same days, by a gap that's larger than the gap's margin and is at least `--tolerance`. So the plan
+  that's ahead is never retired, and one is always left.
 - A retired plan's verdict names the best of those rivals. Its gap is the difference between the two
   plans' averages, and the gap's margin comes from their differences on each of those days.
 - A plan is only best if all the others are retired. It then stops at the first checkpoint where its

@@ -36,6 +36,12 @@ fn Rules.checkpoint_count(self) -> Int {
   multiples_before_budget - too_early + 1
 }
 
+// This only divides once. An Estimate's mean is rounded twice, so a gap of exactly 0.0041 s could
+// fall short of that tolerance.
+fn Rules.is_noticeable(self, total_gap_ms: i128, days: Size) -> Bool {
+  F64(total_gap_ms) / (F64(days) * 1000.0) >= @tolerance
+}
+
 pub type Status = racing | retired(rival: Size, gap: Estimate) | best(is_precise: Bool) | too_close
 
 pub type Standing {
@@ -322,7 +328,7 @@ fn Judge.status_against_rivals(self, plan: Size) -> Status {
     if not standing.is_racing() or excess <= widest { continue }
 
     gap = @estimate(excess, @gaps[max(plan, rival)][min(plan, rival)], @days)
-    if gap.mean > gap.margin {
+    if gap.mean > gap.margin and @rules.is_noticeable(excess, @days) {
       status = :retired(rival, gap)
       widest = excess
     }

@@ -90,6 +90,10 @@ test "bad options and studies are refused" with scenarios {
       == refusal("--min-days must be at least 2 (see --help)")
     expect run_command("village --min-days 2.5")
       == refusal("--min-days has to be an integer (see --help)")
+    expect run_command("village --tolerance -0.5")
+      == refusal("--tolerance: must be 0 or more (see --help)")
+    expect run_command("village --tolerance nan")
+      == refusal("--tolerance has to be a number, such as 0.5 or 1e-8 (see --help)")
     expect run_command("village --confidence 100")
       == refusal("--confidence: must be above 0 and below 100 (see --help)")
   })
@@ -179,4 +183,34 @@ test "a gap that no rider could notice is too close to call" with scenarios {
     cash  5000  303.88 ± 0.32 s  too close to call
     {footer}
     """)
+}
+
+test "with no tolerance, any gap that's larger than its margin retires a plan" with scenarios {
+  expect_table("--min-days 2 --tolerance 0", cash_or_card, """
+    plan  days     average wait  verdict
+    card   100  303.22 ± 2.30 s  best
+    cash   100  303.22 ± 2.30 s  retired: 0.01 ± 0.00 s behind card
+    {footer}{warning}
+    """)
+}
+
+test "plans that are nearer than the tolerance keep going, while others are retired"
+    with scenarios {
+  expect_table("--tolerance 45 --budget 450", three_headways, """
+    plan      days     average wait  verdict
+    every 10   450  304.17 ± 0.81 s  too close to call
+    every 11   450  333.65 ± 1.02 s  too close to call
+    every 12   300  363.89 ± 1.44 s  retired: 59.42 ± 1.68 s behind every 10
+    {footer}
+    """)
+}
+
+test "the help lists the least number of days and the tolerance, with their defaults"
+    with scenarios {
+  (option, default) = each(("--min-days N", 300), ("--tolerance N", 1))
+  with_tool(() => {
+    help = run_command("--help").stdout
+    expect help.lines()
+      .any(line => line.contains(option) and line.ends_with("({default} by default)"))
+  })
 }

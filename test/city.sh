@@ -6,7 +6,7 @@ study="$(dirname "$0")/../studies/city.json"
 warning='Rows with under 300 days may have met too few bad ones, so trust them less.'
 
 check() {
-  table=$("$PROGRAM" "$study" --min-days 2 --seed "$1")
+  table=$("$PROGRAM" "$study" --min-days 2 --tolerance 0 --seed "$1")
   test "$(echo "$table" | tail -n 1)" = "$warning"
   test "$(echo "$table" | sed '$d' | cksum)" = "$2"
 }

@@ -15,7 +15,8 @@ cat > study.json <<'END'
 }
 END
 
-run() { "$PROGRAM" study.json --budget 1010 --min-days 2 --checkpoint 50 --effort "$@"; }
+rules='--min-days 2 --tolerance 0'
+run() { "$PROGRAM" study.json --budget 1010 --checkpoint 50 $rules --effort "$@"; }
 
 run -j 1 > expected 2> effort
 read -r _ expected_count _ < effort
