@@ -130,37 +130,55 @@ test "equally good plans are separated in under 5% of runs, despite ten looks" {
 }
 
 // The claims take the statistics as given, so this works a margin out afresh from all the values.
-fn textbook_margin(values_ms: [Int], plans: Size) -> F64 {
+fn textbook_margin(values_ms: [Int], plans: Size, under: Rules) -> F64 {
   count = F64(values_ms.size)
   mean = F64(values_ms.sum()) / count
   variance = values_ms.sum(value => (F64(value) - mean).powi(2)) / (count - 1.0)
 
-  // There are two tails for each plan and each pair, at days 10, 20 and so on to 90, and at day 95.
-  tails = 2 * (plans + plans * (plans - 1) / 2) * 10
+  // There are two tails for each plan and each pair, at each checkpoint.
+  tails = 2 * (plans + plans * (plans - 1) / 2) * checkpoints_of(under).size
   cutoff = statistics.student_cutoff(statistics.normal_cutoff(0.05 / F64(tails)), values_ms.size)
   cutoff * (variance / count).sqrt() / 1000.0
 }
 
 type Handicaps = List<u8> where 1 <= it.size <= 5
 
-test "every margin is the textbook's, on the days that were counted" (
+test "every margin and every retirement is the textbook's, on the days that were counted" (
   handicaps: Handicaps,
   seed: u32,
+  later: Few,
+  quarter_seconds: Few,
 ) {
+  under = each(rules, Rules { ..rules, min_days: 2 * later, tolerance: F64(quarter_seconds) / 4.0 })
+  plans = handicaps.size
   var rng = random.new(seed)
   waits = List.filled_by(95, _ => handicaps.map(handicap => Int(handicap) * 80 + rng.below(9000)))
-  judge = judged(handicaps.size, (plan, day) => waits[day][plan])
+  judge = judged_under(under, plans, (plan, day) => waits[day][plan])
 
   for plan, standing in judge.standings {
     days = waits[..standing.days]
-    own = textbook_margin(days.map(day => day[plan]), handicaps.size)
+    own = textbook_margin(days.map(day => day[plan]), plans, under)
     expect (judge.average_wait(plan).margin - own).abs() < 1e-9
 
     if standing.status is :retired(rival, gap) {
-      paired = textbook_margin(days.map(day => day[plan] - day[rival]), handicaps.size)
+      paired = textbook_margin(days.map(day => day[plan] - day[rival]), plans, under)
       expect (gap.margin - paired).abs() < 1e-9
     }
+
+    first_beaten = checkpoints_of(under).first_where(checkpoint => {
+      checkpoint <= standing.days and any rival, other in judge.standings {
+        checkpoint <= other.days
+          and is_clear_loss(waits[..checkpoint].map(day => day[plan] - day[rival]), plans, under)
+      }
+    })
+
+    expect first_beaten == if standing.status is :retired(_, _) { standing.days } else { none }
   }
+}
+
+fn is_clear_loss(gaps_ms: [Int], plans: Size, under: Rules) -> Bool {
+  seconds = F64(gaps_ms.sum()) / F64(1000 * gaps_ms.size)
+  seconds > textbook_margin(gaps_ms, plans, under) and seconds >= under.tolerance
 }
 
 // A thousand simulated days of two plans. The small buses are better on most days, and far worse

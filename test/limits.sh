@@ -36,3 +36,8 @@ study 2 10 0 '{"name": "a", "headway_minutes": 30}, {"name": "b", "headway_minut
   "$PROGRAM" - --min-days $most --checkpoint $most > table
 grep -q '^a  *5000 .* best$' table
 grep -q '^b  *5000 .* retired' table
+
+# No gap reaches the largest tolerance.
+study 2 10 0 '{"name": "a", "headway_minutes": 1}, {"name": "b", "headway_minutes": 1440}' |
+  "$PROGRAM" - --tolerance 1.7e308 > table
+test "$(grep -c ' 5000 .* too close to call$' table)" = 2
