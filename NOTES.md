@@ -1,13 +1,7 @@
 # Notes
 
 ## Open questions
-- **What does "stops each by its precision" ask of plans that are still level?** SPEC.md also has
-  them exhaust the budget. So here a loser stops once its gap is precise enough to be sure of, the
-  last plan left stops once its own average is as precise as was asked, and level plans keep going.
-- **Should a busy day weigh more in an average wait?** Here every day weighs the same: a plan's
-  average is the average of its days' averages.
-- **Whose simulation is it?** SPEC.md describes none, so the command has a model of one bus route
-  built in. Its constants are plausible, and aren't fitted to any city.
+None.
 
 ## Rules that must always hold
 1. I get the same days counted, the same plans retired and the same table on any number of threads.
@@ -23,6 +17,11 @@
 8. No plan stops before the least number of days that I set, unless my budget is smaller than that.
 
 ## Other rules
+- Level plans run to the budget, however precise their averages are. Only the last plan left stops
+  by its precision.
+- Every day weighs the same, however busy it is: a plan's average is the average of its days'
+  averages.
+- The model of one bus route is built in. Its constants are plausible, and aren't fitted to any city.
 - A larger budget or a smaller `--min-days` can make more checkpoints, so the margins are a little
   wider, and a plan may be retired later.
 - The tolerance is compared with the measured gap, before it's rounded for the table, and not with
