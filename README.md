@@ -11,17 +11,19 @@ and their surplus work is canceled. The table is the same on any number of threa
 prints
 
     plan              days       average wait  verdict
-    bus lane          1400    278.35 ± 9.60 s  best
-    rush hour extras   200  411.44 ± 146.33 s  retired: 139.29 ± 127.93 s behind bus lane
-    bigger buses       200  419.21 ± 139.67 s  retired: 147.05 ± 121.13 s behind bus lane
-    prepaid fares      100  463.23 ± 250.47 s  retired: 55.04 ± 43.03 s behind rush hour extras
-    today              100  478.13 ± 257.57 s  retired: 69.94 ± 50.23 s behind rush hour extras
+    bus lane          1400    278.35 ± 9.57 s  best
+    rush hour extras   300  409.96 ± 115.14 s  retired: 139.20 ± 101.85 s behind bus lane
+    bigger buses       300  416.69 ± 109.32 s  retired: 145.94 ± 95.92 s behind bus lane
+    prepaid fares      300  468.43 ± 135.81 s  retired: 197.68 ± 122.55 s behind bus lane
+    today              300  483.75 ± 139.68 s  retired: 213.00 ± 126.41 s behind bus lane
 
     The margins hold together with about 95% confidence.
     Each gap is measured on matching days. Don't compare averages over different days.
 
-The last plan left runs until its margin is within the precision. If several are left when the budget
-is spent, they're `too close to call`.
+No plan stops before the first checkpoint, which is day 300 by default. A plan is retired if a rival
+beats it by more than the gap's margin, and by at least the tolerance. The last plan left runs until
+its margin is within the precision. If several are left when the budget is spent, they're
+`too close to call`.
 
 | Option | Default | What it sets |
 |-|-|-|
@@ -37,15 +39,25 @@ is spent, they're `too close to call`.
 | `--effort` | | Prints the days counted, discarded and canceled on standard error |
 
 The margins are Student's, widened for the number of plans, pairs and checkpoints. They assume that
-an average is roughly normal, so leave enough days before the first checkpoint to meet some bad
-ones, which are about 1 in 12. With the defaults, 3 of 200 seeds of the study above had any margin
-that missed the value from 30,000 days. With `--checkpoint 10`, 33 did, so the table warns if any
-row has under 100 days.
+an average is roughly normal, so a plan needs enough days to meet some bad ones, which are about 1
+in 12. The table warns if any row has under 300 days, whatever `--min-days` is.
 
-**Where only the very worst days fill a bus, 100 days are too few, and the table doesn't warn.** In
-[studies/close-call.json](studies/close-call.json), the plan that does better on ordinary days is
-0.2 s worse on average. With the defaults, 32 of 200 seeds called it best, and with
-`--checkpoint 1000` none did. The rarer such days are, the more days it takes.
+This is how many of 200 seeds had any margin that missed the value from 30,000 days, and how many
+retired a plan for a worse one. In [studies/close-call.json](studies/close-call.json), only the very
+worst days fill a bus, and the plan that does better on ordinary days is 0.2 s worse on average.
+
+| Study | Options | Missed | Wrongly retired |
+|-|-|-:|-:|
+| crosstown | the defaults | 0 | 0 |
+| | `--checkpoint 10` | 0 | 0 |
+| | `--checkpoint 10 --min-days 2` | 33 | 12 |
+| close-call | the defaults | 2 | 0 |
+| | `--checkpoint 1000` | 6 | 0 |
+| | `--min-days 2 --tolerance 0` | 33 | 32 |
+
+**Bad days that are rare enough can still fool any number of days, and the table won't warn.** No
+margin can allow for days that haven't come yet. The rarer they are, the larger `--min-days` has to
+be.
 
 ## A study
 A study is a JSON file like [studies/crosstown.json](studies/crosstown.json), or `-` for standard
@@ -65,9 +77,9 @@ input. It has a `route`, with a junction after each stop, and a list of `plans`.
 
 ## Speed
 [studies/city.json](studies/city.json) has 16 plans on 40 stops. It takes about 1.4 s and 4.5 MB on
-4 cores with AVX-512, and about twice as long with only AVX2. Every pair of plans is compared, so
-time and memory grow with the square of their number: 1,000 plans on a short route take 0.3 s and
-30 MB, and 10,000 take 50 s and 2.4 GB.
+4 cores with AVX-512, and about 3.3 s with only AVX2. Every pair of plans is compared, so
+time and memory grow with the square of their number: 1,000 plans on a short route take 1.2 s and
+30 MB, and 10,000 take 2 minutes and 2.4 GB.
 
 The model is src/simulation.stet, which runs one plan's day a bus at a time. Most days are *swept*
 instead (src/sweep.stet): a worker takes the same day of up to 16 plans, draws its cars and riders
@@ -99,7 +111,7 @@ These hold for any order in which days are handed out and reported, in a run tha
 - Plans are only too close to call once the budget is spent, and if there are at least two of them.
   By then every plan has a verdict.
 
-These take the formulas for a margin as given.
+These take the formulas for a margin as given, and compare a gap with the tolerance as 64-bit floats.
 
 **Workers**
 - A batch is one day of up to 16 plans, and has exactly the jobs that were handed out for it.
@@ -139,6 +151,8 @@ The dispatcher and a worker are each proved alone. The lock and the waiting betw
 - **The margins and the confidence.** The formulas are checked against the textbook's, and the
   confidence on simulated days of which a few make most of the average. slow/confidence.py repeats
   the runs of 200 seeds above, with the built program's path in `PROGRAM`.
+- **That rounding never puts a gap just under a tolerance that it equals.** It's tried on generated
+  gaps, with the tolerance read from a decimal.
 - **The rest of the plain model:** its arrivals, that a queue skips and repeats nobody, its sums,
   that each bus in the timetable is sent and calls at every stop and junction in turn, and that a
   day's result depends only on the route, plan, seed and day. It's checked against waits that were
@@ -146,6 +160,6 @@ The dispatcher and a worker are each proved alone. The lock and the waiting betw
 - **The threads:** that each batch reaches its worker, that a job is reported with its own day's
   wait, that waiting workers wake, that a run ends, and that surplus days are dropped partway.
   They're compared with a plain loop under simulated schedules, and with one thread on real ones.
-- Reading the options and the study, and laying out the table.
+- Reading the options and the study, and laying out the table and its warning.
 
 That a reported day is one that's running is checked on every call.

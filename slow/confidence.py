@@ -32,21 +32,23 @@ def misses(truth, name, mean, margin, gap, gap_margin, rival):
     return abs(float(mean) - truth[name]) > float(margin)
 
 
-def seeds_that_miss(study, checkpoint):
+def seeds_that_miss(study, options=""):
     truth = true_averages(study)
-    tables = [rows(study, "--seed", s, "--checkpoint", checkpoint) for s in range(1, SEEDS + 1)]
+    tables = [rows(study, "--seed", s, *options.split()) for s in range(1, SEEDS + 1)]
     missed = sum(any(misses(truth, *row) for row in table) for table in tables)
     misjudged = sum(
         any(rival and truth[name] < truth[rival] for name, *_, rival in table) for table in tables
     )
     print(
-        f"{study}, --checkpoint {checkpoint}: {missed} of {SEEDS} seeds miss, "
+        f"{study}, {options or 'the defaults'}: {missed} of {SEEDS} seeds miss, "
         f"and {misjudged} retire a plan for a worse one"
     )
     return missed
 
 
-assert seeds_that_miss("crosstown", 100) <= SEEDS * 0.05
-seeds_that_miss("crosstown", 10)
-seeds_that_miss("close-call", 100)
-assert seeds_that_miss("close-call", 1000) <= SEEDS * 0.05
+assert seeds_that_miss("crosstown") <= SEEDS * 0.05
+assert seeds_that_miss("crosstown", "--checkpoint 10") <= SEEDS * 0.05
+seeds_that_miss("crosstown", "--checkpoint 10 --min-days 2")
+assert seeds_that_miss("close-call") <= SEEDS * 0.05
+seeds_that_miss("close-call", "--min-days 2 --tolerance 0")
+assert seeds_that_miss("close-call", "--checkpoint 1000") <= SEEDS * 0.05
