@@ -8,6 +8,7 @@ pub type HourlyCount = Int where 0 <= it <= 100_000
 pub type Capacity = Int where it >= 1
 pub type Delay = F64 where 0.0 <= it <= 3600.0, "must be 0 to 3600"
 pub type Headway = F64 where 0.1 <= it <= 1440.0, "must be 0.1 to 1440"
+pub type Price = Int where 0 <= it <= 1_000_000_000
 pub type Name = Text where not as_seen(it).is_empty(), "can't be blank"
 
 // The hourly counts are for an ordinary day, outside the rush hours.
@@ -24,6 +25,8 @@ pub data Plan {
   capacity: Capacity = 70,
   boarding_seconds: Delay = 3.0,
   bus_lane: Bool = false,
+  cost_per_trip: Price? = none,
+  cost_per_day: Price? = none,
 }
 
 pub data Study { route: Route, plans: List<Plan> }

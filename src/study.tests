@@ -31,6 +31,22 @@ expect refusal(`{"name": "a", "headway_minutes": 5, "buslane": true}`).contains(
 expect refusal(`{"name": "a", "headway_minutes": 5}, {"name": "a ", "headway_minutes": 6}`)
   == "two plans have the same name"
 
+test "a cost is a whole number from 0 to a billion, and any other is refused by its field's name" {
+  field = each("cost_per_trip", "cost_per_day")
+  (number, problem) = each(
+    ("0", ""),
+    ("1000000000", ""),
+    ("-1", "must be 0 to 1000000000"),
+    ("1000000001", "must be 0 to 1000000000"),
+    ("1.5", "must be a whole number"),
+    ("1e30", "can't have an exponent"),
+    ("99999999999999999999", "is out of range"),
+  )
+
+  expect refusal(`{"name": "a", "headway_minutes": 5, ` + "\"{field}\": {number}}")
+    == if problem == "" { "accepted" } else { "\"plans[0].{field}\": {problem}" }
+}
+
 fn refusal_of_names(first: Str, second: Str) -> Text {
   plans = [first, second].map(name => json.encode(Plan { name, headway_minutes: 5.0 }))
   refusal(plans.join(", "))

@@ -2,6 +2,21 @@
 import ./arrivals
 import ./study { Headway, Plan }
 
+// Adding up a day's headways can be out by 0.00000004 s, which mustn't turn a bus that's due at
+// 22:00 into a trip.
+const rounding_allowance = 0.000_001
+
+// How many buses set out before 22:00.
+pub fn trips(plan: Plan) -> Size {
+  var count = 0, start = 0.0
+  while start < arrivals.day_end - rounding_allowance {
+    count += 1
+    start = next_start(plan, start)
+  }
+
+  count
+}
+
 // When the bus after the one that set out at `start` does.
 pub fn next_start(plan: Plan, start: F64) -> F64 {
   // Nobody who has missed that bus has to wait longer than the plan promises.
