@@ -63,6 +63,10 @@ pub type Judge {
 
   // For b < a, gaps[a][b] is the spread of a's wait less b's wait on the same day.
   gaps: List<List<Spread>>,
+
+  // Every plan's total wait, as it was on each earlier day on which some plan stopped. That gives
+  // any pair's exact gap, in far less memory than a total for each pair.
+  past_totals: Map<Int, List<i128>> = Map(),
   normal_cutoff: F64,
 }
   // Plans that are racing have counted the same days, and plans only stop at checkpoints.
@@ -79,7 +83,7 @@ pub type Judge {
     standing.is_racing() or standing.days >= min(@rules.min_days, @rules.budget)
   }
 
-  // Each spread has a value for every day that its plan, or its pair of racing plans, has counted.
+  // Each spread has a value for every day that its plan, or both plans of its pair, counted.
   claim @gaps.size == @standings.size
   claim every plan, standing in @standings {
     standing.spread.count == standing.days and @gaps[plan].size == plan
@@ -87,11 +91,11 @@ pub type Judge {
 
   claim every plan, standing in @standings {
     every rival in 0..plan {
-      if standing.is_racing() and @standings[rival].is_racing() {
-        @gaps[plan][rival].count == @days
-      }
+      @gaps[plan][rival].count == min(standing.days, @standings[rival].days)
     }
   }
+
+  claim every standing in @standings { standing.days == @days or @has_totals(standing.days) }
 
   // A plan is only called best once all the others are retired. Its verdict says whether it reached
   // the precision, and it only stops short of that if the budget is spent.
@@ -157,6 +161,28 @@ pub fn Judge.average_wait(self, plan: Size) -> Estimate {
   @estimate(standing.total_wait, standing.spread, standing.days)
 }
 
+// How much longer the plan's waits were than the rival's, on the days that both counted.
+pub fn Judge.gap_between(self, plan: Size, rival: Size) -> Estimate {
+  require plan < @standings.size, rival < @standings.size, plan != rival
+
+  claim identical(result, @gap(plan, rival))
+
+  spread = @gaps[max(plan, rival)][min(plan, rival)]
+  @estimate(@excess_ms(plan, rival), spread, spread.count)
+}
+
+fn Judge.excess_ms(self, plan: Size, rival: Size) -> i128 {
+  require plan < @standings.size, rival < @standings.size
+
+  claim result == @excess(plan, rival)
+
+  (own, other) = (@standings[plan], @standings[rival])
+  if own.days == other.days { return own.total_wait - other.total_wait }
+
+  totals = @past_totals.get(min(own.days, other.days)) else panic("a plan stopped on that day")
+  totals[plan] - totals[rival]
+}
+
 fn Judge.estimate(self, total_ms: i128, spread: Spread, days: Size) -> Estimate {
   margin_ms = statistics.student_cutoff(@normal_cutoff, days) * spread.standard_error()
   Estimate { mean: F64(total_ms) / F64(days) / 1000.0, margin: margin_ms / 1000.0 }
@@ -190,6 +216,9 @@ pub fn Judge.count_day(edit self, waits: [Wait?]) {
   claim has_added_waits(old @standings, @standings, waits)
   claim has_added_gaps(old @gaps, @gaps, waits)
 
+  // The gap between two plans takes in just the days that both count.
+  claim @has_added_excesses(old self, waits)
+
   // A plan is only retired for one that did better on the same days, so the leader never is.
   claim every plan, standing in @standings {
     if waits[plan] is not none and standing.status is :retired(rival, gap) {
@@ -217,6 +246,7 @@ pub fn Judge.count_day(edit self, waits: [Wait?]) {
     }
   }
 
+  @keep_totals()
   @add_waits(waits)
   if @rules.is_checkpoint(@days) {
     spec counted = self
@@ -233,6 +263,12 @@ pub fn Judge.count_day(edit self, waits: [Wait?]) {
     } by {
       statuses_move_no_gap(self, counted, plan, standing.status)
     }
+  }
+}
+
+fn Judge.keep_totals(edit self) {
+  if @standings.any(standing => standing.days == @days and not standing.is_racing()) {
+    @past_totals[@days] = @standings.map(standing => standing.total_wait)
   }
 }
 

@@ -98,6 +98,13 @@ test "a retired plan's total, which has stopped growing, retires nobody" {
   expect judge.statuses() is [:too_close, :too_close, :retired(0, _)]
 }
 
+test "a gap is measured on just the days that both plans counted" {
+  judge = judged(3, (plan, day) => if day < 10 { [1000, 1000, 3500][plan] } else { 900_000 })
+  expect judge.days_counted() == [95, 95, 10]
+  expect judge.gap_between(2, 1) == Estimate { mean: 2.5, margin: 0.0 }
+  expect judge.gap_between(1, 2) == Estimate { mean: -2.5, margin: 0.0 }
+}
+
 type Gap = Int where 1000 <= it <= 99_999_999
 
 // Ten days' gaps add up to `total_ms`, so their average is that many ten-thousandths of a second.
@@ -163,6 +170,13 @@ test "every margin and every retirement is the textbook's, on the days that were
     if standing.status is :retired(rival, gap) {
       paired = textbook_margin(days.map(day => day[plan] - day[rival]), plans, under)
       expect (gap.margin - paired).abs() < 1e-9
+    }
+
+    for rival, other in judge.standings[..plan] {
+      gaps = waits[..min(standing.days, other.days)].map(day => day[plan] - day[rival])
+      gap = judge.gap_between(plan, rival)
+      expect gap.mean == F64(gaps.sum()) / F64(gaps.size) / 1000.0
+      expect (gap.margin - textbook_margin(gaps, plans, under)).abs() < 1e-9
     }
 
     first_beaten = checkpoints_of(under).first_where(checkpoint => {

@@ -33,12 +33,34 @@ proof fn multiples_are_counted(rules: Rules, days: Int) {
   if days > 0 { multiples_are_counted(rules, days - 1) }
 }
 
-// How much longer the plan's waits are than the rival's. Both have to have counted the same days.
+spec fn Judge.has_totals(self, days: Int) -> Bool {
+  @past_totals.get(days) is some(totals) and totals.size == @standings.size
+}
+
+spec fn Judge.shared_days(self, plan: Int, rival: Int) -> Size {
+  require 0 <= plan < @standings.size, 0 <= rival < @standings.size
+
+  min(@standings[plan].days, @standings[rival].days)
+}
+
+// The plan's total wait less the rival's, on the days that both counted.
+spec fn Judge.excess(self, plan: Int, rival: Int) -> Int {
+  require 0 <= plan < @standings.size, 0 <= rival < @standings.size
+
+  if @standings[plan].days == @standings[rival].days {
+    @standings[plan].total_wait - @standings[rival].total_wait
+  } else {
+    totals = @past_totals[@shared_days(plan, rival)]
+    totals[plan] - totals[rival]
+  }
+}
+
+// How much longer the plan's waits are than the rival's, on the days that both counted.
 spec fn Judge.gap(self, plan: Int, rival: Int) -> Estimate {
   require 0 <= plan < @standings.size, 0 <= rival < @standings.size, plan != rival
 
   Estimate {
-    mean: mean_seconds(@standings[plan].total_wait - @standings[rival].total_wait, @days),
+    mean: mean_seconds(@excess(plan, rival), @shared_days(plan, rival)),
     margin: margin_seconds(
       @normal_cutoff,
       if rival < plan { @gaps[plan][rival] } else { @gaps[rival][plan] },
@@ -152,11 +174,23 @@ spec fn has_added_row(
   }
 }
 
+spec fn Judge.has_added_excesses(self, before: Judge, waits: [Wait?]) -> Bool {
+  @standings.size == waits.size
+    and before.standings.size == waits.size
+    and every plan, own in waits {
+      every rival, other in waits {
+        added = if own is some(wait) and other is some(rival_wait) { wait - rival_wait } else { 0 }
+        @excess(plan, rival) == before.excess(plan, rival) + added
+      }
+    }
+}
+
 // Nothing differs but the plans' statuses.
 spec fn Judge.has_figures_of(self, other: Judge) -> Bool {
   identical(@rules, other.rules)
     and @days == other.days
     and identical(@gaps, other.gaps)
+    and identical(@past_totals, other.past_totals)
     and identical(@normal_cutoff, other.normal_cutoff)
     and @standings.size == other.standings.size
     and every plan, standing in @standings {
