@@ -2,6 +2,7 @@
 // of workers, so its verdicts can't depend on them.
 part verdicts
 
+import ./costs { Cost }
 import ./lane { Wait }
 import ./statistics { Estimate, Spread }
 
@@ -58,6 +59,9 @@ pub fn Standing.is_racing(self) -> Bool { @status is :racing }
 
 pub type Judge {
   pub readonly rules: Rules,
+
+  // To compare plans by their waits alone, give them all the same cost.
+  pub readonly costs: List<Cost>,
   pub readonly days: Size = 0,
   pub readonly standings: List<Standing>,
 
@@ -84,7 +88,7 @@ pub type Judge {
   }
 
   // Each spread has a value for every day that its plan, or both plans of its pair, counted.
-  claim @gaps.size == @standings.size
+  claim @gaps.size == @standings.size and @costs.size == @standings.size
   claim every plan, standing in @standings {
     standing.spread.count == standing.days and @gaps[plan].size == plan
   }
@@ -107,6 +111,13 @@ pub type Judge {
     }
   }
 
+  // A plan is never retired for one that costs more.
+  claim every plan, standing in @standings {
+    if standing.status is :retired(rival, _) {
+      rival < @costs.size and @costs[rival] <= @costs[plan]
+    }
+  }
+
   // There's always a plan left that isn't retired.
   claim any standing in @standings { standing.status is not :retired(_, _) }
 
@@ -122,10 +133,10 @@ pub type Judge {
     if standing.status is :too_close { standing.days == @rules.budget and @is_over() }
   }
 
-pub fn Judge.new(rules: Rules, plans: Size) -> Judge {
-  require plans >= 1
+pub fn Judge.new(rules: Rules, costs: [Cost]) -> Judge {
+  require costs.size >= 1
 
-  claim result.days == 0 and result.standings.size == plans
+  claim result.days == 0 and result.standings.size == costs.size and result.costs == costs
   claim every standing in result.standings { standing.is_racing() and standing.total_wait == 0 }
   claim every standing in result.standings { standing.spread.is_empty() }
   claim every row in result.gaps {
@@ -135,11 +146,13 @@ pub fn Judge.new(rules: Rules, plans: Size) -> Judge {
   claim identical(result.rules, rules)
   claim identical(
     result.normal_cutoff,
-    statistics.joint_cutoff(rules.confidence, plans, rules.checkpoint_count()),
+    statistics.joint_cutoff(rules.confidence, costs.size, rules.checkpoint_count()),
   )
 
+  plans = costs.size
   Judge {
     rules,
+    costs,
     standings: List.filled(plans, Standing {}),
     gaps: List.filled_by(plans, plan => List.filled(plan, Spread())),
     normal_cutoff: statistics.joint_cutoff(rules.confidence, plans, rules.checkpoint_count()),
@@ -198,7 +211,7 @@ pub fn Judge.can_count(self, waits: [Wait?]) -> Bool {
 pub fn Judge.count_day(edit self, waits: [Wait?]) {
   proved require @can_count(waits)
 
-  claim identical(@rules, old @rules) and @standings.size == waits.size
+  claim identical(@rules, old @rules) and @costs == old @costs and @standings.size == waits.size
   claim @days == old @days + 1
   claim if @days == @rules.budget { @is_over() }
 
@@ -229,7 +242,7 @@ pub fn Judge.count_day(edit self, waits: [Wait?]) {
     }
   }
 
-  // At a checkpoint, each plan that's clearly beaten is retired.
+  // At a checkpoint, each plan that's clearly beaten by one that costs no more is retired.
   claim every plan, standing in @standings {
     if waits[plan] is not none and @rules.is_checkpoint(@days) {
       @is_fair(plan, standing.status, waits.size)
@@ -339,7 +352,8 @@ fn Judge.retire_losers(edit self) {
   prove if leader is some(plan) { @standings[plan].is_racing() }
 }
 
-// Of the rivals that clearly beat a plan, it's retired by the one with the shortest waits.
+// Of the rivals that cost no more and clearly beat a plan, it's retired by the one with the
+// shortest waits.
 fn Judge.status_against_rivals(self, plan: Size) -> Status {
   proved require @rules.is_checkpoint(@days) and @has_none_stopped_today()
 
@@ -361,7 +375,7 @@ fn Judge.status_against_rivals(self, plan: Size) -> Status {
     }
 
     excess = @standings[plan].total_wait - standing.total_wait
-    if not standing.is_racing() or excess <= widest { continue }
+    if not standing.is_racing() or excess <= widest or @costs[rival] > @costs[plan] { continue }
 
     gap = @estimate(excess, @gaps[max(plan, rival)][min(plan, rival)], @days)
     if gap.mean > gap.margin and @rules.is_noticeable(excess, @days) {

@@ -16,9 +16,13 @@ fn judged(plans: Size, wait_on: fn(Size, Size) -> Wait) -> Judge {
 }
 
 fn judged_under(under: Rules, plans: Size, wait_on: fn(Size, Size) -> Wait) -> Judge {
-  var judge = Judge(under, plans)
+  judged_at(List.filled(plans, 0), under, wait_on)
+}
+
+fn judged_at(costs: [Cost], under: Rules, wait_on: fn(Size, Size) -> Wait) -> Judge {
+  var judge = Judge(under, costs)
   while not judge.is_over() {
-    waits: List<Wait?> = List.filled_by(plans, plan => {
+    waits: List<Wait?> = List.filled_by(costs.size, plan => {
       if judge.is_racing(plan) { wait_on(plan, judge.days) } else { none }
     })
 
@@ -96,6 +100,19 @@ test "a plan can be retired by one that isn't in the lead" {
 test "a retired plan's total, which has stopped growing, retires nobody" {
   judge = judged(3, (plan, _) => [1000, 1000, 1001][plan])
   expect judge.statuses() is [:too_close, :too_close, :retired(0, _)]
+}
+
+test "a plan is only retired for one that costs the same or less" {
+  (cost, is_retired) = each((4, true), (5, true), (6, false))
+  judge = judged_at([5, cost], rules, (plan, _) => [9000, 1000][plan])
+  expect (judge.standings[0].status is :retired(1, _)) == is_retired
+}
+
+test "a loser is retired by the best of those that beat it and cost no more" {
+  judge = judged_at([5, 1, 5, 6], rules, (plan, _) => 9000 - plan * 1000)
+  expect judge.standings.map(standing => standing.status is :retired(_, _))
+    == [true, false, false, false]
+  expect judge.standings[0].status == :retired(2, Estimate { mean: 2.0, margin: 0.0 })
 }
 
 test "a gap is measured on just the days that both plans counted" {

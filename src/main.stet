@@ -2,6 +2,7 @@
 import cli
 import cores
 import io
+import ./costs { Cost }
 import ./judge { Days, Percent, Rules, Seconds }
 import ./race { Lead, Race }
 import ./report
@@ -47,7 +48,8 @@ fn main() -> u8 {
 
   threads = options.threads else cores.count()
   lead = options.lead else (default_lead_per_thread * threads)
-  finished = workers.run(Race(rules, subject.plans.size, lead), subject, options.seed, threads)
+  plan_costs: List<Cost> = List.filled(subject.plans.size, 0)
+  finished = workers.run(Race(rules, plan_costs, lead), subject, options.seed, threads)
 
   names = subject.plans.map(plan => plan.name)
   io.with_stdout(add => add(report.render(finished.judge, names))) catch e {

@@ -1,6 +1,7 @@
 // Decides which day a worker runs next, and passes the results to the judge in day order.
 part determinism
 
+import ./costs { Cost }
 import ./judge { Judge, Rules }
 import ./lane { Lane, Wait }
 
@@ -36,12 +37,12 @@ spec fn is_within(lanes: [Lane], lead: Int, budget: Int) -> Bool {
   every lane in lanes { lane.ahead.size <= lead and lane.reported.size <= budget }
 }
 
-pub fn Race.new(rules: Rules, plans: Size, lead: Lead) -> Race {
-  claim identical(result.history.judges[0], Judge(rules, plans)) and result.lead == lead
+pub fn Race.new(rules: Rules, costs: [Cost], lead: Lead) -> Race {
+  claim identical(result.history.judges[0], Judge(rules, costs)) and result.lead == lead
 
-  judge = Judge(rules, plans)
+  judge = Judge(rules, costs)
   history: ProofOnly<History> = proof_only(History { judges: [judge], days: [] })
-  Race { judge, lanes: List.filled(plans, Lane()), lead, history }
+  Race { judge, lanes: List.filled(costs.size, Lane()), lead, history }
 }
 
 pub fn Race.is_over(self) -> Bool { @judge.is_over() }

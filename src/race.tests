@@ -17,7 +17,7 @@ fn Race.hand_out_all(edit self) -> List<Job> {
 }
 
 test "one slow day holds every plan within the lead" {
-  var race = Race(rules, 2, 2)
+  var race = Race(rules, [0; 2], 2)
   jobs = race.hand_out_all()
   expect jobs.map(job => (job.plan, job.day)) == [(0, 0), (1, 0), (0, 1), (1, 1)]
 
@@ -29,7 +29,7 @@ test "one slow day holds every plan within the lead" {
 }
 
 test "a job that's asked for is only handed out if it's next, and within the lead" {
-  var race = Race(rules, 2, 2)
+  var race = Race(rules, [0; 2], 2)
   asked = [(1, 1), (1, 0), (1, 0), (1, 1), (1, 2), (0, 0)]
   given = asked.map(((plan, day)) => race.hand_out_if_next(Job { plan, day }))
   expect given == [false, true, false, true, false, true]
@@ -37,12 +37,12 @@ test "a job that's asked for is only handed out if it's next, and within the lea
 }
 
 test "no day past the budget is handed out" {
-  var race = Race(rules, 1, 1000)
+  var race = Race(rules, [0; 1], 1000)
   expect race.hand_out_all().size == 25
 }
 
 test "a retired plan's surplus days are unwanted, and don't count if they finish anyway" {
-  var race = Race(rules, 2, 8)
+  var race = Race(rules, [0; 2], 8)
   jobs = race.hand_out_all()
   for job in jobs[..12] { race.report(job, job.day * 9000 + job.plan) }
   expect jobs[12..].map(job => race.is_wanted(job)) == [true, false, true, false]
@@ -63,7 +63,7 @@ fn wait_table(handicaps: Handicaps, seed: u32) -> List<List<Wait>> {
 
 // The plain version: one day after another, with nothing ahead.
 fn judged_in_order(waits: [List<Wait>]) -> Judge {
-  var judge = Judge(rules, waits[0].size)
+  var judge = Judge(rules, List.filled(waits[0].size, 0))
   for row in waits {
     if judge.is_over() { break }
     var racing = List<Wait?>()
@@ -79,7 +79,7 @@ fn judged_in_order(waits: [List<Wait>]) -> Judge {
 
 // `pick` chooses which of the running jobs finishes next.
 fn raced(waits: [List<Wait>], workers: Few, lead: Few, pick: fn([Job]) -> Int) -> Race {
-  var race = Race(rules, waits[0].size, lead), running = List<Job>()
+  var race = Race(rules, List.filled(waits[0].size, 0), lead), running = List<Job>()
   while not race.is_over() {
     while running.size < workers and race.hand_out() is some(job) { running.push(job) }
     job = running.remove(pick(running))

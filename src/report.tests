@@ -10,7 +10,7 @@ const rules = Rules {
 }
 
 test "survivors come first, and then the retired, from the shortest wait" {
-  var judge = Judge(rules, 4)
+  var judge = Judge(rules, [0; 4])
   for _ in 0..2 { judge.count_day([90_000, 5000, 7250, 5000]) }
   judge.count_day([none, 5000, none, 5000])
 
@@ -29,7 +29,7 @@ test "survivors come first, and then the retired, from the shortest wait" {
 }
 
 test "a winner says whether it reached the precision" {
-  var steady = Judge(rules, 1), noisy = Judge(rules, 1)
+  var steady = Judge(rules, [0; 1]), noisy = Judge(rules, [0; 1])
   for _ in 0..2 { steady.count_day([1000]) }
   for day in 0..3 { noisy.count_day([day * 9000]) }
 
@@ -39,7 +39,7 @@ test "a winner says whether it reached the precision" {
 
 test "the table warns if any plan stopped before 300 days, whatever the least that was allowed" {
   (interval, warns) = each((299, true), (300, false))
-  var judge = Judge(Rules { ..rules, budget: 400, min_days: each(2, interval), interval }, 3)
+  var judge = Judge(Rules { ..rules, budget: 400, min_days: each(2, interval), interval }, [0; 3])
   for day in 0..400 {
     judge.count_day([1000, 1000, if day < interval { 2000 } else { none }])
   }

@@ -68,29 +68,32 @@ spec fn Judge.gap(self, plan: Int, rival: Int) -> Estimate {
   }
 }
 
-// The rival has counted every day so far, and its waits are shorter by more than the gap's margin
-// and by at least the tolerance.
+// On the days that both counted, the rival's waits are shorter by more than the gap's margin and by
+// at least the tolerance.
 spec fn Judge.clearly_beats(self, rival: Int, plan: Int) -> Bool {
   0 <= plan < @standings.size
     and 0 <= rival < @standings.size
-    and @standings[rival].days == @days
-    and @standings[rival].total_wait < @standings[plan].total_wait
+    and @excess(plan, rival) > 0
     and @gap(plan, rival).mean > @gap(plan, rival).margin
-    and F64(@standings[plan].total_wait - @standings[rival].total_wait) / (F64(@days) * 1000.0)
-      >= @rules.tolerance
+    and F64(@excess(plan, rival)) / (F64(@shared_days(plan, rival)) * 1000.0) >= @rules.tolerance
 }
 
-// The plan is retired exactly if one of the first `rivals` plans clearly beats it. Its status then
+// The rival has counted every day so far, costs the same or less, and clearly beats the plan.
+spec fn Judge.rules_out(self, rival: Int, plan: Int) -> Bool {
+  @clearly_beats(rival, plan) and @standings[rival].days == @days and @costs[rival] <= @costs[plan]
+}
+
+// The plan is retired exactly if one of the first `rivals` plans rules it out. Its status then
 // names the one of those with the shortest waits, or the first if they tie, and has their gap.
 spec fn Judge.is_fair(self, plan: Int, status: Status, rivals: Int) -> Bool {
   :retired(winner, gap) = status
-    else return every rival in 0..rivals { not @clearly_beats(rival, plan) }
+    else return every rival in 0..rivals { not @rules_out(rival, plan) }
 
   winner < rivals
-    and @clearly_beats(winner, plan)
+    and @rules_out(winner, plan)
     and identical(gap, @gap(plan, winner))
     and every rival in 0..rivals {
-      if @clearly_beats(rival, plan) {
+      if @rules_out(rival, plan) {
         (@standings[winner].total_wait, winner) <= (@standings[rival].total_wait, rival)
       }
     }
@@ -188,6 +191,7 @@ spec fn Judge.has_added_excesses(self, before: Judge, waits: [Wait?]) -> Bool {
 // Nothing differs but the plans' statuses.
 spec fn Judge.has_figures_of(self, other: Judge) -> Bool {
   identical(@rules, other.rules)
+    and identical(@costs, other.costs)
     and @days == other.days
     and identical(@gaps, other.gaps)
     and identical(@past_totals, other.past_totals)

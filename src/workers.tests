@@ -27,7 +27,7 @@ const town = Study { ..village, route: Route { stops: 5, riders_per_hour: 8, car
 
 // The plain version has no threads, lanes or slices.
 fn judged_in_order(study: Study, under: Rules = rules) -> Judge {
-  var judge = Judge(under, study.plans.size)
+  var judge = Judge(under, List.filled(study.plans.size, 0))
   while not judge.is_over() {
     var waits = List<Wait?>()
     for number, plan in study.plans {
@@ -42,7 +42,7 @@ fn judged_in_order(study: Study, under: Rules = rules) -> Judge {
 }
 
 test "workers reach the plain version's verdicts, however they interleave" {
-  race = Race(rules, 3, each(1, 3))
+  race = Race(rules, [0; 3], each(1, 3))
   finished = simulate(only: [], () => run(race, village, seed, 4, slice_steps: 50))
   expect finished.judge == judged_in_order(village)
   expect finished.judge.standings.map(standing => standing.days) == [9, 4, 9]
@@ -50,7 +50,7 @@ test "workers reach the plain version's verdicts, however they interleave" {
 
 test "so do workers that sweep" {
   expect sweep.suits(Conditions(town.route, seed, 0), town.plans[..1])
-  race = Race(rules, 3, each(1, 3))
+  race = Race(rules, [0; 3], each(1, 3))
   finished = simulate(only: [], () => run(race, town, seed, 2, slice_steps: 3000))
   expect finished.judge == judged_in_order(town)
 }
@@ -58,18 +58,19 @@ test "so do workers that sweep" {
 test "so do they in a race that's short enough to try many orders" {
   brief = Rules { ..rules, budget: 2 }
   study = Study { ..town, plans: town.plans[..2].list() }
-  finished = simulate(only: [], () => run(Race(brief, 2, 2), study, seed, 3, slice_steps: 3000))
+  finished =
+    simulate(only: [], () => run(Race(brief, [0; 2], 2), study, seed, 3, slice_steps: 3000))
   expect finished.judge == judged_in_order(study, brief)
 }
 
 test "one worker wastes nothing" {
-  effort = run(Race(rules, 3, 5), village, seed, 1).effort()
+  effort = run(Race(rules, [0; 3], 5), village, seed, 1).effort()
   expect (effort.counted, effort.discarded, effort.unfinished) == (22, 0, 0)
 }
 
 test "a worker takes every plan's day, unless that would leave other workers idle" {
   (lead, batches) = each((3, [3, 3, 3]), (2, [2, 1, 2]), (1, [1, 1, 1]))
-  var dispatcher = Dispatcher { race: Race(rules, 3, lead), threads: 3 }
+  var dispatcher = Dispatcher { race: Race(rules, [0; 3], lead), threads: 3 }
   for size in batches {
     expect dispatcher.next_order() is some(:run(batch)) and batch.plans.size == size
   }
@@ -81,14 +82,14 @@ test "more plans than fit in a batch are all run, as others retire between them"
   })
 
   study = Study { ..village, plans }
-  finished = run(Race(rules, plans.size, each(1, 5)), study, seed, each(1, 3))
+  finished = run(Race(rules, List.filled(plans.size, 0), each(1, 5)), study, seed, each(1, 3))
   expect finished.judge == judged_in_order(study)
   expect finished.judge.standings[..3].map(standing => standing.days) == [9, 4, 9]
 }
 
 // Plan 1 is retired, and both plans' day 4 is running.
 fn just_after_retirement() -> Dispatcher {
-  var race = Race(rules, 2, 5), jobs = List<Job>()
+  var race = Race(rules, [0; 2], 5), jobs = List<Job>()
   while race.hand_out() is some(job) { jobs.push(job) }
   for job in jobs[..8] { race.report(job, job.day * 9000 + job.plan) }
   Dispatcher { race, threads: 1 }
