@@ -20,7 +20,7 @@ pub data Rules {
   min_days: Days,  // the fewest days for one plan, unless the budget is smaller
   interval: Days,  // the days from one checkpoint to the next
   confidence: Percent,
-  precision: Seconds,  // the margin at which the last plan left stops
+  precision: Seconds,  // the margin at which a plan with no close rival stops
   tolerance: Seconds,  // the smallest gap that can retire a plan
 }
 
@@ -101,13 +101,24 @@ pub type Judge {
 
   claim every standing in @standings { standing.days == @days or @has_totals(standing.days) }
 
-  // A plan is only called best once all the others are retired. Its verdict says whether it reached
-  // the precision, and it only stops short of that if the budget is spent.
+  // A plan is only called best once all the others are retired or separated from it. Its verdict
+  // says whether it reached the precision, and it only stops short of that if the budget is spent.
   claim every plan, standing in @standings {
     if standing.status is :best(is_precise) {
-      (every rival, other in @standings { rival == plan or other.status is :retired(_, _) })
+      @is_apart_from_unretired(plan)
         and is_precise == (margin_seconds(@normal_cutoff, standing.spread) <= @rules.precision)
         and (is_precise or standing.days == @rules.budget)
+    }
+  }
+
+  // A best plan has clearly beaten each unretired one that costs the same or less, and none of
+  // those costs the same. So where all costs are equal, all the others are retired.
+  claim every plan, standing in @standings {
+    every rival, other in @standings {
+      if standing.status is :best(_) and rival != plan and @costs[rival] <= @costs[plan] {
+        other.status is :retired(_, _)
+          or (@clearly_beats(plan, rival) and @costs[rival] < @costs[plan])
+      }
     }
   }
 
@@ -121,10 +132,12 @@ pub type Judge {
   // There's always a plan left that isn't retired.
   claim any standing in @standings { standing.status is not :retired(_, _) }
 
-  // It takes two plans to be too close to call.
+  // It takes two plans that aren't separated to be too close to call.
   claim every plan, standing in @standings {
     if standing.status is :too_close {
-      any rival, other in @standings { rival != plan and other.status is :too_close }
+      any rival, other in @standings {
+        rival != plan and other.status is :too_close and not @is_separated(plan, rival)
+      }
     }
   }
 
@@ -182,6 +195,32 @@ pub fn Judge.gap_between(self, plan: Size, rival: Size) -> Estimate {
 
   spread = @gaps[max(plan, rival)][min(plan, rival)]
   @estimate(@excess_ms(plan, rival), spread, spread.count)
+}
+
+// Returns that gap if the rival clearly beats the plan.
+fn Judge.clear_loss(self, plan: Size, rival: Size) -> Estimate? {
+  require plan < @standings.size, rival < @standings.size, plan != rival
+
+  claim (result is not none) == @clearly_beats(rival, plan)
+  claim if result is some(gap) { identical(gap, @gap(plan, rival)) }
+
+  excess = @excess_ms(plan, rival)
+  if excess <= 0 { return none }
+
+  gap = @gap_between(plan, rival)
+  days = min(@standings[plan].days, @standings[rival].days)
+  if gap.mean > gap.margin and @rules.is_noticeable(excess, days) { gap } else { none }
+}
+
+// Whether one of the plans costs more and clearly beats the other.
+pub fn Judge.are_separated(self, plan: Size, rival: Size) -> Bool {
+  require plan < @standings.size, rival < @standings.size
+
+  claim result == @is_separated(plan, rival)
+
+  if @costs[plan] == @costs[rival] { return false }
+  (cheaper, dearer) = if @costs[plan] < @costs[rival] { (plan, rival) } else { (rival, plan) }
+  @clear_loss(cheaper, dearer) is not none
 }
 
 fn Judge.excess_ms(self, plan: Size, rival: Size) -> i128 {
@@ -249,11 +288,11 @@ pub fn Judge.count_day(edit self, waits: [Wait?]) {
     }
   }
 
-  // A plan that's left alone there stops if it's precise enough.
+  // A plan that's separated there from all those that are left stops if it's precise enough.
   claim every plan, standing in @standings {
     if waits[plan] is not none
         and @rules.is_checkpoint(@days)
-        and @is_last_left(plan)
+        and @is_apart_from_unretired(plan)
         and @is_precise(plan) {
       standing.status is :best(true)
     }
@@ -267,7 +306,7 @@ pub fn Judge.count_day(edit self, waits: [Wait?]) {
     spec judged = self
     @stop_survivors()
     prove every plan in 0..waits.size {
-      if @is_last_left(plan) { judged.is_alone(plan) }
+      if @is_apart_from_unretired(plan) { judged.is_apart_from_racing(plan) }
     }
 
     prove every plan in 0..waits.size { @is_precise(plan) == judged.is_precise(plan) }
@@ -377,8 +416,7 @@ fn Judge.status_against_rivals(self, plan: Size) -> Status {
     excess = @standings[plan].total_wait - standing.total_wait
     if not standing.is_racing() or excess <= widest or @costs[rival] > @costs[plan] { continue }
 
-    gap = @estimate(excess, @gaps[max(plan, rival)][min(plan, rival)], @days)
-    if gap.mean > gap.margin and @rules.is_noticeable(excess, @days) {
+    if @clear_loss(plan, rival) is some(gap) {
       status = :retired(rival, gap)
       widest = excess
     }
@@ -387,6 +425,7 @@ fn Judge.status_against_rivals(self, plan: Size) -> Status {
   status
 }
 
+// These too are all judged before any is stopped.
 fn Judge.stop_survivors(edit self) {
   require @rules.is_checkpoint(@days)
 
@@ -404,15 +443,15 @@ fn Judge.status_as_survivor(self, plan: Size) -> Status {
 
   if not @is_racing(plan) { return @standings[plan].status }
 
+  is_apart = every rival in 0..@standings.size {
+    rival == plan or not @is_racing(rival) or @are_separated(plan, rival)
+  }
+
   is_precise = @average_wait(plan).margin <= @rules.precision
-  survivor_status(@is_alone(plan), is_precise, @days == @rules.budget)
+  survivor_status(is_apart, is_precise, @days == @rules.budget)
 }
 
-fn Judge.is_alone(self, plan: Size) -> Bool {
-  every rival, standing in @standings { rival == plan or not standing.is_racing() }
-}
-
-table survivor_status(is_alone: Bool, is_precise: Bool, is_spent: Bool) -> Status {
+table survivor_status(is_apart: Bool, is_precise: Bool, is_spent: Bool) -> Status {
   true  | true  | _     => :best(true)
   true  | false | true  => :best(false)
   false | _     | true  => :too_close

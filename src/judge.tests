@@ -115,6 +115,38 @@ test "a loser is retired by the best of those that beat it and cost no more" {
   expect judge.standings[0].status == :retired(2, Estimate { mean: 2.0, margin: 0.0 })
 }
 
+test "plans are separated only if the better one costs more, by a gap that reaches the tolerance" {
+  (cost, gap_ms, statuses) = each(
+    (6, 1000, [Status.best(true), :best(true)]),
+    (6, 999, [:too_close, :too_close]),
+    (6, -999, [:too_close, :too_close]),
+    (5, 999, [:too_close, :too_close]),
+  )
+
+  under = Rules { ..rules, tolerance: 1.0 }
+  expect judged_at([5, cost], under, (plan, _) => 5000 - plan * gap_ms).statuses() == statuses
+}
+
+// The second plan's margin is 3.56 * 2 / sqrt(49) = 1.02 s after 50 days, and 0.92 s after 60.
+test "each separated plan stops once it's precise enough, or else at the budget" {
+  judge = judged_at([1, 2, 3], rules, (plan, day) => {
+    [500_000 + day % 2 * 90_000, 50_000 + day % 2 * 4000, 1000][plan]
+  })
+
+  expect judge.statuses() == [:best(false), :best(true), :best(true)]
+  expect judge.days_counted() == [95, 60, 10]
+}
+
+test "a plan that has stopped as best for its cost is nobody's rival" {
+  // The dearer plan turns out far worse, but only on days that the cheaper one never counted.
+  judge = judged_at([1, 2], rules, (plan, day) => {
+    if plan == 0 { 50_000 } else if day < 10 { day % 2 * 9000 } else { 900_000 }
+  })
+
+  expect judge.statuses() == [:best(true), :best(false)] and judge.days_counted() == [10, 95]
+  expect judge.gap_between(0, 1).mean == 45.5
+}
+
 test "a gap is measured on just the days that both plans counted" {
   judge = judged(3, (plan, day) => if day < 10 { [1000, 1000, 3500][plan] } else { 900_000 })
   expect judge.days_counted() == [95, 95, 10]

@@ -52,6 +52,15 @@ test "a retired plan's surplus days are unwanted, and don't count if they finish
   expect race.hand_out_all().map(job => job.plan) == [0; 6]
 }
 
+test "so are those of a plan that stops as best for its cost, while a cheaper one goes on" {
+  var race = Race(rules, [1, 2], 8)
+  jobs = race.hand_out_all()
+  for job in jobs[..12] { race.report(job, [90_000 + job.day * 1000, 1000][job.plan]) }
+  expect race.judge.standings[1].status == :best(true)
+  expect jobs[12..].map(job => race.is_wanted(job)) == [true, false, true, false]
+  expect race.hand_out_all().map(job => job.plan) == [0; 6]
+}
+
 type Handicaps = List<u8> where 1 <= it.size <= 5
 type Few = Int where 1 <= it <= 12
 
@@ -61,9 +70,15 @@ fn wait_table(handicaps: Handicaps, seed: u32) -> List<List<Wait>> {
   List.filled_by(rules.budget, _ => handicaps.map(handicap => Int(handicap) * 8 + rng.below(1000)))
 }
 
+// The costs are all the same, or else the plans with shorter waits tend to cost more.
+fn each_costing(handicaps: Handicaps) -> List<Cost> {
+  step = each(0, 1)
+  handicaps.map(handicap => step * (9 - Int(handicap) / 32))
+}
+
 // The plain version: one day after another, with nothing ahead.
-fn judged_in_order(waits: [List<Wait>]) -> Judge {
-  var judge = Judge(rules, List.filled(waits[0].size, 0))
+fn judged_in_order(waits: [List<Wait>], costs: [Cost]) -> Judge {
+  var judge = Judge(rules, costs)
   for row in waits {
     if judge.is_over() { break }
     var racing = List<Wait?>()
@@ -78,8 +93,14 @@ fn judged_in_order(waits: [List<Wait>]) -> Judge {
 }
 
 // `pick` chooses which of the running jobs finishes next.
-fn raced(waits: [List<Wait>], workers: Few, lead: Few, pick: fn([Job]) -> Int) -> Race {
-  var race = Race(rules, List.filled(waits[0].size, 0), lead), running = List<Job>()
+fn raced(
+  waits: [List<Wait>],
+  costs: [Cost],
+  workers: Few,
+  lead: Few,
+  pick: fn([Job]) -> Int,
+) -> Race {
+  var race = Race(rules, costs, lead), running = List<Job>()
   while not race.is_over() {
     while running.size < workers and race.hand_out() is some(job) { running.push(job) }
     job = running.remove(pick(running))
@@ -96,8 +117,9 @@ test "any order of finishing gives the plain version's verdicts" (
   lead: Few,
 ) {
   waits = wait_table(handicaps, seed)
-  race = raced(waits, workers, lead, running => Sim.below(running.size))
-  expect race.judge == judged_in_order(waits)
+  costs = each_costing(handicaps)
+  race = raced(waits, costs, workers, lead, running => Sim.below(running.size))
+  expect race.judge == judged_in_order(waits, costs)
   expect race.effort().discarded + race.effort().unfinished < handicaps.size * lead
 }
 
@@ -106,9 +128,10 @@ test "so does the order in which the shortest waits always finish first" (
   seed: u32,
 ) {
   waits = wait_table(handicaps, seed)
-  race = raced(waits, 12, 12, running => {
+  costs = each_costing(handicaps)
+  race = raced(waits, costs, 12, 12, running => {
     running.find_min_by(job => waits[job.day][job.plan]) else panic("the race is stuck")
   })
 
-  expect race.judge == judged_in_order(waits)
+  expect race.judge == judged_in_order(waits, costs)
 }

@@ -116,8 +116,22 @@ spec fn leader_of(standings: [Standing]) -> Int? {
   standings.size - 1
 }
 
-spec fn Judge.is_last_left(self, plan: Int) -> Bool {
-  every rival, standing in @standings { rival == plan or standing.status is :retired(_, _) }
+// One of them costs more and clearly beats the other.
+spec fn Judge.is_separated(self, plan: Int, rival: Int) -> Bool {
+  (@clearly_beats(plan, rival) and @costs[plan] > @costs[rival])
+    or (@clearly_beats(rival, plan) and @costs[rival] > @costs[plan])
+}
+
+spec fn Judge.is_apart_from_racing(self, plan: Int) -> Bool {
+  every rival, standing in @standings {
+    rival == plan or not standing.is_racing() or @is_separated(plan, rival)
+  }
+}
+
+spec fn Judge.is_apart_from_unretired(self, plan: Int) -> Bool {
+  every rival, standing in @standings {
+    rival == plan or standing.status is :retired(_, _) or @is_separated(plan, rival)
+  }
 }
 
 spec fn Judge.is_precise(self, plan: Int) -> Bool {
@@ -131,12 +145,12 @@ spec fn Judge.is_survivor_status(self, plan: Size, status: Status) -> Bool {
 
   if @is_racing(plan) {
     match status {
-      :racing => @days != @rules.budget and not (@is_alone(plan) and @is_precise(plan))
+      :racing => @days != @rules.budget and not (@is_apart_from_racing(plan) and @is_precise(plan))
       :retired(_, _) => false
-      :best(is_precise) => @is_alone(plan)
+      :best(is_precise) => @is_apart_from_racing(plan)
         and is_precise == @is_precise(plan)
         and (is_precise or @days == @rules.budget)
-      :too_close => @days == @rules.budget and not @is_alone(plan)
+      :too_close => @days == @rules.budget and not @is_apart_from_racing(plan)
     }
   } else {
     identical(status, @standings[plan].status)
