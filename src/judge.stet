@@ -174,6 +174,8 @@ pub fn Judge.new(rules: Rules, costs: [Cost]) -> Judge {
 
 pub fn Judge.is_racing(self, plan: Size) -> Bool { @standings[plan].is_racing() }
 
+pub fn Judge.is_retired(self, plan: Size) -> Bool { @standings[plan].status is :retired(_, _) }
+
 pub fn Judge.is_over(self) -> Bool { @standings.all(standing => not standing.is_racing()) }
 
 // The plan's average wait over the days that it counted, in seconds.

@@ -1,4 +1,5 @@
 import ./judge { Rules }
+import ./lane { Wait }
 
 const rules = Rules {
   budget: 3,
@@ -45,4 +46,38 @@ test "the table warns if any plan stopped before 300 days, whatever the least th
   }
 
   expect render(judge, ["a", "b", "c"]).contains("too few bad ones") == warns
+}
+
+// The second day's waits are also the third's, for the plans that are still racing.
+fn by_cost(costs: [Cost], first: [Wait], later: [Wait]) -> List<Text> {
+  var judge = Judge(Rules { ..rules, tolerance: 1.0 }, costs)
+  while not judge.is_over() {
+    waits = if judge.days == 0 { first } else { later }
+    counted: List<Wait?> =
+      List.filled_by(costs.size, plan => if judge.is_racing(plan) { waits[plan] } else { none })
+    judge.count_day(counted)
+  }
+
+  names = List.filled_by(costs.size, plan => "p{plan}")
+  table = render_by_cost(judge, names, List.filled(costs.size, 7))
+  table.lines()[1..=costs.size].map(row => "{row}")
+}
+
+test "by cost, a plan is compared with the first of the dearest unretired plans that cost less" {
+  waits: List<Wait> = [2000, 5500, 5000, 9000, 8000, 5000, 9500]
+  expect by_cost([40, 20, 20, 10, 30, 20, 10], waits, waits) == [
+    "p3        7    10     3  9.00 ± 0.00 s  too close to call with p6",
+    "p6        7    10     3  9.50 ± 0.00 s  too close to call with p3",
+    "p2        7    20     3  5.00 ± 0.00 s  too close to call with p5: 4.00 ± 0.00 s ahead of p3",
+    "p5        7    20     3  5.00 ± 0.00 s  too close to call with p2: 4.00 ± 0.00 s ahead of p3",
+    "p1        7    20     3  5.50 ± 0.00 s  too close to call with p2: 3.50 ± 0.00 s ahead of p3",
+    "p0        7    40     2  2.00 ± 0.00 s  best for its cost: 3.00 ± 0.00 s ahead of p2",
+    "p4        7    30     2  8.00 ± 0.00 s  retired: 3.00 ± 0.00 s behind p2",
+  ]
+}
+
+test "a gap that prints as nothing is behind only if the waits were longer, and has no sign" {
+  (wait, side) = each((4999, "ahead of"), (5000, "ahead of"), (5001, "behind"))
+  row = copy by_cost([1, 2], [5000, wait], [5000, 5000])[1]
+  expect row.contains("with p0: 0.00 ± ") and row.ends_with(" s {side} p0")
 }
