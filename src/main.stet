@@ -7,6 +7,7 @@ import ./judge { Days, Percent, Rules, Seconds }
 import ./race { Lead, Race }
 import ./report
 import ./study
+import ./timetable
 import ./workers { Threads }
 
 // This is enough to keep every thread busy with one plan, while a slow day holds up the count.
@@ -21,6 +22,7 @@ data Options {
   confidence: Percent = 95.0,  // how sure the verdicts must be, in percent
   precision: Seconds = 10.0,   // the last plan left stops at this margin, in seconds
   tolerance: Seconds = 1.0,    // no plan is retired for a smaller gap, in seconds
+  by_cost: Bool,               // find the best plan at each cost, which every plan must give
   seed: u64 = 1,               // chooses the simulated days
   threads: Threads?,           // how many workers, by default one for each core
   lead: Lead?,                 // how many days workers may run ahead, by default 4 per thread
@@ -37,6 +39,11 @@ fn main() -> u8 {
 
   subject = study.parse(source) catch e { return io.report(2, "busrace: invalid study: {e}") }
 
+  if options.by_cost
+      and subject.plans.first_where(plan => not costs.is_priced(plan)) is some(plan) {
+    return io.report(2, "busrace: --by-cost needs a cost_per_trip or cost_per_day for {plan.name}")
+  }
+
   rules = Rules {
     budget: options.budget,
     min_days: options.min_days,
@@ -48,11 +55,18 @@ fn main() -> u8 {
 
   threads = options.threads else cores.count()
   lead = options.lead else (default_lead_per_thread * threads)
-  plan_costs: List<Cost> = List.filled(subject.plans.size, 0)
+  plan_costs: List<Cost> =
+    subject.plans.map(plan => if options.by_cost { costs.daily_cost(plan) } else { 0 })
   finished = workers.run(Race(rules, plan_costs, lead), subject, options.seed, threads)
 
   names = subject.plans.map(plan => plan.name)
-  io.with_stdout(add => add(report.render(finished.judge, names))) catch e {
+  table = if options.by_cost {
+    report.render_by_cost(finished.judge, names, subject.plans.map(plan => timetable.trips(plan)))
+  } else {
+    report.render(finished.judge, names)
+  }
+
+  io.with_stdout(add => add(table)) catch e {
     return io.report(3, "busrace: the output is incomplete: {e}")
   }
 
