@@ -244,6 +244,80 @@ fn is_clear_loss(gaps_ms: [Int], plans: Size, under: Rules) -> Bool {
   seconds > textbook_margin(gaps_ms, plans, under) and seconds >= under.tolerance
 }
 
+// What became of a plan. A retired plan's rival is the one that its row names.
+type Fate = running | lost_to(Size) | won(is_precise: Bool) | undecided
+
+// The rules of --by-cost as they're written, with each comparison made afresh from all the waits.
+// Returns each plan's days and fate.
+fn fates_by_the_book(waits: [List<Wait>], costs: [Cost], under: Rules) -> List<(Int, Fate)> {
+  plans: List<Size> = List.filled_by(costs.size, plan => plan)
+  var fates: List<(Int, Fate)> = List.filled(plans.size, (0, :running))
+  for checkpoint in checkpoints_of(under) {
+    days = waits[..checkpoint]
+    beats = plans.map(winner => plans.map(loser => {
+      is_clear_loss(days.map(day => day[loser] - day[winner]), plans.size, under)
+    }))
+
+    running = plans.filter(plan => fates[plan].1 is :running)
+    for plan in running {
+      rivals = running.filter(rival => costs[rival] <= costs[plan] and beats[rival][plan])
+      if rivals.min_by(rival => days.sum(day => day[rival])) is some(rival) {
+        fates[plan] = (checkpoint, :lost_to(rival))
+      }
+    }
+
+    left = plans.filter(plan => fates[plan].1 is :running)
+    for plan in left {
+      separated = left.count(other => {
+        (costs[plan] > costs[other] and beats[plan][other])
+          or (costs[other] > costs[plan] and beats[other][plan])
+      })
+
+      margin = textbook_margin(days.map(day => day[plan]), plans.size, under)
+      if separated == left.size - 1 and margin <= under.precision {
+        fates[plan] = (checkpoint, :won(true))
+      } else if checkpoint == under.budget {
+        fates[plan] =
+          (checkpoint, if separated == left.size - 1 { :won(false) } else { :undecided })
+      }
+    }
+  }
+
+  fates
+}
+
+fn Standing.fate(self) -> Fate {
+  match @status {
+    :racing => :running
+    :retired(rival, _) => :lost_to(rival)
+    :best(is_precise) => :won(is_precise)
+    :too_close => :undecided
+  }
+}
+
+// Dearer plans tend to be better, and some are far noisier than others, so every fate is common.
+test "with costs, every plan's days and verdict are the book's" (seed: u32, quarter_seconds: Few) {
+  under = each(rules, Rules { ..rules, min_days: 25, tolerance: F64(quarter_seconds) / 16.0 })
+  var rng = random.new(seed)
+  costs: List<Cost> = List.filled_by(1 + rng.below(6), _ => rng.below(4))
+  shapes = costs.map(cost => ((3 - cost) * 9000 + rng.below(9000), 1000 << rng.below(5)))
+  waits: List<List<Wait>> =
+    List.filled_by(95, _ => shapes.map(((least, noise)) => least + rng.below(noise)))
+
+  judge = judged_at(costs, under, (plan, day) => waits[day][plan])
+  expect judge.standings.map(standing => (Int(standing.days), standing.fate()))
+    == fates_by_the_book(waits, costs, under)
+
+  for plan, standing in judge.standings {
+    for rival, other in judge.standings {
+      if standing.status is :best(_) and rival != plan and costs[rival] <= costs[plan] {
+        gaps = waits[..min(standing.days, other.days)].map(day => day[rival] - day[plan])
+        expect judge.is_retired(rival) or is_clear_loss(gaps, costs.size, under)
+      }
+    }
+  }
+}
+
 // A thousand simulated days of two plans. The small buses are better on most days, and far worse
 // when they fill up.
 fn crowded_days(riders_per_hour: HourlyCount, small: Plan, large: Plan) -> List<List<Wait>> {

@@ -1,4 +1,5 @@
 import sim
+import ./costs { Cost }
 import ./judge { Judge, Rules }
 import ./study { Plan, Route }
 
@@ -27,7 +28,11 @@ const town = Study { ..village, route: Route { stops: 5, riders_per_hour: 8, car
 
 // The plain version has no threads, lanes or slices.
 fn judged_in_order(study: Study, under: Rules = rules) -> Judge {
-  var judge = Judge(under, List.filled(study.plans.size, 0))
+  costed_in_order(study, under, List.filled(study.plans.size, 0))
+}
+
+fn costed_in_order(study: Study, under: Rules, costs: [Cost]) -> Judge {
+  var judge = Judge(under, costs)
   while not judge.is_over() {
     var waits = List<Wait?>()
     for number, plan in study.plans {
@@ -61,6 +66,16 @@ test "so do they in a race that's short enough to try many orders" {
   finished =
     simulate(only: [], () => run(Race(brief, [0; 2], 2), study, seed, 3, slice_steps: 3000))
   expect finished.judge == judged_in_order(study, brief)
+}
+
+test "so do they when a plan stops as best for its cost, and the others go on" {
+  loose = Rules { ..rules, precision: 9000.0 }
+  costs: List<Cost> = [5, 1, 6]
+  race = Race(loose, costs, each(1, 3))
+  finished = simulate(only: [], () => run(race, village, seed, 4, slice_steps: 50))
+  expect finished.judge == costed_in_order(village, loose, costs)
+  expect finished.judge.standings.map(standing => standing.days) == [9, 4, 9]
+  expect finished.judge.standings[1].status == :best(true)
 }
 
 test "one worker wastes nothing" {
