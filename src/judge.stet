@@ -37,6 +37,10 @@ fn Rules.checkpoint_count(self) -> Int {
   multiples_before_budget - too_early + 1
 }
 
+fn Rules.is_clear(self, gap: Estimate, total_gap_ms: i128, days: Size) -> Bool {
+  gap.mean > gap.margin and @is_noticeable(total_gap_ms, days)
+}
+
 // This only divides once. An Estimate's mean is rounded twice, so a gap of exactly 0.0041 s could
 // fall short of that tolerance.
 fn Rules.is_noticeable(self, total_gap_ms: i128, days: Size) -> Bool {
@@ -199,21 +203,6 @@ pub fn Judge.gap_between(self, plan: Size, rival: Size) -> Estimate {
   @estimate(@excess_ms(plan, rival), spread, spread.count)
 }
 
-// Returns that gap if the rival clearly beats the plan.
-fn Judge.clear_loss(self, plan: Size, rival: Size) -> Estimate? {
-  require plan < @standings.size, rival < @standings.size, plan != rival
-
-  claim (result is not none) == @clearly_beats(rival, plan)
-  claim if result is some(gap) { identical(gap, @gap(plan, rival)) }
-
-  excess = @excess_ms(plan, rival)
-  if excess <= 0 { return none }
-
-  gap = @gap_between(plan, rival)
-  days = min(@standings[plan].days, @standings[rival].days)
-  if gap.mean > gap.margin and @rules.is_noticeable(excess, days) { gap } else { none }
-}
-
 // Whether one of the plans costs more and clearly beats the other.
 pub fn Judge.are_separated(self, plan: Size, rival: Size) -> Bool {
   require plan < @standings.size, rival < @standings.size
@@ -222,7 +211,9 @@ pub fn Judge.are_separated(self, plan: Size, rival: Size) -> Bool {
 
   if @costs[plan] == @costs[rival] { return false }
   (cheaper, dearer) = if @costs[plan] < @costs[rival] { (plan, rival) } else { (rival, plan) }
-  @clear_loss(cheaper, dearer) is not none
+  days = min(@standings[plan].days, @standings[rival].days)
+  excess = @excess_ms(cheaper, dearer)
+  excess > 0 and @rules.is_clear(@gap_between(cheaper, dearer), excess, days)
 }
 
 fn Judge.excess_ms(self, plan: Size, rival: Size) -> i128 {
@@ -418,7 +409,8 @@ fn Judge.status_against_rivals(self, plan: Size) -> Status {
     excess = @standings[plan].total_wait - standing.total_wait
     if not standing.is_racing() or excess <= widest or @costs[rival] > @costs[plan] { continue }
 
-    if @clear_loss(plan, rival) is some(gap) {
+    gap = @estimate(excess, @gaps[max(plan, rival)][min(plan, rival)], @days)
+    if @rules.is_clear(gap, excess, @days) {
       status = :retired(rival, gap)
       widest = excess
     }
