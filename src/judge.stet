@@ -47,6 +47,8 @@ fn Rules.is_noticeable(self, total_gap_ms: i128, days: Size) -> Bool {
   F64(total_gap_ms) / (F64(days) * 1000.0) >= @tolerance
 }
 
+type Total = i128 where it >= 0
+
 pub type Status = racing | retired(rival: Size, gap: Estimate) | best(is_precise: Bool) | too_close
 
 pub type Standing {
@@ -74,7 +76,7 @@ pub type Judge {
 
   // Every plan's total wait, as it was on each earlier day on which some plan stopped. That gives
   // any pair's exact gap, in far less memory than a total for each pair.
-  past_totals: Map<Int, List<i128>> = Map(),
+  past_totals: Map<Int, List<Total>> = Map(),
   normal_cutoff: F64,
 }
   // Plans that are racing have counted the same days, and plans only stop at checkpoints.
@@ -285,6 +287,7 @@ pub fn Judge.count_day(edit self, waits: [Wait?]) {
   claim every plan, standing in @standings {
     if waits[plan] is not none
         and @rules.is_checkpoint(@days)
+        and not @is_retired(plan)
         and @is_apart_from_unretired(plan)
         and @is_precise(plan) {
       standing.status is :best(true)
@@ -303,6 +306,10 @@ pub fn Judge.count_day(edit self, waits: [Wait?]) {
     }
 
     prove every plan in 0..waits.size { @is_precise(plan) == judged.is_precise(plan) }
+    prove every plan in 0..waits.size {
+      if waits[plan] is not none and not @is_retired(plan) { judged.is_racing(plan) }
+    }
+
     prove every plan, standing in @standings {
       if waits[plan] is not none { @is_fair(plan, standing.status, waits.size) }
     } by {
@@ -312,16 +319,20 @@ pub fn Judge.count_day(edit self, waits: [Wait?]) {
 }
 
 fn Judge.keep_totals(edit self) {
+  claim identical(self, Judge { ..old self, past_totals: @past_totals })
+  claim @has_kept_totals() and @has_excesses_of(old self)
+
   if @standings.any(standing => standing.days == @days and not standing.is_racing()) {
     @past_totals[@days] = @standings.map(standing => standing.total_wait)
   }
 }
 
 fn Judge.add_waits(edit self, waits: [Wait?]) {
-  proved require @can_count(waits)
+  proved require @can_count(waits) and @has_kept_totals()
 
   claim identical(@rules, old @rules) and identical(@normal_cutoff, old @normal_cutoff)
-  claim @days == old @days + 1
+  claim @days == old @days + 1 and identical(@costs, old @costs)
+  claim @has_added_excesses(old self, waits)
   claim has_added_waits(old @standings, @standings, waits)
   claim has_added_gaps(old @gaps, @gaps, waits)
   claim every plan, before in old @standings {

@@ -37,22 +37,29 @@ spec fn Judge.has_totals(self, days: Int) -> Bool {
   @past_totals.get(days) is some(totals) and totals.size == @standings.size
 }
 
-spec fn Judge.shared_days(self, plan: Int, rival: Int) -> Size {
-  require 0 <= plan < @standings.size, 0 <= rival < @standings.size
+// The totals can move on from today without any gap being lost.
+spec fn Judge.has_kept_totals(self) -> Bool {
+  @has_none_stopped_today()
+    or (@has_totals(@days)
+      and every plan, standing in @standings { @past_totals[@days][plan] == standing.total_wait })
+}
 
+spec fn Judge.shared_days(self, plan: Int, rival: Int) -> Size {
   min(@standings[plan].days, @standings[rival].days)
 }
 
 // The plan's total wait less the rival's, on the days that both counted.
-spec fn Judge.excess(self, plan: Int, rival: Int) -> Int {
-  require 0 <= plan < @standings.size, 0 <= rival < @standings.size
-
+spec fn Judge.excess(self, plan: Int, rival: Int) -> i128 {
   if @standings[plan].days == @standings[rival].days {
-    @standings[plan].total_wait - @standings[rival].total_wait
-  } else {
-    totals = @past_totals[@shared_days(plan, rival)]
-    totals[plan] - totals[rival]
+    return @standings[plan].total_wait - @standings[rival].total_wait
   }
+
+  totals = @past_totals.get(@shared_days(plan, rival)) else return 0
+  if totals.size == @standings.size { totals[plan] - totals[rival] } else { 0 }
+}
+
+spec fn Judge.pair_spread(self, plan: Int, rival: Int) -> Spread {
+  if rival < plan { @gaps[plan][rival] } else { @gaps[rival][plan] }
 }
 
 // How much longer the plan's waits are than the rival's, on the days that both counted.
@@ -61,10 +68,7 @@ spec fn Judge.gap(self, plan: Int, rival: Int) -> Estimate {
 
   Estimate {
     mean: mean_seconds(@excess(plan, rival), @shared_days(plan, rival)),
-    margin: margin_seconds(
-      @normal_cutoff,
-      if rival < plan { @gaps[plan][rival] } else { @gaps[rival][plan] },
-    ),
+    margin: margin_seconds(@normal_cutoff, @pair_spread(plan, rival)),
   }
 }
 
@@ -73,9 +77,32 @@ spec fn Judge.gap(self, plan: Int, rival: Int) -> Estimate {
 spec fn Judge.clearly_beats(self, rival: Int, plan: Int) -> Bool {
   0 <= plan < @standings.size
     and 0 <= rival < @standings.size
-    and @excess(plan, rival) > 0
-    and @gap(plan, rival).mean > @gap(plan, rival).margin
-    and F64(@excess(plan, rival)) / (F64(@shared_days(plan, rival)) * 1000.0) >= @rules.tolerance
+    and plan != rival
+    and is_clear_excess(
+      @excess(plan, rival),
+      @shared_days(plan, rival),
+      @pair_spread(plan, rival),
+      @normal_cutoff,
+      @rules.tolerance,
+    )
+}
+
+spec fn is_clear_excess(
+  excess: i128,
+  days: Size,
+  spread: Spread,
+  cutoff: F64,
+  tolerance: F64,
+) -> Bool {
+  opaque
+
+  claim if result {
+    excess > 0 and mean_seconds(excess, days) > margin_seconds(cutoff, spread)
+  }
+
+  excess > 0
+    and mean_seconds(excess, days) > margin_seconds(cutoff, spread)
+    and F64(excess) / (F64(days) * 1000.0) >= tolerance
 }
 
 // The rival has counted every day so far, costs the same or less, and clearly beats the plan.
@@ -188,6 +215,13 @@ spec fn has_added_row(
     } else {
       identical(after[rival], before[rival])
     }
+  }
+}
+
+// Every pair of plans has the same excess in both.
+spec fn Judge.has_excesses_of(self, other: Judge) -> Bool {
+  @standings.size == other.standings.size and every plan in 0..@standings.size {
+    every rival in 0..@standings.size { @excess(plan, rival) == other.excess(plan, rival) }
   }
 }
 
