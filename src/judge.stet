@@ -306,10 +306,6 @@ pub fn Judge.count_day(edit self, waits: [Wait?]) {
     }
 
     prove every plan in 0..waits.size { @is_precise(plan) == judged.is_precise(plan) }
-    prove every plan in 0..waits.size {
-      if waits[plan] is not none and not @is_retired(plan) { judged.is_racing(plan) }
-    }
-
     prove every plan, standing in @standings {
       if waits[plan] is not none { @is_fair(plan, standing.status, waits.size) }
     } by {

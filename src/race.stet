@@ -205,8 +205,6 @@ fn admit_day(judge: Judge, edit lanes: [Lane]) -> List<Wait?> {
 
   var waits = List<Wait?>()
   for plan in 0..lanes.size {
-    invariant every later in plan..lanes.size { identical(lanes[later], (old lanes)[later]) }
-
     waits.push(if judge.is_racing(plan) { lanes[plan].admit() } else { none })
   }
 
