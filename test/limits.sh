@@ -41,3 +41,14 @@ grep -q '^b  *5000 .* retired' table
 study 2 10 0 '{"name": "a", "headway_minutes": 1}, {"name": "b", "headway_minutes": 1440}' |
   "$PROGRAM" - --tolerance 1.7e308 > table
 test "$(grep -c ' 5000 .* too close to call$' table)" = 2
+
+# A thousand different costs, up to the highest prices on the most trips.
+plans=$(for minutes in $(seq 999); do
+  printf '{"name": "p%s", "headway_minutes": %s, "cost_per_day": %s},' \
+    "$minutes" "$minutes" $((1000 - minutes))
+done)
+prices='"cost_per_trip": 1000000000, "cost_per_day": 1000000000'
+study 3 20 20 "$plans"'{"name": "top", "headway_minutes": 0.1, '"$prices}" |
+  "$PROGRAM" - --by-cost --budget 400 > table
+grep -q '^p1  *960  *999  *300 .* best for its cost: .* ahead of p2$' table
+grep -q '^top  *9600  *9601000000000  *300 .* best for its cost: .* ahead of p1$' table
