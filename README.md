@@ -31,8 +31,9 @@ its margin is within the precision. If several are left when the budget is spent
 | `--min-days N` | 300 | The fewest days before any plan stops, unless the budget is smaller. At least 2 |
 | `--checkpoint N` | 100 | The days between comparisons |
 | `--confidence N` | 95 | How sure all the margins and verdicts are together, in percent |
-| `--precision N` | 10 | The margin, in seconds, at which the last plan left stops |
+| `--precision N` | 10 | The margin, in seconds, at which the last plan left stops, or one that's best for its cost |
 | `--tolerance N` | 1 | The smallest gap, in seconds, that can retire a plan. 0 or more |
+| `--by-cost` | | Finds [the best plan at each cost](#the-best-plan-at-each-cost) |
 | `--seed N` | 1 | Which days are simulated |
 | `-j`, `--threads N` | one per core | The workers, up to 256 |
 | `--lead N` | 4 per thread | How many days of one plan may be started and not yet counted |
@@ -59,6 +60,39 @@ worst days fill a bus, and the plan that does better on ordinary days is 0.2 s w
 margin can allow for days that haven't come yet. The rarer they are, the larger `--min-days` has to
 be.
 
+## The best plan at each cost
+The most frequent plan nearly always wins. To see what each step up in cost buys, give every plan a
+`cost_per_trip`, a `cost_per_day` or both, and add `--by-cost`.
+
+    tmp/busrace studies/priced.json --by-cost --precision 30
+
+prints this table, with the usual lines under it:
+
+    plan              trips   cost  days      average wait  verdict
+    cut to 12            80  12000  3400  621.18 ± 29.88 s  best for its cost
+    today                96  14400   500  369.80 ± 28.61 s  best for its cost: 239.64 ± 46.27 s ahead of cut to 12
+    rush hour extras    100  15000   300   286.84 ± 3.06 s  best for its cost: 75.69 ± 30.06 s ahead of today
+    every 4             240  36500   300   123.94 ± 0.34 s  best for its cost: 162.90 ± 3.05 s ahead of rush hour extras
+    bigger buses         96  19200   300   304.64 ± 0.76 s  retired: 17.80 ± 3.09 s behind rush hour extras
+
+A plan's trips are the buses that it sets out before 22:00. Its cost is `cost_per_day` plus its
+trips times `cost_per_trip`, and a missing one counts as 0.
+
+- A plan is only retired for a running rival that costs the same or less. Here the bigger buses cost
+  more than the rush hour extras, and their waits are longer.
+- Two plans are *separated* if one costs more and clearly beats the other, which means by more than
+  the gap's margin and by at least the tolerance. Two of the same cost never are.
+- A plan stops as `best for its cost` once it's separated from all the others left running, and its
+  margin is within the precision. So plans stop on different days. It's nobody's rival after that.
+- At the budget, a plan that's separated from them all is still best for its cost, and its verdict
+  says if it fell short of the precision. Any other is `too close to call with` the first plan in
+  the table that it isn't separated from.
+
+The plans that aren't retired come first, from the cheapest. Each verdict there ends with the gap to
+the dearest of them that costs less, if there is one, on just the days that both counted. So the
+rush hour extras cost 600 more than today, and save about 76 s. Subtracting the two averages would
+give 83 s, but they cover different days.
+
 ## A study
 A study is a JSON file like [studies/crosstown.json](studies/crosstown.json), or `-` for standard
 input. It has a `route`, with a junction after each stop, and a list of `plans`.
@@ -74,12 +108,14 @@ input. It has a `route`, with a junction after each stop, and a list of `plans`.
 | | `capacity` | Riders on one bus, 70 by default |
 | | `boarding_seconds` | For each rider, 3 by default and up to 3,600 |
 | | `bus_lane` | Whether buses pass the queues at junctions, false by default |
+| | `cost_per_trip`, `cost_per_day` | Whole numbers from 0 to 1,000,000,000. `--by-cost` needs at least one, and nothing else uses them |
 
 ## Speed
 [studies/city.json](studies/city.json) has 16 plans on 40 stops. It takes about 1.4 s and 4.5 MB on
 4 cores with AVX-512, and about 3.3 s with only AVX2. Every pair of plans is compared, so
 time and memory grow with the square of their number: 1,000 plans on a short route take 1.2 s and
-30 MB, and 10,000 take 2 minutes and 2.4 GB.
+30 MB, and 10,000 take 2 minutes and 2.4 GB. With `--by-cost`, a day takes about as long, but fewer
+plans are retired, so more days are run: 1,000 plans that nearly all last took 9 s.
 
 The model is src/simulation.stet, which runs one plan's day a bus at a time. Most days are *swept*
 instead (src/sweep.stet): a worker takes the same day of up to 16 plans, draws its cars and riders
@@ -91,25 +127,32 @@ buses to keep in memory.
 These hold for any order in which days are handed out and reported, in a run that doesn't panic.
 
 **Counting days**
-- Two runs with the same rules, in which each plan's days give the same results, end with the same
-  days counted, verdicts and statistics, whatever their leads (src/determinism.stet).
+- Two runs with the same rules and costs, in which each plan's days give the same results, end with
+  the same days counted, verdicts and statistics, whatever their leads (src/determinism.stet).
 - A result counts only after all of its plan's earlier days, and only once. A plan that has stopped
   never changes.
 - No day is handed out twice, beyond the lead, past the budget or for a plan that has stopped.
 
 **Verdicts** (src/verdicts.stet has their terms)
+
+These hold for any costs. Without `--by-cost`, every plan is given the same cost.
 - The checkpoints are each multiple of `--checkpoint` from `--min-days` up to the budget, and the
   budget itself. The margins are widened for exactly that many.
 - No plan stops with fewer days than `--min-days`, unless it has spent the budget.
-- A plan only stops at a checkpoint. There it's retired exactly if a rival has shorter waits on the
-  same days, by a gap that's larger than the gap's margin and is at least `--tolerance`. So the plan
+- A plan only stops at a checkpoint. There it's retired exactly if a running rival that costs the
+  same or less has shorter waits on the same days, by a gap that's larger than the gap's margin and
+  is at least `--tolerance`. So a plan is never retired for one that costs more, the running plan
   that's ahead is never retired, and one is always left.
 - A retired plan's verdict names the best of those rivals. Its gap is the difference between the two
   plans' averages, and the gap's margin comes from their differences on each of those days.
-- A plan is only best if all the others are retired. It then stops at the first checkpoint where its
-  margin is within the precision, or else at the budget, and its verdict says which.
-- Plans are only too close to call once the budget is spent, and if there are at least two of them.
-  By then every plan has a verdict.
+- The gap between any two plans takes in exactly the days that both counted.
+- A plan is only best if each of the others is retired or separated from it. It stops at the first
+  checkpoint where that's so and its margin is within the precision, or else at the budget, and its
+  verdict says which.
+- A best plan has clearly beaten every other unretired plan that costs the same or less, on the days
+  that both counted. If all costs are the same, all the others are retired.
+- A plan is only too close to call once the budget is spent, and if it isn't separated from another
+  that's too close to call. By then every plan has a verdict.
 
 These take the formulas for a margin as given, and compare a gap with the tolerance as 64-bit floats.
 
@@ -160,6 +203,8 @@ The dispatcher and a worker are each proved alone. The lock and the waiting betw
 - **The threads:** that each batch reaches its worker, that a job is reported with its own day's
   wait, that waiting workers wake, that a run ends, and that surplus days are dropped partway.
   They're compared with a plain loop under simulated schedules, and with one thread on real ones.
-- Reading the options and the study, and laying out the table and its warning.
+- **Each plan's trips and cost,** and that the verdicts go by those costs only with `--by-cost`.
+- Reading the options and the study, and laying out the table and its warning. That includes the
+  order of the rows by cost, which plans an unretired row names, and whether it says `behind`.
 
 That a reported day is one that's running is checked on every call.
