@@ -1,7 +1,10 @@
 # Notes
 
 ## Open questions
-None.
+- How far a run gets before `--time-limit` depends on the threads and the machine, but rule 1 says
+  that the table doesn't. So a run that's out of time prints nothing on standard output, and says
+  how far it got on standard error, as `--effort` does. Would you rather have that on standard
+  output, as an exception to rule 1?
 
 ## Rules that must always hold
 1. I get the same days counted, the same plans retired and the same table on any number of threads,
@@ -19,6 +22,11 @@ None.
 9. With `--by-cost`, a plan is never retired for one that costs more.
 10. A plan that's best for its cost has clearly beaten every other unretired plan that costs the
     same or less, on the days that both counted.
+11. A time limit that isn't reached changes nothing.
+12. With up to 1,000 plans, a run ends within about a second of its time limit, however long one
+    simulated day takes.
+13. Running out of time gives no plan a verdict. Any verdict that I'm shown then is the one that the
+    whole run would have given.
 
 ## Other rules
 - Level plans run to the budget, however precise their averages are. Only the last plan left stops
@@ -52,6 +60,10 @@ None.
   exponent. A cost of `null` is a missing one.
 - A study with an unknown field is refused. So is a name that's blank, or the same as another, apart
   from invisible or control characters, spaces at its ends, and how its spaces and accents are typed.
-- The exit code is 0 for any verdict, 2 for a bad option or study, and 3 if the table couldn't be
-  written, or 141 if that's because its pipe was closed.
+- The exit code is 0 for any verdict, 2 for a bad option or study, 4 if the time ran out, and 3 if
+  the table couldn't be written, or 141 if that's because its pipe was closed.
+- A run has finished in time if it began to count its last day before the limit. Printing the table
+  isn't timed, and nor is waiting for the study on standard input.
+- When the time runs out, `--effort` has the days that were under way as canceled, and those that
+  had finished but weren't counted yet as discarded.
 - The days discarded and canceled in `--effort` vary from run to run.
