@@ -51,10 +51,10 @@ spec fn have_same_input(a: Race, b: Race) -> Bool {
     }
 }
 
-// Whatever their leads, and whatever order their days came back in, two such races end with the
-// same judge, down to the last bit of every float.
+// Whatever their leads and deadlines, and whatever order their days came back in, two such races
+// that finish in time end with the same judge, down to the last bit of every float.
 pub proof fn outcome_is_fixed(a: Race, b: Race) {
-  require have_same_input(a, b), a.is_over(), b.is_over()
+  require have_same_input(a, b), a.judge.is_over(), b.judge.is_over()
 
   claim identical(a.judge, b.judge)
 

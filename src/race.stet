@@ -14,6 +14,10 @@ pub type Race {
   pub readonly judge: Judge,
   lanes: List<Lane>,
   lead: Lead,
+  pub readonly deadline: MonotonicTime?,
+
+  // The clock has been seen to reach the deadline, so nothing more is handed out or counted.
+  pub readonly is_out_of_time: Bool = false,
   history: ProofOnly<History>,
 }
   // The judge has been given the reported days in order, and nothing else.
@@ -23,8 +27,9 @@ pub type Race {
   // No plan is further ahead than the lead, or past the budget.
   claim is_within(@lanes, @lead, @judge.rules.budget)
 
-  // A day is counted as soon as it can be.
-  claim not has_next_day(@judge, @lanes)
+  // While there's time, a day is counted as soon as it can be.
+  claim @is_out_of_time or not has_next_day(@judge, @lanes)
+  claim if @deadline is none { not @is_out_of_time }
 
 // The judge has counted exactly the days that each lane has admitted.
 spec fn is_in_step(judge: Judge, lanes: [Lane]) -> Bool {
@@ -37,17 +42,27 @@ spec fn is_within(lanes: [Lane], lead: Int, budget: Int) -> Bool {
   every lane in lanes { lane.ahead.size <= lead and lane.reported.size <= budget }
 }
 
-pub fn Race.new(rules: Rules, costs: [Cost], lead: Lead) -> Race {
+pub fn Race.new(rules: Rules, costs: [Cost], lead: Lead, deadline: MonotonicTime? = none) -> Race {
   claim identical(result.history.judges[0], Judge(rules, costs)) and result.lead == lead
 
   judge = Judge(rules, costs)
   history: ProofOnly<History> = proof_only(History { judges: [judge], days: [] })
-  Race { judge, lanes: List.filled(costs.size, Lane()), lead, history }
+  Race { judge, lanes: List.filled(costs.size, Lane()), lead, deadline, history }
 }
 
-pub fn Race.is_over(self) -> Bool { @judge.is_over() }
+pub fn Race.is_over(self) -> Bool { @is_out_of_time or @judge.is_over() }
 
-pub fn Race.is_wanted(self, job: Job) -> Bool { @judge.is_racing(job.plan) }
+pub fn Race.is_wanted(self, job: Job) -> Bool { not @is_out_of_time and @judge.is_racing(job.plan) }
+
+// This only reads the clock if there's a deadline.
+pub fn has_passed(deadline: MonotonicTime?) -> Bool {
+  deadline is some(time) and Clock.monotonic() >= time
+}
+
+// Ends the race if its deadline has passed.
+pub fn Race.check_time(edit self) {
+  if has_passed(@deadline) { @is_out_of_time = true }
+}
 
 // How many of the plan's days have ever been handed out.
 pub spec fn Race.days_handed_out(self, plan: Int) -> Int {
@@ -83,6 +98,7 @@ pub fn Race.hand_out(edit self) -> Job? {
     any plan, lane in @lanes { @judge.is_racing(plan) and lane.is_running(@judge.days) }
   }
 
+  if @is_out_of_time { return none }
   plan = try @neediest_plan()
   Job { plan, day: @lanes[plan].hand_out() }
 }
@@ -147,7 +163,8 @@ spec fn Race.has_room(self, plan: Int) -> Bool {
     and @lanes[plan].ahead.size < min(@lead, @judge.rules.budget - @judge.days)
 }
 
-// Takes the result of a job that was handed out, and counts every day that this completes.
+// Takes the result of a job that was handed out, and counts every day that this completes, for as
+// long as there's time.
 pub fn Race.report(edit self, job: Job, wait: Wait) {
   claim identical(@history.judges[0], (old @history).judges[0]) and @lead == old @lead
   claim adds_report(old @lanes, @lanes, job, wait)
@@ -159,7 +176,7 @@ pub fn Race.report(edit self, job: Job, wait: Wait) {
   claim @judge.days > old @judge.days or @is_held_up() == (old self).is_held_up()
 
   @lanes[job.plan].report(job.day, wait)
-  while has_next_day(@judge, @lanes) {
+  while not @is_out_of_time and has_next_day(@judge, @lanes) {
     invariant is_in_step(@judge, @lanes) and is_within(@lanes, @lead, @judge.rules.budget)
     invariant is_history(@history, @judge) and is_as_reported(@history, @lanes)
     invariant identical(@history.judges[0], (old @history).judges[0])
@@ -168,6 +185,12 @@ pub fn Race.report(edit self, job: Job, wait: Wait) {
     invariant @judge.days > old @judge.days
       or (identical(@judge, old @judge)
         and every plan, lane in @lanes { lane.ahead.size == (old @lanes)[plan].ahead.size })
+
+    // A slow day may have held up a whole lead of others, which can take seconds to count.
+    if has_passed(@deadline) {
+      @is_out_of_time = true
+      break
+    }
 
     waits = admit_day(@judge, edit @lanes)
     @judge.count_day(waits)

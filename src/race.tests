@@ -1,5 +1,6 @@
 import random
 import sim
+import tasks
 
 const rules = Rules {
   budget: 25,
@@ -59,6 +60,35 @@ test "so are those of a plan that stops as best for its cost, while a cheaper on
   expect race.judge.standings[1].status == :best(true)
   expect jobs[12..].map(job => race.is_wanted(job)) == [true, false, true, false]
   expect race.hand_out_all().map(job => job.plan) == [0; 6]
+}
+
+test "from the deadline on, nothing is handed out, wanted or counted" {
+  var race = Race(rules, [0; 1], 9, Clock.monotonic() + 5s)
+  jobs = List.filled_by(3, _ => race.hand_out() else panic("there's room"))
+
+  _ = tasks.sleep(4s)
+  race.check_time()
+  race.report(jobs[0], 1000)
+  expect race.judge.days == 1 and not race.is_over()
+
+  _ = tasks.sleep(1s)
+  race.check_time()
+  expect race.is_over() and not race.judge.is_over() and not race.is_wanted(jobs[2])
+  expect race.hand_out() is none and not race.hand_out_if_next(Job { plan: 0, day: 3 })
+
+  race.report(jobs[1], 1000)
+  expect race.effort() == Effort { counted: 1, discarded: 1, unfinished: 1 }
+}
+
+test "the deadline cuts short the counting of days that a slow one held up" {
+  start = Clock.monotonic()
+  var race = Race(rules, [0; 1], 5, start + 2s)
+  jobs = race.hand_out_all()
+  for job in jobs[1..] { race.report(job, 1000) }
+
+  for seconds in 0..3 { Clock.monotonic.answer_next(start + seconds * 1s) }
+  race.report(jobs[0], 1000)
+  expect race.is_over() and race.effort() == Effort { counted: 2, discarded: 3, unfinished: 0 }
 }
 
 type Handicaps = List<u8> where 1 <= it.size <= 5
