@@ -34,8 +34,11 @@ type Order = run(Batch) | stop
 
 // Returns none if the worker has to wait for someone else's result.
 fn Dispatcher.next_order(edit self) -> Order? {
-  claim (result is some(:stop)) == (old @race).is_over()
-  claim (result is none) == (old @race).is_held_up()
+  claim (result is some(:stop)) == (@race.is_out_of_time or (old @race).is_over())
+  claim (result is none) == (not @race.is_out_of_time and (old @race).is_held_up())
+
+  // Whoever finds that the time is up wakes the workers that were told to wait.
+  claim if @race.is_out_of_time { wake_workers called }
 
   // The order has every job that this hands out, so none is lost, and it has no others.
   claim if result is some(:run(batch)) {
@@ -44,6 +47,8 @@ fn Dispatcher.next_order(edit self) -> Order? {
     is_handed_out(old @race, @race, 0, [])
   }
 
+  @race.check_time()
+  if @race.is_out_of_time { wake_workers() }
   if @race.is_over() { return :stop }
 
   first = try @race.hand_out()
@@ -83,10 +88,15 @@ fn Dispatcher.batch_size(self) -> Int {
   min(racing.ceil_div(threads_per_day), sweep.most_plans)
 }
 
+// This changes nothing, so workers can ask side by side. One that drops a job because of the
+// deadline goes on to ask for its next order, and that ends the race.
 fn Dispatcher.is_wanted(self, job: Job) -> Bool {
-  claim result == @race.judge.is_racing(job.plan)
+  claim result
+    == (@race.judge.is_racing(job.plan)
+      and not @race.is_out_of_time
+      and not (race.has_passed returned true))
 
-  @race.is_wanted(job)
+  @race.is_wanted(job) and not race.has_passed(@race.deadline)
 }
 
 fn Dispatcher.report(edit self, job: Job, wait: Wait) {
@@ -97,7 +107,7 @@ fn Dispatcher.report(edit self, job: Job, wait: Wait) {
 
   days = @race.judge.days
   @race.report(job, wait)
-  if @race.judge.days > days { wake_workers() }
+  if @race.judge.days > days or @race.is_out_of_time { wake_workers() }
 }
 
 // A claim can't name a function of `tasks`, so it names this one.
@@ -105,7 +115,7 @@ fn wake_workers() { day_counted.wake_all() }
 
 fn Dispatcher.outcome(self) -> Race { @race }
 
-// Runs the race to its end, and returns it.
+// Runs the race to its end or its deadline, and returns it.
 pub fn run(
   take race: Race,
   study: Study,
@@ -134,12 +144,13 @@ fn wait_for_batch() -> Batch? {
   }
 }
 
-// The job has been reported, or its plan has stopped. The race would wait forever for any other.
+// The job has been reported, or its plan has stopped, or the time is up. The race would wait
+// forever for any other.
 spec fn is_settled(job: Job) -> Bool {
   Dispatch.report(job) called or Dispatch.is_wanted(job) returned false
 }
 
-// Drops a plan's day partway through if that plan stops meanwhile.
+// Drops a plan's day partway through if that plan stops meanwhile, or the time runs out.
 fn run_batch(batch: Batch, study: Study, seed: u64, slice_steps: Size) {
   claim every plan in batch.plans { is_settled(Job { plan, day: batch.day }) }
 

@@ -1,3 +1,4 @@
+import clock { FakeClock }
 import sim
 import ./costs { Cost }
 import ./judge { Judge, Rules }
@@ -31,9 +32,14 @@ fn judged_in_order(study: Study, under: Rules = rules) -> Judge {
   costed_in_order(study, under, List.filled(study.plans.size, 0))
 }
 
-fn costed_in_order(study: Study, under: Rules, costs: [Cost]) -> Judge {
+fn costed_in_order(
+  study: Study,
+  under: Rules,
+  costs: [Cost],
+  days: Int = Int.max_value(),
+) -> Judge {
   var judge = Judge(under, costs)
-  while not judge.is_over() {
+  while not judge.is_over() and judge.days < days {
     var waits = List<Wait?>()
     for number, plan in study.plans {
       var day = Day(study.route, plan, seed, judge.days)
@@ -146,4 +152,35 @@ test "a day that a sweep gives up on is run plainly" {
     run_batch(Batch { day: 4, plans: [0] }, frequent, seed, 100_000)
     expect Dispatch.report.calls[0].args.wait == day.advance(1_000_000)
   }
+}
+
+test "a deadline that isn't reached changes nothing, and isn't waited for" {
+  start = Clock.monotonic()
+  race = Race(rules, [0; 3], 3, start + 1h)
+  finished = simulate(only: [], () => run(race, village, seed, 4, slice_steps: 50))
+  expect finished.judge == judged_in_order(village) and Clock.monotonic() < start + 1m
+}
+
+test "with no deadline, the clock is never read" {
+  _ = run(Race(rules, [0; 3], 3), town, seed, 2, slice_steps: 3000)
+  expect Clock.monotonic never called
+}
+
+// The clock only moves when it's read, by a millisecond each time. With a lead of 1, some of the
+// workers are waiting when the time runs out.
+test "workers that run out of time all end, with the plain version's figures for that day"
+    with Clock = FakeClock { step: 1 } {
+  sim.set_max_delay(0s)  // Otherwise the simulation would move the clock too.
+  (limit, least_days) = each((0ms, 0), (15ms, 0), (70ms, 1))
+  race = Race(rules, [0; 3], each(1, 3), Clock.monotonic() + limit)
+  stopped = simulate(only: [], () => run(race, village, seed, 4, slice_steps: 50))
+  expect not stopped.judge.is_over() and stopped.judge.days >= least_days
+  expect stopped.judge == costed_in_order(village, rules, [0; 3], stopped.judge.days)
+}
+
+test "a day that's under way at the deadline is dropped, whether it's swept or not"
+    with Clock = FakeClock { step: 1 } {
+  race = Race(rules, [0; 3], 1, Clock.monotonic() + 4ms)
+  effort = run(race, each(village, town), seed, 1, slice_steps: 1).effort()
+  expect (effort.counted, effort.discarded, effort.unfinished) == (0, 0, 3)
 }
