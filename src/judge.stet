@@ -205,6 +205,28 @@ pub fn Judge.gap_between(self, plan: Size, rival: Size) -> Estimate {
   @estimate(@excess_ms(plan, rival), spread, spread.count)
 }
 
+// Like `average_wait`, but the clock may have stopped the race on any day.
+pub fn Judge.wait_so_far(self, plan: Size) -> Estimate {
+  require plan < @standings.size, @standings[plan].days >= 1
+
+  claim identical(result.mean, mean_seconds(@standings[plan].total_wait, @standings[plan].days))
+  claim identical(result.margin, @margin_so_far(@standings[plan].spread))
+  claim if not @is_racing(plan) { identical(result, @average_wait(plan)) }
+
+  @estimate_so_far(@standings[plan].total_wait, @standings[plan].spread)
+}
+
+// Like `gap_between`, in the same way.
+pub fn Judge.gap_so_far(self, plan: Size, rival: Size) -> Estimate {
+  require plan < @standings.size, rival < @standings.size, plan != rival
+
+  claim identical(result.mean, @gap(plan, rival).mean)
+  claim identical(result.margin, @margin_so_far(@pair_spread(plan, rival)))
+  claim if not @is_racing(plan) or not @is_racing(rival) { identical(result, @gap(plan, rival)) }
+
+  @estimate_so_far(@excess_ms(plan, rival), @gaps[max(plan, rival)][min(plan, rival)])
+}
+
 // Whether one of the plans costs more and clearly beats the other.
 pub fn Judge.are_separated(self, plan: Size, rival: Size) -> Bool {
   require plan < @standings.size, rival < @standings.size
@@ -231,7 +253,25 @@ fn Judge.excess_ms(self, plan: Size, rival: Size) -> i128 {
 }
 
 fn Judge.estimate(self, total_ms: i128, spread: Spread, days: Size) -> Estimate {
-  margin_ms = statistics.student_cutoff(@normal_cutoff, days) * spread.standard_error()
+  estimate_with(@normal_cutoff, total_ms, spread, days)
+}
+
+// The usual margins only allow for the checkpoints. The clock tends to stop a race just before a
+// congested day, since those take longer, so it takes a margin that holds on every day at once.
+// With fewer days than the rules ask for, nothing is promised, and the margin is infinite.
+fn Judge.estimate_so_far(self, total_ms: i128, spread: Spread) -> Estimate {
+  days = spread.count
+  if @rules.is_checkpoint(days) { return @estimate(total_ms, spread, days) }
+  if days < @rules.min_days {
+    return Estimate { mean: F64(total_ms) / F64(days) / 1000.0, margin: F64.infinity() }
+  }
+
+  cutoff = statistics.any_day_cutoff(@rules.confidence, @standings.size, @rules.budget)
+  estimate_with(cutoff, total_ms, spread, days)
+}
+
+fn estimate_with(normal_cutoff: F64, total_ms: i128, spread: Spread, days: Size) -> Estimate {
+  margin_ms = statistics.student_cutoff(normal_cutoff, days) * spread.standard_error()
   Estimate { mean: F64(total_ms) / F64(days) / 1000.0, margin: margin_ms / 1000.0 }
 }
 

@@ -244,6 +244,24 @@ fn is_clear_loss(gaps_ms: [Int], plans: Size, under: Rules) -> Bool {
   seconds > textbook_margin(gaps_ms, plans, under) and seconds >= under.tolerance
 }
 
+test "a margin so far is the usual one at a checkpoint, wider between them, and none too soon" {
+  var judge = Judge(Rules { ..rules, min_days: 25 }, [0; 2])
+  for days in 1..95 {
+    judge.count_day([days % 2 * 9000, 4500])
+    (wait, gap) = (judge.wait_so_far(0), judge.gap_so_far(0, 1))
+    expect wait.mean == F64(days.ceil_div(2) * 9000) / F64(days) / 1000.0
+    if days < 25 {
+      expect not wait.margin.is_finite() and not gap.margin.is_finite()
+    } else if days % 10 == 0 {
+      expect wait == judge.average_wait(0) and gap == judge.gap_between(0, 1)
+    } else {
+      usual = judge.gap_between(0, 1)
+      expect gap.mean == usual.mean and 1.3 * usual.margin < gap.margin < 1.6 * usual.margin
+      expect (wait.margin - gap.margin).abs() < 1e-9
+    }
+  }
+}
+
 // What became of a plan. A retired plan's rival is the one that its row names.
 type Fate = running | lost_to(Size) | won(is_precise: Bool) | undecided
 
@@ -372,4 +390,26 @@ test "where a few bad days make most of an average, 95% of runs hold, but only a
 
   // This is why the table warns of fewer days.
   expect misses(days, hasty) > 10
+}
+
+// A run counts as missing if it would have on any day, so it doesn't matter which the clock picks.
+test "the margins so far hold in 95% of runs, even if the time runs out on the worst day for them" {
+  days = crowded_days(48, buses(0.5, 1), buses(3.0, 70))
+  truth = List.filled_by(2, plan => F64(days.sum(day => day[plan])) / F64(days.size) / 1000.0)
+  under = Rules { ..rules, budget: 600, min_days: enough_days, interval: 100, tolerance: 1e9 }
+  var rng = random.new(1), missed = 0
+  for _ in 0..200 {
+    var judge = Judge(under, [0; 2]), holds = true
+    while holds and not judge.is_over() {
+      day = days[rng.below(days.size)]
+      judge.count_day([day[0], day[1]])
+      holds = judge.wait_so_far(0).has(truth[0])
+        and judge.wait_so_far(1).has(truth[1])
+        and judge.gap_so_far(0, 1).has(truth[0] - truth[1])
+    }
+
+    if not holds { missed += 1 }
+  }
+
+  expect missed <= 10
 }

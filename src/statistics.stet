@@ -67,3 +67,10 @@ pub fn joint_cutoff(confidence: F64, plans: Size, checkpoints: Int) -> F64 {
   tails = F64(plans) * F64(plans + 1) * F64(checkpoints)
   normal_cutoff((100.0 - confidence) / 100.0 / tails)
 }
+
+// The same for margins that hold on every day up to the budget. They're given a tenth of the risk,
+// so that it's hardly any larger with them than with the checkpoints' margins alone.
+pub fn any_day_cutoff(confidence: F64, plans: Size, budget: Int) -> F64 {
+  tails = F64(plans) * F64(plans + 1) * F64(budget)
+  normal_cutoff((100.0 - confidence) / 1000.0 / tails)
+}

@@ -35,3 +35,4 @@ test "Student's cutoff isn't too narrow for the smallest samples" {
 // Three plans have three pairs, so there are 12 tails at each checkpoint.
 expect joint_cutoff(95.0, 1, 1).to_fixed(3) == "1.960"
 expect joint_cutoff(94.0, 3, 5).to_fixed(3) == "3.090"
+expect any_day_cutoff(40.0, 3, 5).to_fixed(3) == "3.090"

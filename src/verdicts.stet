@@ -8,6 +8,14 @@ spec fn margin_seconds(normal_cutoff: F64, spread: Spread) -> F64 {
   statistics.student_cutoff(normal_cutoff, spread.count) * spread.standard_error() / 1000.0
 }
 
+// A margin that's only widened for the checkpoints is only given at one.
+spec fn Judge.margin_so_far(self, spread: Spread) -> F64 {
+  if spread.count < min(@rules.min_days, @rules.budget) { return F64.infinity() }
+
+  any_day = statistics.any_day_cutoff(@rules.confidence, @standings.size, @rules.budget)
+  margin_seconds(if @rules.is_checkpoint(spread.count) { @normal_cutoff } else { any_day }, spread)
+}
+
 // The checkpoints are the multiples of the interval from the least number of days, and the budget.
 pub proof fn checkpoints_are_fixed(rules: Rules, days: Size) {
   require days <= rules.budget
