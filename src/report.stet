@@ -1,27 +1,32 @@
-// The final table. It's made from the Judge and the study alone, so nothing about the threads can
-// get into it.
+// The table, of a race that's over or of one that ran out of time. It's made from the Judge and the
+// study alone, so the threads can't change it, except by how far they got in the time.
 import unicode
 import ./costs { Cost }
 import ./judge { Judge, Status, enough_days }
 import ./statistics { Estimate }
 
 pub fn render(judge: Judge, names: [Text]) -> Text {
-  require judge.is_over(), names.size == judge.standings.size
+  require names.size == judge.standings.size
 
+  ranked = ranking(judge)
   var rows: List<List<Text>> = [["plan", "days", "average wait", "verdict"]]
-  for plan in ranking(judge) {
+  for plan in ranked {
     standing = judge.standings[plan]
-    wait = in_seconds(judge.average_wait(plan))
-    rows.push([names[plan], "{standing.days}", wait, verdict(standing.status, names)])
+    var outcome = verdict(standing.status, names)
+    if standing.is_racing() and plan != ranked[0] {
+      outcome += comparison(judge, plan, ranked[0], names)
+    }
+
+    rows.push([names[plan], "{standing.days}", wait(judge, plan), outcome])
   }
 
   unicode.format_table(rows, [:left, :right, :right]) + footer(judge)
 }
 
 pub fn render_by_cost(judge: Judge, names: [Text], trips: [Size]) -> Text {
-  require judge.is_over(), names.size == judge.standings.size, trips.size == names.size
+  require names.size == judge.standings.size, trips.size == names.size
 
-  // Unretired plans of the same cost have all spent the budget, so the shortest wait stays first.
+  // Unretired plans of the same cost have all counted every day, so the shortest wait stays first.
   ranked = ranking(judge)
   unretired = ranked.filter(plan => not judge.is_retired(plan)).sorted_by(plan => judge.costs[plan])
 
@@ -32,7 +37,7 @@ pub fn render_by_cost(judge: Judge, names: [Text], trips: [Size]) -> Text {
       "{trips[plan]}",
       "{judge.costs[plan]}",
       "{judge.standings[plan].days}",
-      in_seconds(judge.average_wait(plan)),
+      wait(judge, plan),
       verdict_by_cost(judge, plan, unretired, names),
     ])
   }
@@ -40,10 +45,29 @@ pub fn render_by_cost(judge: Judge, names: [Text], trips: [Size]) -> Text {
   unicode.format_table(rows, [:left, :right, :right, :right, :right]) + footer(judge)
 }
 
+// How far a race that isn't over has got.
+pub fn progress(judge: Judge) -> Text {
+  unfinished = judge.standings.count(standing => standing.is_racing())
+  "after {judge.days} of at most {judge.rules.budget} days, "
+    + "with {unfinished} of {judge.standings.size.with_noun("plan", "plans")} unfinished"
+}
+
 fn footer(judge: Judge) -> Text {
+  if judge.days == 0 { return "" }
+  if not judge.is_over() and judge.days < judge.rules.min_days {
+    return "\nThere are no margins with under {judge.rules.min_days} days (--min-days).\n"
+      + "Congested days take longer to compute, so these averages may look too good.\n"
+  }
+
   "\nThe margins hold together with about {judge.rules.confidence}% confidence.\n"
+    + widening(judge)
     + "Each gap is measured on matching days. Don't compare averages over different days.\n"
     + warning(judge)
+}
+
+fn widening(judge: Judge) -> Text {
+  if judge.is_over() or judge.rules.is_checkpoint(judge.days) { return "" }
+  "Unfinished plans have wider margins, since the time ran out between checkpoints.\n"
 }
 
 fn warning(judge: Judge) -> Text {
@@ -60,7 +84,12 @@ fn ranking(judge: Judge) -> List<Size> {
   })
 }
 
+fn wait(judge: Judge, plan: Size) -> Text {
+  if judge.days == 0 { "unknown" } else { in_seconds(judge.wait_so_far(plan)) }
+}
+
 fn in_seconds(estimate: Estimate) -> Text {
+  if not estimate.margin.is_finite() { return "{estimate.mean.to_fixed(2)} s" }
   "{estimate.mean.to_fixed(2)} ± {estimate.margin.to_fixed(2)} s"
 }
 
@@ -70,7 +99,7 @@ fn verdict(status: Status, names: [Text]) -> Text {
     :best(false) => "best, but the budget ran out short of the precision"
     :too_close => "too close to call"
     :retired(rival, gap) => "retired: {in_seconds(gap)} behind {names[rival]}"
-    :racing => panic("the race is over")
+    :racing => "unfinished"
   }
 }
 
@@ -85,13 +114,21 @@ fn verdict_by_cost(judge: Judge, plan: Size, unretired: [Size], names: [Text]) -
         else panic("it takes two plans to be too close")
       "too close to call with {names[rival]}"
     }
-    :retired(_, _) | :racing => return verdict(status, names)
+    :racing => verdict(status, names)
+    :retired(_, _) => return verdict(status, names)
   }
 
   cheaper = next_cheaper(unretired, judge.costs, judge.costs[plan]) else return outcome
-  gap = judge.gap_between(plan, cheaper)
+  outcome + comparison(judge, plan, cheaper, names)
+}
+
+// The end of a verdict. A gap with no margin is left out, since it would read as a finding.
+fn comparison(judge: Judge, plan: Size, rival: Size, names: [Text]) -> Text {
+  gap = judge.gap_so_far(plan, rival)
+  if not gap.margin.is_finite() { return "" }
+
   side = if gap.mean > 0.0 { "behind" } else { "ahead of" }
-  "{outcome}: {in_seconds(Estimate { ..gap, mean: gap.mean.abs() })} {side} {names[cheaper]}"
+  ": {in_seconds(Estimate { ..gap, mean: gap.mean.abs() })} {side} {names[rival]}"
 }
 
 // The dearest of these plans that costs less than `cost`, or the first if several tie.

@@ -81,3 +81,74 @@ test "a gap that prints as nothing is behind only if the waits were longer, and 
   row = copy by_cost([1, 2], [5000, wait], [5000, 5000])[1]
   expect row.contains("with p0: 0.00 ± ") and row.ends_with(" s {side} p0")
 }
+
+// The checkpoints are days 4, 8 and so on, and the time runs out after these days.
+fn cut_short(costs: [Cost], waits: [Wait], days: Size, min_days: Int = 3) -> Judge {
+  var judge = Judge(Rules { ..rules, budget: 40, min_days, interval: 4, tolerance: 1.0 }, costs)
+  for _ in 0..days {
+    counted: List<Wait?> =
+      List.filled_by(costs.size, plan => if judge.is_racing(plan) { waits[plan] } else { none })
+    judge.count_day(counted)
+  }
+
+  judge
+}
+
+test "out of time, verdicts stand, and the other plans are compared with the one that's ahead" {
+  judge = cut_short([0; 3], [9000, 5500, 5000], 5)
+  expect progress(judge) == "after 5 of at most 40 days, with 2 of 3 plans unfinished"
+  expect render(judge, ["slow", "a", "b"]) == """
+    plan  days   average wait  verdict
+    b        5  5.00 ± 0.00 s  unfinished
+    a        5  5.50 ± 0.00 s  unfinished: 0.50 ± 0.00 s behind b
+    slow     4  9.00 ± 0.00 s  retired: 4.00 ± 0.00 s behind b
+
+    The margins hold together with about 97.5% confidence.
+    Unfinished plans have wider margins, since the time ran out between checkpoints.
+    Each gap is measured on matching days. Don't compare averages over different days.
+    Rows with under 300 days may have met too few bad ones, so trust them less.
+
+    """
+
+  expect not render(cut_short([0; 2], [5500, 5000], 4), ["a", "b"]).contains("wider")
+}
+
+test "however clear a gap is, running out of time gives no verdict" {
+  expect render(cut_short([0; 2], [9000, 5000], 3), ["slow", "b"]).lines()[1..3] == [
+    "b        3  5.00 ± 0.00 s  unfinished",
+    "slow     3  9.00 ± 0.00 s  unfinished: 4.00 ± 0.00 s behind b",
+  ]
+}
+
+test "before the least number of days there are no margins or gaps, even if that's past the budget" {
+  (days, min_days) = each((1, 2), (2, 3), (9, 41))
+  expect render(cut_short([0; 2], [9000, 5000], days, min_days), ["slow", "b"]) == """
+    plan  days  average wait  verdict
+    b        {days}        5.00 s  unfinished
+    slow     {days}        9.00 s  unfinished
+
+    There are no margins with under {min_days} days (--min-days).
+    Congested days take longer to compute, so these averages may look too good.
+
+    """
+}
+
+test "with no days, only the trips and costs are known" {
+  expect render_by_cost(cut_short([2, 1], [0, 0], 0), ["a", "b"], [7, 8]) == """
+    plan  trips  cost  days  average wait  verdict
+    b         8     1     0       unknown  unfinished
+    a         7     2     0       unknown  unfinished
+
+    """
+}
+
+test "by cost, unfinished plans take their place among those that are best for their cost" {
+  judge = cut_short([4, 3, 2, 1, 5], [1000, 4500, 5000, 9000, 7000], 6)
+  expect render_by_cost(judge, ["a", "b", "c", "d", "e"], [7; 5]).lines()[1..=5] == [
+    "d         7     1     4  9.00 ± 0.00 s  best for its cost",
+    "c         7     2     6  5.00 ± 0.00 s  unfinished: 4.00 ± 0.00 s ahead of d",
+    "b         7     3     6  4.50 ± 0.00 s  unfinished: 0.50 ± 0.00 s ahead of c",
+    "a         7     4     4  1.00 ± 0.00 s  best for its cost: 3.50 ± 0.00 s ahead of b",
+    "e         7     5     4  7.00 ± 0.00 s  retired: 6.00 ± 0.00 s behind a",
+  ]
+}
