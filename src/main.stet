@@ -13,6 +13,8 @@ import ./workers { Threads }
 // This is enough to keep every thread busy with one plan, while a slow day holds up the count.
 const default_lead_per_thread = 4
 
+type TimeLimit = F64 where 0.0 < it <= 1_000_000.0, "must be above 0 and at most 1000000"
+
 // Compares the bus plans in a JSON study file, or in standard input if STUDY is -.
 data Options {
   file: cli.FileOrDash,
@@ -23,6 +25,7 @@ data Options {
   precision: Seconds = 10.0,   // the last plan left stops at this margin, in seconds
   tolerance: Seconds = 1.0,    // no plan is retired for a smaller gap, in seconds
   by_cost: Bool,               // find the best plan at each cost, which every plan must give
+  time_limit: TimeLimit?,      // after N seconds, say how far the run got and exit with 4
   seed: u64 = 1,               // chooses the simulated days
   threads: Threads?,           // how many workers, by default one for each core
   lead: Lead?,                 // how many days workers may run ahead, by default 4 per thread
@@ -36,6 +39,10 @@ fn main() -> u8 {
   source = io.reader_or_stdin(options.file.path()).read_all() catch e {
     return io.report(2, "busrace: {e}")
   }
+
+  deadline = options.time_limit.map(limit => {
+    Clock.monotonic() + (Duration.from_float_seconds(limit) else panic("the limit is in range"))
+  })
 
   subject = study.parse(source) catch e { return io.report(2, "busrace: invalid study: {e}") }
 
@@ -57,7 +64,7 @@ fn main() -> u8 {
   lead = options.lead else (default_lead_per_thread * threads)
   plan_costs: List<Cost> =
     subject.plans.map(plan => if options.by_cost { costs.daily_cost(plan) } else { 0 })
-  finished = workers.run(Race(rules, plan_costs, lead), subject, options.seed, threads)
+  finished = workers.run(Race(rules, plan_costs, lead, deadline), subject, options.seed, threads)
 
   names = subject.plans.map(plan => plan.name)
   table = if options.by_cost {
@@ -66,8 +73,14 @@ fn main() -> u8 {
     report.render(finished.judge, names)
   }
 
-  io.with_stdout(add => add(table)) catch e {
-    return io.report(3, "busrace: the output is incomplete: {e}")
+  // Standard output only gets a table that's the same on any number of threads.
+  is_complete = finished.judge.is_over()
+  if is_complete {
+    io.with_stdout(add => add(table)) catch e {
+      return io.report(3, "busrace: the output is incomplete: {e}")
+    }
+  } else {
+    io.print_error("busrace: out of time {report.progress(finished.judge)}\n{table.trim_end()}")
   }
 
   if options.effort {
@@ -77,5 +90,5 @@ fn main() -> u8 {
     )
   }
 
-  0
+  if is_complete { 0 } else { 4 }
 }
