@@ -125,32 +125,34 @@ fn Fleet.add_bus(edit self) {
   @next_start = timetable.next_start(@plan, @next_start)
 }
 
-// Call this for each stop in turn, with the traffic's stream for the junction before it.
-pub simd fn Fleet.open_stop(edit self, k: Stream, riders: Riders) {
+// Call this for each stop in turn, with the traffic's stream for the junction before it. It
+// returns how many buses have called there already.
+pub simd fn Fleet.open_stop(edit self, k: Stream, riders: Riders) -> Int {
   simd512.enable()
 
   @open[k] = OpenStop {}
   @next_bus[k] = 0
-  if not @has_junction(riders.stop) {
-    for bus in 0..@buses.size - 1 { @serve_stop(bus, @buses[bus].time, k, riders) }
-    @close_stop(k, riders)
-  }
+  if @has_junction(riders.stop) { return 0 }
+
+  for bus in 0..@buses.size - 1 { @serve_stop(bus, @buses[bus].time, k, riders) }
+  @close_stop(k, riders)
+  @buses.size - 1
 }
 
 fn Fleet.has_junction(self, stop: Size) -> Bool { stop > 0 and not @plan.bus_lane }
 
 // Takes each bus that reaches an open junction before its horizon across, and through the next
-// stop. `riders` has that stop for each of the traffic's streams.
+// stop. `riders` has that stop for each of the traffic's streams. Returns how many calls it made.
 //
 // One loop serves all the junctions, and only its exit is hard to predict.
-pub simd fn Fleet.follow(edit self, traffic: Traffic, riders: [Riders; streams]) {
+pub simd fn Fleet.follow(edit self, traffic: Traffic, riders: [Riders; streams]) -> Int {
   simd512.enable()
   simd.enable_gathers()
 
   // No bus is at two stops in one block, so this is soon enough.
   @count_noted()
 
-  var times = [0.0; streams]
+  var times = [0.0; streams], calls = 0
   for k in 0..streams { times[k] = @buses[@next_bus[k]].time }
   var due = mask_of(k => times[k] < traffic.horizon(k)) & traffic.open_streams
   while due != 0 {
@@ -165,7 +167,10 @@ pub simd fn Fleet.follow(edit self, traffic: Traffic, riders: [Riders; streams])
     cars = queue.cars - replace(edit open.cars_seen, queue.cars)
     clear = behind_cars(open.stop.junction_clear, cars, @crossing_seconds, later(time, queue.clear))
     @serve_stop(bus, open.stop.cross_junction(clear, @crossing_seconds), k, riders[k])
+    calls += 1
   }
+
+  calls
 }
 
 // Returns when these cars are across if they cross without a break from `start`, or else `earliest`

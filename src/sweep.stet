@@ -58,7 +58,8 @@ pub fn Sweep.cancel(edit self, plan: Size) { @fleets[plan].give_up() }
 // Returns a plan's waits once the day is over, or none if they have to be left to `simulation.Day`.
 pub fn Sweep.waits(self, plan: Size) -> Waits? { @fleets[plan].waits() }
 
-// Draws about this many more riders and cars, and says whether the day is over.
+// Does about this many more steps, and says whether the day is over. As in `simulation.Day`,
+// there's one for each rider, each car and each call at a stop.
 pub fn Sweep.advance(edit self, steps: Size) -> Bool {
   var done = 0
   while done < steps {
@@ -94,21 +95,22 @@ fn Sweep.open_stop(edit self, needs_cars: Bool) -> Int {
   k = stream_of(max(stop - 1, 0))
   edit waiting = @open_riders[k]
   swap(edit waiting, edit @drawn_riders[stop % streams])
+  var done = waiting.count() + 1
   for edit fleet in @fleets {
-    if not fleet.has_given_up { fleet.open_stop(k, waiting) }
+    if not fleet.has_given_up { done += fleet.open_stop(k, waiting) }
   }
 
-  waiting.count() + 1
+  done
 }
 
-// Runs until a junction closes, or about this many cars have been drawn.
+// Runs until a junction closes, or for about this many steps.
 fn Sweep.move_traffic(edit self, steps: Int) -> Int {
   var done = 0
   while done < steps {
     done += rows * streams
     @traffic.advance()
     for edit fleet in @fleets {
-      if is_on_road(fleet) { fleet.follow(@traffic, @open_riders) }
+      if is_on_road(fleet) { done += fleet.follow(@traffic, @open_riders) }
     }
 
     k = stream_of(@traffic.closed)

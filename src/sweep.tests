@@ -105,3 +105,12 @@ test "plans share a sweep's cost, but no more of them than fit in one" {
   empty = Conditions(Route { ..city, riders_per_hour: 1, cars_per_hour: 0 }, 1, 0)
   expect not suits(empty, List.filled(1000, plan))
 }
+
+// There are 9,601 buses, so that's over 100,000 calls, and there are hardly any riders or cars.
+test "a sweep pauses for its buses' calls too" {
+  route = Route { stops: 12, riders_per_hour: 1, cars_per_hour: 1 }
+  frequent = Plan { ..plan, headway_minutes: 0.1, bus_lane: each(true, false) }
+  var sweep = Sweep(Conditions(route, 1, 0), [frequent]), pauses = 0
+  while not sweep.advance(25_000) { pauses += 1 }
+  expect pauses >= 3
+}

@@ -38,7 +38,7 @@ fn Dispatcher.next_order(edit self) -> Order? {
   claim (result is none) == (not @race.is_out_of_time and (old @race).is_held_up())
 
   // Whoever finds that the time is up wakes the workers that were told to wait.
-  claim if @race.is_out_of_time { wake_workers called }
+  claim if @race.is_out_of_time and not (old @race).is_out_of_time { wake_workers called }
 
   // The order has every job that this hands out, so none is lost, and it has no others.
   claim if result is some(:run(batch)) {
@@ -47,9 +47,13 @@ fn Dispatcher.next_order(edit self) -> Order? {
     is_handed_out(old @race, @race, 0, [])
   }
 
-  @race.check_time()
-  if @race.is_out_of_time { wake_workers() }
   if @race.is_over() { return :stop }
+
+  @race.check_time()
+  if @race.is_out_of_time {
+    wake_workers()
+    return :stop
+  }
 
   first = try @race.hand_out()
   size = @batch_size()
@@ -99,15 +103,18 @@ fn Dispatcher.is_wanted(self, job: Job) -> Bool {
   @race.is_wanted(job) and not race.has_passed(@race.deadline)
 }
 
-fn Dispatcher.report(edit self, job: Job, wait: Wait) {
+// Returns false if the race is out of time.
+fn Dispatcher.report(edit self, job: Job, wait: Wait) -> Bool {
   claim Race.report(_, job, wait) called
+  claim result == not @race.is_out_of_time
 
   // Workers that were told to wait are woken once there's anything else to tell them.
   claim if (old @race).is_held_up() and not @race.is_held_up() { wake_workers called }
 
-  days = @race.judge.days
+  (days, was_out_of_time) = (@race.judge.days, @race.is_out_of_time)
   @race.report(job, wait)
-  if @race.judge.days > days or @race.is_out_of_time { wake_workers() }
+  if @race.judge.days > days or @race.is_out_of_time != was_out_of_time { wake_workers() }
+  not @race.is_out_of_time
 }
 
 // A claim can't name a function of `tasks`, so it names this one.
@@ -147,7 +154,9 @@ fn wait_for_batch() -> Batch? {
 // The job has been reported, or its plan has stopped, or the time is up. The race would wait
 // forever for any other.
 spec fn is_settled(job: Job) -> Bool {
-  Dispatch.report(job) called or Dispatch.is_wanted(job) returned false
+  Dispatch.report(job) called
+    or Dispatch.is_wanted(job) returned false
+    or Dispatch.report(_, _) returned false
 }
 
 // Drops a plan's day partway through if that plan stops meanwhile, or the time runs out.
@@ -182,7 +191,8 @@ fn run_batch(batch: Batch, study: Study, seed: u64, slice_steps: Size) {
 
     job = batch.job(at)
     if waits[at] is some(wait) {
-      Dispatch.report(job, wait)
+      // It can take a second for hundreds of workers to queue for the lock with all their results.
+      if not Dispatch.report(job, wait) { return }
     } else if Dispatch.is_wanted(job) {
       run_plainly(job, Day(study.route, plan, seed, job.day), slice_steps)
     }
@@ -205,7 +215,11 @@ fn run_plainly(job: Job, take day: Day, slice_steps: Size) {
   claim every Dispatch.report(reported, _) returned _ { reported == job }
 
   loop {
-    if day.advance(slice_steps) is some(wait) { return Dispatch.report(job, wait) }
+    if day.advance(slice_steps) is some(wait) {
+      _ = Dispatch.report(job, wait)
+      return
+    }
+
     if not Dispatch.is_wanted(job) { return }
   }
 }

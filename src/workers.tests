@@ -184,3 +184,13 @@ test "a day that's under way at the deadline is dropped, whether it's swept or n
   effort = run(race, each(village, town), seed, 1, slice_steps: 1).effort()
   expect (effort.counted, effort.discarded, effort.unfinished) == (0, 0, 3)
 }
+
+test "a worker that's told that the time is up reports no more of its batch" {
+  var race = Race(rules, [0; 3], 1, Clock.monotonic())
+  while race.hand_out() is not none {}
+  race.check_time()
+  with Dispatch = Dispatcher { race, threads: 1 } {
+    run_batch(Batch { day: 0, plans: [0, 1, 2] }, town, seed, 1_000_000)
+    expect Dispatch.report.calls.size == 1
+  }
+}

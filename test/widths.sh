@@ -16,10 +16,10 @@ check() {
   test "$found" = "$3" || { echo "$1: $found" >&2; exit 1; }
 }
 
-check widest 2000 '10355 agree, 29 given up, digest 13415288695035349074'
-check narrow 2000 '10355 agree, 29 given up, digest 13415288695035349074'
+check widest 2000 '10327 agree, 27 given up, digest 13204595819210551144'
+check narrow 2000 '10327 agree, 27 given up, digest 13204595819210551144'
 for build in widest scalar; do
-  check $build 100 '530 agree, 1 given up, digest 13153003852230032582'
+  check $build 100 '528 agree, 1 given up, digest 7165099375647558176'
 done
 
 # The command itself prints the pinned tables without AVX-512 too.
