@@ -22,6 +22,7 @@ spec fn is_history(history: History, judge: Judge) -> Bool {
         and waits.size <= Size.max_items()
         and history.judges[day].can_count(waits)
         and identical(history.judges[day + 1], after_day(history.judges[day], waits))
+        and keeps_stopped(history.judges[day], history.judges[day + 1])
     }
 }
 
@@ -59,6 +60,28 @@ pub proof fn outcome_is_fixed(a: Race, b: Race) {
   claim identical(a.judge, b.judge)
 
   agree_after(a, b, min(a.judge.days, b.judge.days))
+}
+
+// Wherever a race is cut short, it has the judge that a whole race had on that day. So running out
+// of time gives no plan a verdict, and those that it has are the whole race's.
+pub proof fn verdicts_so_far_are_final(cut: Race, whole: Race) {
+  require have_same_input(cut, whole), whole.judge.is_over()
+
+  claim cut.judge.days <= whole.judge.days
+    and identical(cut.judge, whole.history.judges[cut.judge.days])
+  claim keeps_stopped(cut.judge, whole.judge)
+
+  agree_after(cut, whole, min(cut.judge.days, whole.judge.days))
+  stopped_since(whole, cut.judge.days)
+}
+
+proof fn stopped_since(race: Race, day: Int) {
+  require 0 <= day <= race.judge.days
+  decreases race.judge.days - day
+
+  claim keeps_stopped(race.history.judges[day], race.judge)
+
+  if day < race.judge.days { stopped_since(race, day + 1) }
 }
 
 proof fn agree_after(a: Race, b: Race, days: Int) {

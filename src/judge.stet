@@ -79,6 +79,8 @@ pub type Judge {
   past_totals: Map<Int, List<Total>> = Map(),
   normal_cutoff: F64,
 }
+  claim @days <= @rules.budget
+
   // Plans that are racing have counted the same days, and plans only stop at checkpoints.
   claim every standing in @standings {
     if standing.is_racing() {

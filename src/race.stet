@@ -44,6 +44,7 @@ spec fn is_within(lanes: [Lane], lead: Int, budget: Int) -> Bool {
 
 pub fn Race.new(rules: Rules, costs: [Cost], lead: Lead, deadline: MonotonicTime? = none) -> Race {
   claim identical(result.history.judges[0], Judge(rules, costs)) and result.lead == lead
+  claim result.deadline == deadline and not result.is_out_of_time
 
   judge = Judge(rules, costs)
   history: ProofOnly<History> = proof_only(History { judges: [judge], days: [] })
@@ -56,11 +57,16 @@ pub fn Race.is_wanted(self, job: Job) -> Bool { not @is_out_of_time and @judge.i
 
 // This only reads the clock if there's a deadline.
 pub fn has_passed(deadline: MonotonicTime?) -> Bool {
+  claim result == (deadline is some(time) and any Clock.monotonic() returned now { now >= time })
+
   deadline is some(time) and Clock.monotonic() >= time
 }
 
 // Ends the race if its deadline has passed.
 pub fn Race.check_time(edit self) {
+  claim identical(self, Race { ..old self, is_out_of_time: @is_out_of_time })
+  claim @is_out_of_time == (old @is_out_of_time or has_passed returned true)
+
   if has_passed(@deadline) { @is_out_of_time = true }
 }
 
@@ -172,8 +178,15 @@ pub fn Race.report(edit self, job: Job, wait: Wait) {
   // A job that isn't wanted never will be, so it's safe to drop.
   claim keeps_stopped(old @judge, @judge)
 
-  // Only counting a day can make room for more jobs, or end the race.
-  claim @judge.days > old @judge.days or @is_held_up() == (old self).is_held_up()
+  // Only counting a day can make room for more jobs, or end the race in time.
+  claim @judge.days > old @judge.days
+    or @is_out_of_time != old @is_out_of_time
+    or @is_held_up() == (old self).is_held_up()
+
+  // It takes the deadline to run out of time, and nothing is counted after that.
+  claim @deadline == old @deadline
+  claim @is_out_of_time == (old @is_out_of_time or has_passed(@deadline) returned true)
+  claim if old @is_out_of_time { identical(@judge, old @judge) }
 
   @lanes[job.plan].report(job.day, wait)
   while not @is_out_of_time and has_next_day(@judge, @lanes) {

@@ -98,7 +98,7 @@ fn Dispatcher.is_wanted(self, job: Job) -> Bool {
   claim result
     == (@race.judge.is_racing(job.plan)
       and not @race.is_out_of_time
-      and not (race.has_passed returned true))
+      and not (race.has_passed(@race.deadline) returned true))
 
   @race.is_wanted(job) and not race.has_passed(@race.deadline)
 }
