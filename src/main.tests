@@ -476,7 +476,7 @@ test "a bad time limit is refused, and a good one doesn't hide a missing cost" w
 test "out of time, the exit code is 4, and all that's known goes to standard error" with scenarios {
   with_tool(() => {
     stderr = """
-      busrace: out of time after 0 of at most 5000 days, with 2 of 2 plans unfinished
+      busrace: out of time after 0 of at most 5000 days, with 2 plans unfinished
       plan         days  average wait  verdict
       hourly          0       unknown  unfinished
       half-hourly     0       unknown  unfinished

@@ -49,7 +49,7 @@ pub fn render_by_cost(judge: Judge, names: [Text], trips: [Size]) -> Text {
 pub fn progress(judge: Judge) -> Text {
   unfinished = judge.standings.count(standing => standing.is_racing())
   "after {judge.days} of at most {judge.rules.budget} days, "
-    + "with {unfinished} of {judge.standings.size.with_noun("plan", "plans")} unfinished"
+    + "with {unfinished.with_noun("plan", "plans")} unfinished"
 }
 
 fn footer(judge: Judge) -> Text {

@@ -96,7 +96,7 @@ fn cut_short(costs: [Cost], waits: [Wait], days: Size, min_days: Int = 3) -> Jud
 
 test "out of time, verdicts stand, and the other plans are compared with the one that's ahead" {
   judge = cut_short([0; 3], [9000, 5500, 5000], 5)
-  expect progress(judge) == "after 5 of at most 40 days, with 2 of 3 plans unfinished"
+  expect progress(judge) == "after 5 of at most 40 days, with 2 plans unfinished"
   expect render(judge, ["slow", "a", "b"]) == """
     plan  days   average wait  verdict
     b        5  5.00 ± 0.00 s  unfinished
