@@ -38,6 +38,8 @@ fn Dispatcher.next_order(edit self) -> Order? {
   claim (result is none) == (not @race.is_out_of_time and (old @race).is_held_up())
 
   // Whoever finds that the time is up wakes the workers that were told to wait.
+  claim @race.is_out_of_time
+    == (old @race.is_out_of_time or race.has_passed(@race.deadline) returned true)
   claim if @race.is_out_of_time and not (old @race).is_out_of_time { wake_workers called }
 
   // The order has every job that this hands out, so none is lost, and it has no others.
