@@ -34,6 +34,7 @@ its margin is within the precision. If several are left when the budget is spent
 | `--precision N` | 10 | The margin, in seconds, at which the last plan left stops, or one that's best for its cost |
 | `--tolerance N` | 1 | The smallest gap, in seconds, that can retire a plan. 0 or more |
 | `--by-cost` | | Finds [the best plan at each cost](#the-best-plan-at-each-cost) |
+| `--time-limit N` | none | The seconds after which [the run stops](#when-the-time-runs-out). Above 0, and up to 1,000,000 |
 | `--seed N` | 1 | Which days are simulated |
 | `-j`, `--threads N` | one per core | The workers, up to 256 |
 | `--lead N` | 4 per thread | How many days of one plan may be started and not yet counted |
@@ -93,6 +94,39 @@ the dearest of them that costs less, if there is one, on just the days that both
 rush hour extras cost 600 more than today, and save about 76 s. Subtracting the two averages would
 give 83 s, but they cover different days.
 
+## When the time runs out
+`--time-limit` counts from when the study has been read. A run that finishes in time is just as it
+would be with no limit. Otherwise it drops the days that are under way, and exits with 4.
+
+**Standard output is then empty,** since a table there is the same on any number of threads, and how
+far a run gets isn't. What's known goes to standard error, so keep that too, as with `2> log`.
+
+    tmp/busrace studies/priced.json --by-cost --precision 5 --budget 100000 --time-limit 0.1
+
+once printed this, with notes on the margins under it:
+
+    busrace: out of time after 9298 of at most 100000 days, with 2 plans unfinished
+    plan              trips   cost  days      average wait  verdict
+    cut to 12            80  12000  9298  631.47 ± 27.89 s  unfinished
+    today                96  14400  9298  380.50 ± 10.92 s  unfinished: 250.97 ± 17.19 s ahead of cut to 12
+    rush hour extras    100  15000   300   286.84 ± 3.60 s  best for its cost: 75.69 ± 35.30 s ahead of today
+    every 4             240  36500   300   123.94 ± 0.40 s  best for its cost: 162.90 ± 3.58 s ahead of rush hour extras
+    bigger buses         96  19200   300   304.64 ± 0.90 s  retired: 17.80 ± 3.62 s behind rush hour extras
+
+- A plan that had stopped has the days, average and verdict that the whole run would have given it.
+  With `--by-cost`, the cheaper plan that it's compared with might still have been retired later.
+- The others are `unfinished`, however clear their gaps look. They've all counted the same days, in
+  an unbroken sequence. Each is compared with the one whose waits are shortest so far, or with
+  `--by-cost`, with the next cheaper plan as usual. A gap that's within its margin shows nothing.
+- The time tends to run out during a congested day, since those take longer. So between checkpoints,
+  unfinished plans have wider margins, which hold on every day at once. These add a tenth to the
+  risk that `--confidence` allows, so 95% is then 94.5%.
+- Before `--min-days` there are averages but no margins or gaps, and they may look too good. Before
+  the first whole day, the averages are `unknown`.
+
+With 1,000 plans on 4 cores, the slowest studies that were tried ended under 0.1 s after the limit,
+or 0.6 s with `-j 256`. Each thread finishes its slice of work, so that grows with threads per core.
+
 ## A study
 A study is a JSON file like [studies/crosstown.json](studies/crosstown.json), or `-` for standard
 input. It has a `route`, with a junction after each stop, and a list of `plans`.
@@ -128,7 +162,12 @@ These hold for any order in which days are handed out and reported, in a run tha
 
 **Counting days**
 - Two runs with the same rules and costs, in which each plan's days give the same results, end with
-  the same days counted, verdicts and statistics, whatever their leads (src/determinism.stet).
+  the same days counted, verdicts and statistics if both finish, whatever their leads and time
+  limits (src/determinism.stet).
+- A run that's out of time has the statistics and verdicts that such a finished run had after as
+  many days, and each plan that has stopped is just as it is at that run's end.
+- A run is only found to be out of time once the clock has reached its deadline, and nothing is
+  handed out or counted after that.
 - A result counts only after all of its plan's earlier days, and only once. A plan that has stopped
   never changes.
 - No day is handed out twice, beyond the lead, past the budget or for a plan that has stopped.
@@ -153,15 +192,18 @@ These hold for any costs. Without `--by-cost`, every plan is given the same cost
   that both counted. If all costs are the same, all the others are retired.
 - A plan is only too close to call once the budget is spent, and if it isn't separated from another
   that's too close to call. By then every plan has a verdict.
+- A plan's or a pair's margin so far is the usual one at a checkpoint, and the one for any day
+  between them. There's none before `--min-days`, unless the budget is spent.
 
 These take the formulas for a margin as given, and compare a gap with the tolerance as 64-bit floats.
 
 **Workers**
 - A batch is one day of up to 16 plans, and has exactly the jobs that were handed out for it.
 - A worker that finishes a batch has reported each job once, unless it was told that the job's plan
-  had stopped. It has reported no others.
+  had stopped or that the time was up. It has reported no others.
 - While the race is on, a worker is only refused a job if a day that's needed next is already out.
-  A report that ends that wait always calls for the waiting workers to be woken.
+  A report that ends that wait always calls for the waiting workers to be woken, and so does
+  ending the race because the time is up.
 - Whether a sweep is tried depends on the study, the seed and the day, and not on the batch.
 
 The dispatcher and a worker are each proved alone. The lock and the waiting between them aren't.
@@ -192,8 +234,9 @@ The dispatcher and a worker are each proved alone. The lock and the waiting betw
   vectors. It only runs AVX-512 on a machine that has it, and doesn't reach the version for x86-64
   processors that lack AVX2, which was compared once by hand. Nothing has been run on arm64.
 - **The margins and the confidence.** The formulas are checked against the textbook's, and the
-  confidence on simulated days of which a few make most of the average. slow/confidence.py repeats
-  the runs of 200 seeds above, with the built program's path in `PROGRAM`.
+  confidence on simulated days of which a few make most of the average, even if the time runs out on
+  the worst day. slow/confidence.py repeats the runs of 200 seeds above, with the built program's
+  path in `PROGRAM`.
 - **That rounding never puts a gap just under a tolerance that it equals.** It's tried on generated
   gaps, with the tolerance read from a decimal.
 - **The rest of the plain model:** its arrivals, that a queue skips and repeats nobody, its sums,
@@ -203,8 +246,12 @@ The dispatcher and a worker are each proved alone. The lock and the waiting betw
 - **The threads:** that each batch reaches its worker, that a job is reported with its own day's
   wait, that waiting workers wake, that a run ends, and that surplus days are dropped partway.
   They're compared with a plain loop under simulated schedules, and with one thread on real ones.
+- **That a run ends soon after its time limit,** and that the deadline is the one that was asked
+  for. test/time-limit.py times six kinds of slow study, with 1,000 plans each. It allows a second
+  on 4 threads, and two on 256, since other tests run beside it.
 - **Each plan's trips and cost,** and that the verdicts go by those costs only with `--by-cost`.
 - Reading the options and the study, and laying out the table and its warning. That includes the
   order of the rows by cost, which plans an unretired row names, and whether it says `behind`.
+  So is what's printed when the time runs out, and where.
 
 That a reported day is one that's running is checked on every call.
