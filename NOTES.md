@@ -64,6 +64,7 @@
   the table couldn't be written, or 141 if that's because its pipe was closed.
 - A run has finished in time if it began to count its last day before the limit. Printing the table
   isn't timed, and nor is waiting for the study on standard input.
+- The time limit can end a run before `--min-days`. By rule 8, no plan has a verdict then.
 - When the time runs out, `--effort` has the days that were under way as canceled, and those that
   had finished but weren't counted yet as discarded.
 - The days discarded and canceled in `--effort` vary from run to run.
