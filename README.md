@@ -125,7 +125,7 @@ once printed this, with notes on the margins under it:
   the first whole day, the averages are `unknown`.
 
 With 1,000 plans on 4 cores, the slowest studies that were tried ended under 0.1 s after the limit,
-or 0.6 s with `-j 256`. Each thread finishes its slice of work, so that grows with threads per core.
+or 1.9 s with `-j 256`. Each thread finishes its slice of work, so that grows with threads per core.
 
 ## A study
 A study is a JSON file like [studies/crosstown.json](studies/crosstown.json), or `-` for standard
@@ -161,13 +161,13 @@ buses to keep in memory.
 These hold for any order in which days are handed out and reported, in a run that doesn't panic.
 
 **Counting days**
-- Two runs with the same rules and costs, in which each plan's days give the same results, end with
-  the same days counted, verdicts and statistics if both finish, whatever their leads and time
-  limits (src/determinism.stet).
-- A run that's out of time has the statistics and verdicts that such a finished run had after as
-  many days, and each plan that has stopped is just as it is at that run's end.
-- A run is only found to be out of time once the clock has reached its deadline, and nothing is
-  handed out or counted after that.
+- The threads, `--lead` and `--time-limit` can't change a finished run's days counted, verdicts or
+  statistics, as long as each plan's day always gives the same wait (src/determinism.stet). That it
+  does is only tested.
+- On the same condition, running out of time changes nothing that was already counted. A plan that
+  had stopped has the days, average and verdict that the whole run would have given it.
+- A run is never out of time before its deadline. Once it has noticed that the time is up, it hands
+  out and counts no more days. How soon it notices is only tested.
 - A result counts only after all of its plan's earlier days, and only once. A plan that has stopped
   never changes.
 - No day is handed out twice, beyond the lead, past the budget or for a plan that has stopped.
@@ -192,10 +192,12 @@ These hold for any costs. Without `--by-cost`, every plan is given the same cost
   that both counted. If all costs are the same, all the others are retired.
 - A plan is only too close to call once the budget is spent, and if it isn't separated from another
   that's too close to call. By then every plan has a verdict.
-- A plan's or a pair's margin so far is the usual one at a checkpoint, and the one for any day
-  between them. There's none before `--min-days`, unless the budget is spent.
+- If the time runs out between checkpoints, unfinished plans and the gaps between them get the
+  margins that are meant to hold on any day. All other margins are the usual ones. There are none
+  before `--min-days`, unless the budget is spent.
 
-These take the formulas for a margin as given, and compare a gap with the tolerance as 64-bit floats.
+These take the formulas for a margin as given, so they don't prove the confidence, or that a best
+plan really is best. They compare a gap with the tolerance as 64-bit floats.
 
 **Workers**
 - A batch is one day of up to 16 plans, and has exactly the jobs that were handed out for it.
@@ -209,11 +211,16 @@ These take the formulas for a margin as given, and compare a gap with the tolera
 The dispatcher and a worker are each proved alone. The lock and the waiting between them aren't.
 
 **The plain model**
+
+Most days are swept instead, and it's only tested that a sweep gives the same waits.
 - A bus is never over its capacity, and only leaves the rider at the head of a queue behind if it's
   full. Everyone on board gets off at a later stop, and a day only ends once every queue is empty.
-- Whenever a rider comes to the first stop, a bus sets out within the headway for that time of day.
-  No bus sets out sooner than that calls for.
-- A bus takes on riders, and waits for the cars at a junction, by the rules in src/calls.stet.
+- Whenever a rider comes to the first stop, the timetable has a bus within the headway for that time
+  of day, and it has no bus sooner than that calls for. This is proved of rounded times, not exact
+  ones. So a bus that's due just as a rush hour ends may count as inside it, which can add a trip
+  (see [REVIEWS.md](REVIEWS.md)).
+- Riders board in turn while there's room, if they've come by the time that the one ahead is on. At
+  a junction, a bus waits for the cars that came before it (src/calls.stet).
 
 **Parts of the sweep**
 - Given the same queue, time and room, it boards the same riders as the plain model, and leaves at
@@ -248,7 +255,8 @@ The dispatcher and a worker are each proved alone. The lock and the waiting betw
   They're compared with a plain loop under simulated schedules, and with one thread on real ones.
 - **That a run ends soon after its time limit,** and that the deadline is the one that was asked
   for. test/time-limit.py times six kinds of slow study, with 1,000 plans each. It allows a second
-  on 4 threads, and two on 256, since other tests run beside it.
+  on 4 threads, and two on 256, since other tests run beside it. With far more threads than cores, a
+  run can be several seconds late (see [REVIEWS.md](REVIEWS.md)).
 - **Each plan's trips and cost,** and that the verdicts go by those costs only with `--by-cost`.
 - Reading the options and the study, and laying out the table and its warning. That includes the
   order of the rows by cost, which plans an unretired row names, and whether it says `behind`.
