@@ -1,10 +1,7 @@
 # Notes
 
 ## Open questions
-- How far a run gets before `--time-limit` depends on the threads and the machine, but rule 1 says
-  that the table doesn't. So a run that's out of time prints nothing on standard output, and says
-  how far it got on standard error, as `--effort` does. Would you rather have that on standard
-  output, as an exception to rule 1?
+None.
 
 ## Rules that must always hold
 1. I get the same days counted, the same plans retired and the same table on any number of threads,
@@ -36,7 +33,8 @@
 - All the plans that are left at a checkpoint are judged before any of them stops as best for its
   cost.
 - Every day weighs the same, however busy it is: a plan's average is the average of its days'
-  averages.
+  averages. Wherever the table says how gaps are measured, its next line says this, and that rides
+  aren't compared.
 - The model of one bus route is built in. Its constants are plausible, and aren't fitted to any city.
 - A larger budget or a smaller `--min-days` can make more checkpoints, so the margins are a little
   wider, and a plan may be retired later.
