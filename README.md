@@ -19,6 +19,7 @@ prints
 
     The margins hold together with about 95% confidence.
     Each gap is measured on matching days. Don't compare averages over different days.
+    Every day weighs the same, so the average rider may wait longer. Rides aren't compared.
 
 No plan stops before the first checkpoint, which is day 300 by default. A plan is retired if a rival
 beats it by more than the gap's margin, and by at least the tolerance. The last plan left runs until
@@ -60,6 +61,19 @@ worst days fill a bus, and the plan that does better on ordinary days is 0.2 s w
 **Bad days that are rare enough can still fool any number of days, and the table won't warn.** No
 margin can allow for days that haven't come yet. The rarer they are, the larger `--min-days` has to
 be.
+
+## What the average wait leaves out
+**Every day weighs the same,** however many riders it has. A plan's `average wait` is the average of
+its days' averages, and the busiest days tend to have the longest waits, so the average rider may
+wait longer. That favors plans that overflow on busy days. On 6 stops with 300 riders and 300 cars an
+hour, 58 places every 10 minutes are best at 413 s, and 200 places every 14 are retired at 430 s.
+Yet over 5,000 days, the average rider waits 458 s for the small buses and 431 s for the large.
+
+**Rides aren't compared.** A wait ends when the rider's bus leaves the stop, and the time on board,
+in traffic or at later stops, is left out. A jam only counts if it makes someone further on wait, so
+one after the last stop where anyone boards counts for nothing. On 2 stops with 100 riders and 2,000
+cars an hour, a bus lane with a bus every 10 minutes is retired 3.17 s behind no lane and 9.9
+minutes, whose riders sit in a jam.
 
 ## The best plan at each cost
 The most frequent plan nearly always wins. To see what each step up in cost buys, give every plan a

@@ -29,6 +29,7 @@ const village_table = """
 
   The margins hold together with about 95% confidence.
   Each gap is measured on matching days. Don't compare averages over different days.
+  Every day weighs the same, so the average rider may wait longer. Rides aren't compared.
   Rows with under 300 days may have met too few bad ones, so trust them less.
 
   """
@@ -103,6 +104,7 @@ const footer = """
 
   The margins hold together with about 95% confidence.
   Each gap is measured on matching days. Don't compare averages over different days.
+  Every day weighs the same, so the average rider may wait longer. Rides aren't compared.
 
   """
 
@@ -492,4 +494,43 @@ test "the help lists --time-limit" with scenarios {
   with_tool(() => {
     expect run_command("--help").stdout.contains("\n  --time-limit N  ")
   })
+}
+
+// The small buses overflow on busy days, so their average rider waits longer than the large ones'.
+const small_or_large = `
+  {
+    "route": {"stops": 6, "riders_per_hour": 300, "cars_per_hour": 300},
+    "plans": [
+      {"name": "small", "headway_minutes": 10, "capacity": 58},
+      {"name": "large", "headway_minutes": 14, "capacity": 200}
+    ]
+  }
+  `
+
+test "every day weighs the same, however busy it is, and the table says so" with scenarios {
+  expect_table("--budget 200 --confidence 50", small_or_large, """
+    plan   days      average wait  verdict
+    small   200  397.26 ± 19.12 s  best, but the budget ran out short of the precision
+    large   200   430.27 ± 0.49 s  retired: 33.01 ± 18.86 s behind small
+    {footer.replace("95%", "50%")}{warning}
+    """)
+}
+
+const lane_or_jam = `
+  {
+    "route": {"stops": 2, "riders_per_hour": 100, "cars_per_hour": 2000},
+    "plans": [
+      {"name": "lane", "headway_minutes": 10, "bus_lane": true},
+      {"name": "jam", "headway_minutes": 9.9}
+    ]
+  }
+  `
+
+test "a jam that only lengthens rides counts for nothing, and the table says so" with scenarios {
+  expect_table("", lane_or_jam, """
+    plan  days     average wait  verdict
+    jam    300  301.93 ± 0.81 s  best
+    lane   300  305.10 ± 0.89 s  retired: 3.17 ± 1.23 s behind jam
+    {footer}
+    """)
 }

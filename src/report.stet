@@ -62,6 +62,7 @@ fn footer(judge: Judge) -> Text {
   "\nThe margins hold together with about {judge.rules.confidence}% confidence.\n"
     + widening(judge)
     + "Each gap is measured on matching days. Don't compare averages over different days.\n"
+    + "Every day weighs the same, so the average rider may wait longer. Rides aren't compared.\n"
     + warning(judge)
 }
 

@@ -24,6 +24,7 @@ test "survivors come first, and then the retired, from the shortest wait" {
 
     The margins hold together with about 97.5% confidence.
     Each gap is measured on matching days. Don't compare averages over different days.
+    Every day weighs the same, so the average rider may wait longer. Rides aren't compared.
     Rows with under 300 days may have met too few bad ones, so trust them less.
 
     """
@@ -106,6 +107,7 @@ test "out of time, verdicts stand, and the other plans are compared with the one
     The margins hold together with about 97.5% confidence.
     Unfinished plans have wider margins, since the time ran out between checkpoints.
     Each gap is measured on matching days. Don't compare averages over different days.
+    Every day weighs the same, so the average rider may wait longer. Rides aren't compared.
     Rows with under 300 days may have met too few bad ones, so trust them less.
 
     """

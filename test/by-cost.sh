@@ -12,6 +12,7 @@ bigger buses         96  19200   300   304.64 ± 0.76 s  retired: 17.80 ± 3.09 
 
 The margins hold together with about 95% confidence.
 Each gap is measured on matching days. Don't compare averages over different days.
+Every day weighs the same, so the average rider may wait longer. Rides aren't compared.
 END
 
 study="$(dirname "$0")/../studies/priced.json"

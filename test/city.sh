@@ -3,12 +3,13 @@
 set -e
 
 study="$(dirname "$0")/../studies/city.json"
-warning='Rows with under 300 days may have met too few bad ones, so trust them less.'
+ending="Every day weighs the same, so the average rider may wait longer. Rides aren't compared.
+Rows with under 300 days may have met too few bad ones, so trust them less."
 
 check() {
   table=$("$PROGRAM" "$study" --min-days 2 --tolerance 0 --seed "$1")
-  test "$(echo "$table" | tail -n 1)" = "$warning"
-  test "$(echo "$table" | sed '$d' | cksum)" = "$2"
+  test "$(echo "$table" | tail -n 2)" = "$ending"
+  test "$(echo "$table" | sed '$d' | sed '$d' | cksum)" = "$2"
 }
 
 check 1 '2842437443 2038'

@@ -10,4 +10,5 @@ sometimes full  5000  301.22 ± 0.42 s  too close to call
 
 The margins hold together with about 95% confidence.
 Each gap is measured on matching days. Don't compare averages over different days.
+Every day weighs the same, so the average rider may wait longer. Rides aren't compared.
 END
