@@ -534,3 +534,72 @@ test "a jam that only lengthens rides counts for nothing, and the table says so"
     {footer}
     """)
 }
+
+// Plan a has a bus at 07:04, and 25 peak headways later, one at exactly 09:00.
+const due_at_nine = `
+  {
+    "route": {"stops": 4, "riders_per_hour": 120, "cars_per_hour": 60},
+    "plans": [
+      {"name": "a", "headway_minutes": 8, "peak_headway_minutes": 4.64, "cost_per_trip": 150},
+      {"name": "b", "headway_minutes": 10, "cost_per_day": 21200}
+    ]
+  }
+  `
+
+test "a bus that's due as a rush hour ends doesn't cost its plan another trip" with scenarios {
+  expect_table("--by-cost", due_at_nine, """
+    plan  trips   cost  days     average wait  verdict
+    a       141  21150   300  202.35 ± 0.60 s  best for its cost
+    b        96  21200   300  304.63 ± 0.68 s  retired: 102.28 ± 0.92 s behind a
+    {footer}
+    """)
+}
+
+const due_at_changes = `
+  {
+    "route": {"stops": 4, "riders_per_hour": 120, "cars_per_hour": 60},
+    "plans": [
+      {"name": "14 an hour", "headway_minutes": 10, "peak_headway_minutes": 4.285714285714286,
+       "cost_per_trip": 150},
+      {"name": "17 an hour", "headway_minutes": 10, "peak_headway_minutes": 3.5294117647058822,
+       "cost_per_trip": 150},
+      {"name": "due at six", "headway_minutes": 10, "peak_headway_minutes": 1.92,
+       "cost_per_trip": 150},
+      {"name": "due at four", "headway_minutes": 3.36, "peak_headway_minutes": 35,
+       "cost_per_trip": 150},
+      {"name": "just inside", "headway_minutes": 8, "peak_headway_minutes": 4.6399999,
+       "cost_per_trip": 150}
+    ]
+  }
+  `
+
+test "nor does one that's due as any headway changes, unless it's really earlier" with scenarios {
+  expect_table("--by-cost --budget 300", due_at_changes, """
+    plan         trips   cost  days      average wait  verdict
+    14 an hour     128  19200   300   231.37 ± 0.58 s  best for its cost
+    17 an hour     140  21000   300   221.89 ± 0.60 s  best for its cost: 9.48 ± 0.24 s ahead of 14 an hour
+    just inside    142  21300   300   201.31 ± 0.45 s  too close to call with due at six: 20.58 ± 0.67 s ahead of 17 an hour
+    due at six     197  29550   300   201.97 ± 0.63 s  too close to call with just inside: 0.67 ± 0.67 s behind just inside
+    due at four    221  33150   300  806.02 ± 32.88 s  retired: 604.72 ± 32.85 s behind just inside
+    {footer}
+    """)
+}
+
+const at_or_after_nine = `
+  {
+    "route": {"stops": 4, "riders_per_hour": 120, "cars_per_hour": 60},
+    "plans": [
+      {"name": "due at nine", "headway_minutes": 8, "peak_headway_minutes": 4.64},
+      {"name": "just after", "headway_minutes": 8, "peak_headway_minutes": 4.6400001}
+    ]
+  }
+  `
+
+test "a bus that's due at 09:00 gives the waits of one that's due just after" with scenarios {
+  expect_table("--budget 400", at_or_after_nine, """
+    plan         days     average wait  verdict
+    due at nine   400  202.26 ± 0.38 s  too close to call
+    just after    400  202.26 ± 0.38 s  too close to call
+    {footer}
+    """)
+}
