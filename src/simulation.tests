@@ -225,6 +225,10 @@ fn each_riders_wait(conditions: Conditions, under: Plan) -> List<F64> {
     })
 
     start = due.min() else panic("the list isn't empty")
+    for hour in [7.0, 9.0, 16.0, 18.0, 22.0] {
+      change = 3600.0 * (hour - 6.0)
+      if 0.0 < change - start < 0.000_001 { start = change }
+    }
   }
 
   waits
@@ -241,8 +245,8 @@ test "a day's wait is the average of each rider's own, and none of those is nega
 
   any_plan = Plan {
     name: "a",
-    headway_minutes: sim.one_of([4.0, 17.3, 90.0]),
-    peak_headway_minutes: sim.one_of([none, some(7.0)]),
+    headway_minutes: sim.one_of([4.0, 17.3, 90.0, 60.0 / 17.0]),
+    peak_headway_minutes: sim.one_of([none, some(7.0), some(60.0 / 14.0)]),
     capacity: sim.one_of([1, 6, 70]),
     boarding_seconds: sim.one_of([0.0, 2.3, 200.0]),
     bus_lane: Sim.below(3) == 0,

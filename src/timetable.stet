@@ -30,6 +30,11 @@ pub fn next_start(plan: Plan, start: F64) -> F64 {
   // Nor does a plan get a bus before it's due to someone.
   claim if start >= 0.0 { is_due(plan, start, result) }
 
+  // No bus is so near the end of its hours that only rounding may have put it inside them.
+  claim every change in [3600.0, 10_800.0, 36_000.0, 43_200.0, 57_600.0] {
+    not (change - 0.000_001 <= result < change)
+  }
+
   // Where the headway changes, a shorter one cuts short the wait for the next bus.
   var next = headway_after(plan, start)
   for at, period in arrivals.periods {
