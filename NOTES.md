@@ -24,6 +24,8 @@ None.
     simulated day takes.
 13. Running out of time gives no plan a verdict. Any verdict that I'm shown then is the one that the
     whole run would have given.
+14. A bus that's due as a rush hour begins or ends is followed after the new headway, in both the
+    trips and the waits.
 
 ## Other rules
 - Level plans run to the budget, however precise their averages are. Only the last plan left stops
@@ -49,11 +51,12 @@ None.
   A day is quiet, ordinary, wet or has an event, and every plan meets the same riders and cars on it.
 - The first bus sets out at 06:00, and each is followed after the headway for the time that it set
   out. But when a rush hour begins or ends, the next bus is never later than the new headway.
+- A bus that's due under a microsecond before 07:00, 09:00, 16:00, 18:00 or 22:00 sets out at that
+  time. So a headway of 0.96 has 1,000 trips.
 - A wait lasts until the rider's bus leaves the stop. Buses keep coming until everyone has boarded.
   A day with no riders has a wait of 0.
 - Only waits are compared, and costs with `--by-cost`. How long a plan's rides take isn't.
-- The buses that set out from 22:00 on, to take the last riders, aren't trips and cost nothing. One
-  that's under a microsecond before 22:00 counts as at 22:00, so a headway of 0.96 has 1,000 trips.
+- The buses that set out from 22:00 on, to take the last riders, aren't trips and cost nothing.
 - A cost is checked even without `--by-cost`. Like a capacity, it's written with no point or
   exponent. A cost of `null` is a missing one.
 - A study with an unknown field is refused. So is a name that's blank, or the same as another, apart

@@ -230,9 +230,10 @@ Most days are swept instead, and it's only tested that a sweep gives the same wa
 - A bus is never over its capacity, and only leaves the rider at the head of a queue behind if it's
   full. Everyone on board gets off at a later stop, and a day only ends once every queue is empty.
 - Whenever a rider comes to the first stop, the timetable has a bus within the headway for that time
-  of day, and it has no bus sooner than that calls for. This is proved of rounded times, not exact
-  ones. So a bus that's due just as a rush hour ends may count as inside it, which can add a trip
-  (see [REVIEWS.md](REVIEWS.md)).
+  of day, and it has no bus sooner than that calls for. The one exception is that a bus that's due
+  under a microsecond before 07:00, 09:00, 16:00, 18:00 or 22:00 always sets out at that time, so the
+  next follows after the headway that begins then. This is proved of rounded times. That a day's
+  rounding stays well under a microsecond is only tested.
 - Riders board in turn while there's room, if they've come by the time that the one ahead is on. At
   a junction, a bus waits for the cars that came before it (src/calls.stet).
 
@@ -272,6 +273,7 @@ Most days are swept instead, and it's only tested that a sweep gives the same wa
   on 4 threads, and two on 256, since other tests run beside it. With far more threads than cores, a
   run can be several seconds late (see [REVIEWS.md](REVIEWS.md)).
 - **Each plan's trips and cost,** and that the verdicts go by those costs only with `--by-cost`.
+  Timetables that have a bus due as the headway changes are compared with exact arithmetic.
 - Reading the options and the study, and laying out the table and its warning. That includes the
   order of the rows by cost, which plans an unretired row names, and whether it says `behind`.
   So is what's printed when the time runs out, and where.

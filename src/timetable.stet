@@ -2,14 +2,14 @@
 import ./arrivals
 import ./study { Headway, Plan }
 
-// Adding up a day's headways can be out by 0.00000004 s, which mustn't turn a bus that's due at
-// 22:00 into a trip.
+// Adding up a day's headways can be out by 0.00000004 s, which mustn't leave a bus that's due as a
+// period ends inside it.
 const rounding_allowance = 0.000_001
 
 // How many buses set out before 22:00.
 pub fn trips(plan: Plan) -> Size {
   var count = 0, start = 0.0
-  while start < arrivals.day_end - rounding_allowance {
+  while start < arrivals.day_end {
     count += 1
     start = next_start(plan, start)
   }
@@ -21,21 +21,24 @@ pub fn trips(plan: Plan) -> Size {
 pub fn next_start(plan: Plan, start: F64) -> F64 {
   // Nobody who has missed that bus has to wait longer than the plan promises.
   claim every time: F64 {
-    if 0.0 <= start <= time { result <= promised_by(plan, time) }
+    if 0.0 <= start <= time { result <= counts_as(promised_by(plan, time)) }
   } by {
     promises_keep_order(plan, start, time)
     promises_keep_order(plan, last_change(time), time)
   }
 
   // Nor does a plan get a bus before it's due to someone.
-  claim if start >= 0.0 { is_due(plan, start, result) }
+  claim if start >= 0.0 {
+    any due: F64 { is_due(plan, start, due) and result == counts_as(due) }
+  }
 
   // No bus is so near the end of its hours that only rounding may have put it inside them.
   claim every change in [3600.0, 10_800.0, 36_000.0, 43_200.0, 57_600.0] {
     not (change - 0.000_001 <= result < change)
   }
 
-  // Where the headway changes, a shorter one cuts short the wait for the next bus.
+  // A bus that's due as a period ends sets out just then. If it's due later, a shorter headway in
+  // the next period cuts short the wait for it.
   var next = headway_after(plan, start)
   for at, period in arrivals.periods {
     invariant if start >= 0.0 {
@@ -46,7 +49,15 @@ pub fn next_start(plan: Plan, start: F64) -> F64 {
       if 0.0 <= start < earlier.end { next <= promised_by(plan, earlier.end) }
     }
 
-    if start < period.end < next { next = min(next, headway_after(plan, period.end)) }
+    invariant not (next < start)
+    invariant every earlier in arrivals.periods[..at] {
+      not (earlier.end - rounding_allowance <= next < earlier.end)
+    }
+
+    if start < period.end and period.end - rounding_allowance <= next {
+      if next < period.end { return period.end }
+      next = min(next, headway_after(plan, period.end))
+    }
   }
 
   next
@@ -54,6 +65,7 @@ pub fn next_start(plan: Plan, start: F64) -> F64 {
 
 fn headway_after(plan: Plan, time: F64) -> F64 {
   claim if time >= 0.0 { result == promised_by(plan, time) }
+  claim not (result < time)
 
   minutes = if arrivals.is_peak(time) and plan.peak_headway_minutes is some(peak) {
     peak
@@ -72,6 +84,15 @@ spec fn promised_headway(plan: Plan, time: F64) -> Headway {
 
 // By when a plan promises a bus to someone who's at the first stop at this time.
 spec fn promised_by(plan: Plan, time: F64) -> F64 { time + 60.0 * promised_headway(plan, time) }
+
+// Under a microsecond before 07:00, 09:00, 16:00, 18:00 or 22:00 counts as that time.
+spec fn counts_as(time: F64) -> F64 {
+  if 3600.0 - 0.000_001 <= time < 3600.0 { return 3600.0 }
+  if 10_800.0 - 0.000_001 <= time < 10_800.0 { return 10_800.0 }
+  if 36_000.0 - 0.000_001 <= time < 36_000.0 { return 36_000.0 }
+  if 43_200.0 - 0.000_001 <= time < 43_200.0 { return 43_200.0 }
+  if 57_600.0 - 0.000_001 <= time < 57_600.0 { 57_600.0 } else { time }
+}
 
 // The bus is just in time for someone who missed the one at `start`, or came as the hours changed.
 spec fn is_due(plan: Plan, start: F64, bus: F64) -> Bool {
