@@ -603,3 +603,11 @@ test "a bus that's due at 09:00 gives the waits of one that's due just after" wi
     {footer}
     """)
 }
+
+test "a confidence that's a fraction, or under a half, is refused" with scenarios {
+  confidence = each("0.95", "49.9")
+  with_tool(() => {
+    expect run_command("- --confidence {confidence}", input: small_or_large)
+      == refusal("--confidence: must be in percent, at least 50 and below 100 (see --help)")
+  })
+}
