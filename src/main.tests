@@ -604,10 +604,33 @@ test "a bus that's due at 09:00 gives the waits of one that's due just after" wi
     """)
 }
 
+const bad_confidence = "--confidence: must be in percent, at least 50 and below 100 (see --help)"
+
 test "a confidence that's a fraction, or under a half, is refused" with scenarios {
   confidence = each("0.95", "49.9")
   with_tool(() => {
     expect run_command("- --confidence {confidence}", input: small_or_large)
-      == refusal("--confidence: must be in percent, at least 50 and below 100 (see --help)")
+      == refusal(bad_confidence)
+  })
+}
+
+type Tenths = Int where -10 <= it <= 1100
+
+test "a table is only printed for a confidence from 50 to under 100, and says which" (
+  tenths: Tenths,
+) with scenarios {
+  confidence = F64(tenths) / 10.0
+  with_tool(() => {
+    outcome = run_command("village --budget 2 --confidence {confidence}")
+    expect outcome.exit_code == if 500 <= tenths < 1000 { 0 } else { 2 }
+    expect outcome.stdout.contains(" {confidence}% confidence.") == (outcome.exit_code == 0)
+    expect outcome.stderr.contains("percent") == (outcome.exit_code == 2)
+  })
+}
+
+test "a confidence that can't be read gets the same advice" with scenarios {
+  confidence = each("1e999", "-inf", "nan", "95%")
+  with_tool(() => {
+    expect run_command("village --confidence {confidence}") == refusal(bad_confidence)
   })
 }
