@@ -31,7 +31,7 @@ its margin is within the precision. If several are left when the budget is spent
 | `--budget N` | 5000 | The most days for one plan |
 | `--min-days N` | 300 | The fewest days before any plan stops, unless the budget is smaller. At least 2 |
 | `--checkpoint N` | 100 | The days between comparisons |
-| `--confidence N` | 95 | How sure all the margins and verdicts are together, in percent |
+| `--confidence N` | 95 | How sure all the margins and verdicts are together, in percent. At least 50, and below 100 |
 | `--precision N` | 10 | The margin, in seconds, at which the last plan left stops, or one that's best for its cost |
 | `--tolerance N` | 1 | The smallest gap, in seconds, that can retire a plan. 0 or more |
 | `--by-cost` | | Finds [the best plan at each cost](#the-best-plan-at-each-cost) |

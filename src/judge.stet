@@ -8,7 +8,7 @@ import ./statistics { Estimate, Spread }
 
 // It takes two days to have a variance.
 pub type Days = Int where it >= 2
-pub type Percent = F64 where 0.0 < it < 100.0, "must be above 0 and below 100"
+pub type Percent = F64 where 50.0 <= it < 100.0, "must be in percent, at least 50 and below 100"
 pub type Seconds = F64 where it >= 0.0, "must be 0 or more"
 
 // A margin comes from the days so far, so it's too narrow if they happen to have few bad ones. With

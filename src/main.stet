@@ -21,7 +21,7 @@ data Options {
   budget: Days = 5000,         // the most days to simulate for one plan
   min_days: Days = 300,        // no plan stops sooner, unless the budget is smaller
   checkpoint: Days = 100,      // compare the plans after every N days
-  confidence: Percent = 95.0,  // how sure the verdicts must be, in percent
+  confidence: Percent = 95.0,  // how sure verdicts must be, in percent, at least 50 and below 100
   precision: Seconds = 10.0,   // the last plan left stops at this margin, in seconds
   tolerance: Seconds = 1.0,    // no plan is retired for a smaller gap, in seconds
   by_cost: Bool,               // find the best plan at each cost, which every plan must give
@@ -34,8 +34,14 @@ data Options {
 
 Options is cli.Cli { file as "STUDY", threads as "-j --threads" }
 
+// For a number that it can't read, `cli` suggests 0.5, which is no confidence.
+fn reworded(take e: cli.Error) -> cli.Error {
+  if e.reason is not :bad_float or "{e.name}" != "--confidence" { return e }
+  cli.invalid("busrace", "--confidence: must be in percent, at least 50 and below 100")
+}
+
 fn main() -> u8 {
-  options = cli.read<Options>("busrace") catch e { return cli.report(e) }
+  options = cli.read<Options>("busrace") catch e { return cli.report(reworded(e)) }
   source = io.reader_or_stdin(options.file.path()).read_all() catch e {
     return io.report(2, "busrace: {e}")
   }

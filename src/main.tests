@@ -95,8 +95,7 @@ test "bad options and studies are refused" with scenarios {
       == refusal("--tolerance: must be 0 or more (see --help)")
     expect run_command("village --tolerance nan")
       == refusal("--tolerance has to be a number, such as 0.5 or 1e-8 (see --help)")
-    expect run_command("village --confidence 100")
-      == refusal("--confidence: must be above 0 and below 100 (see --help)")
+    expect run_command("village --confidence 100") == refusal(bad_confidence)
   })
 }
 
@@ -631,6 +630,12 @@ test "a table is only printed for a confidence from 50 to under 100, and says wh
 test "a confidence that can't be read gets the same advice" with scenarios {
   confidence = each("1e999", "-inf", "nan", "95%")
   with_tool(() => {
-    expect run_command("village --confidence {confidence}") == refusal(bad_confidence)
+    expect run_command("village --confidence={confidence}") == refusal(bad_confidence)
+  })
+}
+
+test "the help gives the confidence's range" with scenarios {
+  with_tool(() => {
+    expect run_command("--help").stdout.contains("in percent, at least 50 and below 100")
   })
 }
