@@ -7,6 +7,7 @@ import subprocess
 import time
 
 MOST = 2**63 - 1
+ONE_CORE = f"taskset -c {max(os.sched_getaffinity(0))}"
 
 
 def study(stops, riders, cars, plans):
@@ -15,16 +16,16 @@ def study(stops, riders, cars, plans):
     return json.dumps({"route": route, "plans": named})
 
 
-def run(source, options):
+def run(source, options, under=""):
     start = time.monotonic()
-    command = [os.environ["PROGRAM"], "-", *options.split()]
+    command = [*under.split(), os.environ["PROGRAM"], "-", *options.split()]
     done = subprocess.run(command, input=source, capture_output=True, encoding="utf-8", timeout=60)
     return done, time.monotonic() - start
 
 
-def out_of_time(source, options, limit, grace=1.0):
+def out_of_time(source, options, limit, grace=1.0, under=""):
     """Returns the days counted, and the table's rows."""
-    done, seconds = run(source, f"{options} --effort --time-limit {limit}")
+    done, seconds = run(source, f"{options} --effort --time-limit {limit}", under)
     assert (done.returncode, done.stdout) == (4, ""), (options, done)
     assert limit <= seconds < limit + grace, (options, source[:200], seconds)
 
@@ -54,6 +55,12 @@ slowest = [
 for source, options in slowest:
     out_of_time(source, f"{options} -j 4", 0.4)
     out_of_time(source, f"{options} -j 256", 0.6, grace=2.0)
+
+# Each bus is behind a whole day's cars.
+jammed = study(40, 100, 100_000, [{"headway_minutes": 1440}] * 16)
+out_of_time(jammed, "-j 256", 6, under=ONE_CORE)
+out_of_time(jammed, "-j 64", 2, under=ONE_CORE)
+out_of_time(jammed, "-j 256", 1.6)
 
 # The twins never separate, and the third plan is retired at the first checkpoint.
 twins = study(3, 30, 30, [{"headway_minutes": minutes} for minutes in (10, 10, 20)])
