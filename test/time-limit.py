@@ -2,6 +2,7 @@
 """On the real clock and real threads, a run ends soon after its limit, and says what it knows."""
 import json
 import os
+import random
 import re
 import subprocess
 import time
@@ -61,6 +62,22 @@ jammed = study(40, 100, 100_000, [{"headway_minutes": 1440}] * 16)
 out_of_time(jammed, "-j 256", 6, under=ONE_CORE)
 out_of_time(jammed, "-j 64", 2, under=ONE_CORE)
 out_of_time(jammed, "-j 256", 1.6)
+
+# However a study spends its time, and however many threads are asked for, one core is enough.
+for source, options in slowest:
+    out_of_time(source, f"{options} -j 256", 1, under=ONE_CORE)
+
+pick = random.Random(1).choice
+for _ in range(16):
+    plan = {
+        "headway_minutes": pick([0.1, 10, 1440]),
+        "capacity": pick([1, 70, MOST]),
+        "boarding_seconds": pick([0, 2.3, 3600]),
+        "bus_lane": pick([False, False, True]),
+    }
+    route = pick([2, 3, 38, 1000]), pick([100, 20_000, 100_000]), pick([0, 2000, 100_000])
+    options = f"--budget {MOST} --min-days {MOST} -j {pick([64, 256, 256])}"
+    out_of_time(study(*route, [plan] * pick([16, 1000])), options, 1, under=ONE_CORE)
 
 # The twins never separate, and the third plan is retired at the first checkpoint.
 twins = study(3, 30, 30, [{"headway_minutes": minutes} for minutes in (10, 10, 20)])
