@@ -20,8 +20,8 @@ None.
 10. A plan that's best for its cost has clearly beaten every other unretired plan that costs the
     same or less, on the days that both counted.
 11. A time limit that isn't reached changes nothing.
-12. With up to 1,000 plans, a run ends within about a second of its time limit, however long one
-    simulated day takes.
+12. With up to 1,000 plans, a run ends within about a second of its time limit, on any number of
+    threads, and however long one simulated day takes.
 13. Running out of time gives no plan a verdict. Any verdict that I'm shown then is the one that the
     whole run would have given.
 14. A bus that's due as a rush hour begins or ends is followed after the new headway, in both the
@@ -65,6 +65,8 @@ None.
   the table couldn't be written, or 141 if that's because its pipe was closed.
 - A run has finished in time if it began to count its last day before the limit. Printing the table
   isn't timed, and nor is waiting for the study on standard input.
+- With a time limit, the default `--lead` is 4 for each thread that's started, which may be fewer
+  than `-j` asks for.
 - The time limit can end a run before `--min-days`. By rule 8, no plan has a verdict then.
 - When the time runs out, `--effort` has the days that were under way as canceled, and those that
   had finished but weren't counted yet as discarded.

@@ -37,7 +37,7 @@ its margin is within the precision. If several are left when the budget is spent
 | `--by-cost` | | Finds [the best plan at each cost](#the-best-plan-at-each-cost) |
 | `--time-limit N` | none | The seconds after which [the run stops](#when-the-time-runs-out). Above 0, and up to 1,000,000 |
 | `--seed N` | 1 | Which days are simulated |
-| `-j`, `--threads N` | one per core | The workers, up to 256 |
+| `-j`, `--threads N` | one per core | The workers, up to 256. With `--time-limit`, at most one per core is started |
 | `--lead N` | 4 per thread | How many days of one plan may be started and not yet counted |
 | `--effort` | | Prints the days counted, discarded and canceled on standard error |
 
@@ -138,8 +138,11 @@ once printed this, with notes on the margins under it:
 - Before `--min-days` there are averages but no margins or gaps, and they may look too good. Before
   the first whole day, the averages are `unknown`.
 
-With 1,000 plans on 4 cores, the slowest studies that were tried ended under 0.1 s after the limit,
-or 1.9 s with `-j 256`. Each thread finishes its slice of work, so that grows with threads per core.
+Each thread has to finish its slice of work before the run can end, so with a time limit, no more
+threads are started than there are cores, whatever `-j` says. More wouldn't be faster, or change the
+table. With 1,000 plans and `-j 256`, the slowest studies that were tried ended about 0.1 s after the
+limit, on 4 cores or on one. The cores are those that the process may use, unless `STET_CORES` gives
+their number, so don't set that too high.
 
 ## A study
 A study is a JSON file like [studies/crosstown.json](studies/crosstown.json), or `-` for standard
@@ -269,9 +272,9 @@ Most days are swept instead, and it's only tested that a sweep gives the same wa
   wait, that waiting workers wake, that a run ends, and that surplus days are dropped partway.
   They're compared with a plain loop under simulated schedules, and with one thread on real ones.
 - **That a run ends soon after its time limit,** and that the deadline is the one that was asked
-  for. test/time-limit.py times six kinds of slow study, with 1,000 plans each. It allows a second
-  on 4 threads, and two on 256, since other tests run beside it. With far more threads than cores, a
-  run can be several seconds late (see [REVIEWS.md](REVIEWS.md)).
+  for. test/time-limit.py times seven kinds of slow study and 16 drawn ones, with up to 1,000 plans.
+  It allows a second, even with `-j 256` on one core. Where it overstates the cores so as to start
+  all 256 threads, it allows two.
 - **Each plan's trips and cost,** and that the verdicts go by those costs only with `--by-cost`.
   Timetables that have a bus due as the headway changes are compared with exact arithmetic.
 - Reading the options and the study, and laying out the table and its warning. That includes the

@@ -27,7 +27,7 @@ data Options {
   by_cost: Bool,               // find the best plan at each cost, which every plan must give
   time_limit: TimeLimit?,      // after N seconds, say how far the run got and exit with 4
   seed: u64 = 1,               // chooses the simulated days
-  threads: Threads?,           // how many workers, by default one for each core
+  threads: Threads?,           // workers, by default one a core, and no more with --time-limit
   lead: Lead?,                 // how many days workers may run ahead, by default 4 per thread
   effort: Bool,                // say on standard error how much work was wasted
 }
@@ -38,6 +38,13 @@ Options is cli.Cli { file as "STUDY", threads as "-j --threads" }
 fn reworded(take e: cli.Error) -> cli.Error {
   if e.reason is not :bad_float or "{e.name}" != "--confidence" { return e }
   cli.invalid("busrace", "--confidence: must be in percent, at least 50 and below 100")
+}
+
+// A worker only notices a deadline between slices of work, and one can take tens of milliseconds.
+// Workers that shared a core would finish theirs one after another, and do no more work for it.
+fn thread_count(asked: Threads?, core_count: Threads, has_deadline: Bool) -> Threads {
+  threads = asked else core_count
+  if has_deadline { min(threads, core_count) } else { threads }
 }
 
 fn main() -> u8 {
@@ -66,7 +73,7 @@ fn main() -> u8 {
     tolerance: options.tolerance,
   }
 
-  threads = options.threads else cores.count()
+  threads = thread_count(options.threads, cores.count(), deadline is not none)
   lead = options.lead else (default_lead_per_thread * threads)
   plan_costs: List<Cost> =
     subject.plans.map(plan => if options.by_cost { costs.daily_cost(plan) } else { 0 })

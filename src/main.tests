@@ -109,9 +109,9 @@ const footer = """
 
 const warning = "Rows with under 300 days may have met too few bad ones, so trust them less.\n"
 
-fn expect_table(options: Str, input: Str, stdout: Str) {
+fn expect_table(options: Str, input: Str, stdout: Str, variables: Str = "") {
   with_tool(() => {
-    expect run_command("- {options}", input: input) == CommandResult { stdout }
+    expect run_command("{variables} - {options}", input: input) == CommandResult { stdout }
   })
 }
 
@@ -448,12 +448,17 @@ const shuttles = `
   `
 
 test "nor does one while nearly all the workers are waiting" with scenarios {
-  expect_table("--time-limit 600 --by-cost --budget 40 -j 256 --lead 1", shuttles, """
-    plan            trips  cost  days    average wait  verdict
-    slower shuttle    375  3750    40  80.27 ± 0.37 s  best for its cost
-    shuttle           500  5000    40  61.42 ± 0.32 s  best for its cost: 18.86 ± 0.47 s ahead of slower shuttle
-    {footer}{warning}
-    """)
+  expect_table(
+    "--time-limit 600 --by-cost --budget 40 -j 256 --lead 1",
+    shuttles,
+    """
+      plan            trips  cost  days    average wait  verdict
+      slower shuttle    375  3750    40  80.27 ± 0.37 s  best for its cost
+      shuttle           500  5000    40  61.42 ± 0.32 s  best for its cost: 18.86 ± 0.47 s ahead of slower shuttle
+      {footer}{warning}
+      """,
+    "STET_CORES=256",
+  )
 }
 
 test "a bad time limit is refused, and a good one doesn't hide a missing cost" with scenarios {
@@ -487,6 +492,12 @@ test "out of time, the exit code is 4, and all that's known goes to standard err
     expect run_command("village --time-limit 1e-9 --effort -j 3")
       == CommandResult { exit_code: 4, stderr }
   })
+}
+
+test "there are as many threads as were asked for, unless a time limit finds too few cores" {
+  expect thread_count(256, 4, false) == 256 and thread_count(256, 4, true) == 4
+  expect thread_count(3, 4, each(false, true)) == 3
+  expect thread_count(none, 4, each(false, true)) == 4
 }
 
 test "the help lists --time-limit" with scenarios {

@@ -12,7 +12,8 @@ import ./sweep { Sweep }
 pub type Threads = Int where 1 <= it <= 256
 
 // How much work a worker does before it asks whether its day is still wanted. That takes the lock,
-// so it's about a tenth of a millisecond's worth.
+// so it's about a tenth of a millisecond's worth. A slice can run far over that, since a call at a
+// stop or a junction isn't split.
 const steps_between_checks = 80_000
 
 const day_counted = tasks.Notify.new()

@@ -10,6 +10,9 @@ import time
 MOST = 2**63 - 1
 ONE_CORE = f"taskset -c {max(os.sched_getaffinity(0))}"
 
+# This has the program start every thread that it's asked for, as it would on a large machine.
+MANY_CORES = "env STET_CORES=256"
+
 
 def study(stops, riders, cars, plans):
     route = {"stops": stops, "riders_per_hour": riders, "cars_per_hour": cars}
@@ -52,10 +55,10 @@ slowest = [
     ),
 ]
 
-# The gate runs other scripts meanwhile, and 256 threads each have a slice of work to finish.
+# The gate runs other scripts meanwhile, and on this machine 256 threads have to take turns.
 for source, options in slowest:
     out_of_time(source, f"{options} -j 4", 0.4)
-    out_of_time(source, f"{options} -j 256", 0.6, grace=2.0)
+    out_of_time(source, f"{options} -j 256", 0.6, grace=2.0, under=MANY_CORES)
 
 # Each bus is behind a whole day's cars.
 jammed = study(40, 100, 100_000, [{"headway_minutes": 1440}] * 16)
@@ -82,7 +85,7 @@ for _ in range(16):
 # The twins never separate, and the third plan is retired at the first checkpoint.
 twins = study(3, 30, 30, [{"headway_minutes": minutes} for minutes in (10, 10, 20)])
 for threads in (1, 3):
-    days, rows = out_of_time(twins, f"--budget 1000000000 -j {threads}", 0.5)
+    days, rows = out_of_time(twins, f"--budget 1000000000 -j {threads}", 0.5, under=MANY_CORES)
     assert re.fullmatch(rf"p0 +{days} .* ± .* s  unfinished", rows[0]), rows
     assert re.fullmatch(rf"p1 +{days} .* s  unfinished: 0.00 ± 0.00 s ahead of p0", rows[1]), rows
     assert re.fullmatch(r"p2 +300 .* s  retired: .* behind p0", rows[2]), rows
@@ -95,6 +98,6 @@ for threads in (1, 3):
 # A limit that isn't reached changes nothing, and isn't waited for.
 unlimited, _ = run(twins, "")
 for threads in (1, 3, 256):
-    done, seconds = run(twins, f"--time-limit 30 -j {threads}")
+    done, seconds = run(twins, f"--time-limit 30 -j {threads}", MANY_CORES)
     assert (done.returncode, done.stdout, done.stderr) == (0, unlimited.stdout, ""), done
     assert seconds < 10, seconds
