@@ -34,9 +34,8 @@ None.
   either, so both plans run to the budget.
 - All the plans that are left at a checkpoint are judged before any of them stops as best for its
   cost.
-- Every day weighs the same, however busy it is: a plan's average is the average of its days'
-  averages. Wherever the table says how gaps are measured, its next line says this, and that rides
-  aren't compared.
+- Wherever the table says how gaps are measured, even when the time runs out, its next line says
+  that every day weighs the same and that rides aren't compared.
 - The model of one bus route is built in. Its constants are plausible, and aren't fitted to any city.
 - A larger budget or a smaller `--min-days` can make more checkpoints, so the margins are a little
   wider, and a plan may be retired later.
@@ -55,7 +54,6 @@ None.
   time. So a headway of 0.96 has 1,000 trips.
 - A wait lasts until the rider's bus leaves the stop. Buses keep coming until everyone has boarded.
   A day with no riders has a wait of 0.
-- Only waits are compared, and costs with `--by-cost`. How long a plan's rides take isn't.
 - The buses that set out from 22:00 on, to take the last riders, aren't trips and cost nothing.
 - A cost is checked even without `--by-cost`. Like a capacity, it's written with no point or
   exponent. A cost of `null` is a missing one.
