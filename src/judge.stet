@@ -28,6 +28,15 @@ pub fn Rules.is_checkpoint(self, days: Int) -> Bool {
   (days >= @min_days and days % @interval == 0) or days == @budget
 }
 
+// The usual margins only allow for the checkpoints. The clock tends to stop a race just before a
+// congested day, since those take longer, so between checkpoints a margin has to hold on any day.
+// With fewer days than the rules ask for, nothing is promised, and the margin is infinite.
+pub type MarginKind = usual | any_day | infinite
+
+pub fn Rules.margin_kind(self, days: Int) -> MarginKind {
+  if @is_checkpoint(days) { :usual } else if days >= @min_days { :any_day } else { :infinite }
+}
+
 fn Rules.checkpoint_count(self) -> Int {
   claim result == checkpoints_through(self, @budget)
 
@@ -188,45 +197,31 @@ pub fn Judge.is_over(self) -> Bool { @standings.all(standing => not standing.is_
 
 // The plan's average wait over the days that it counted, in seconds.
 pub fn Judge.average_wait(self, plan: Size) -> Estimate {
-  require plan < @standings.size, @standings[plan].days >= 2
+  require plan < @standings.size, @standings[plan].days >= 1
 
-  claim identical(result.mean, mean_seconds(@standings[plan].total_wait, @standings[plan].days))
-  claim identical(result.margin, margin_seconds(@normal_cutoff, @standings[plan].spread))
+  spec standing = @standings[plan]
+  claim identical(result.mean, mean_seconds(standing.total_wait, standing.days))
+  claim identical(result.margin, @margin_so_far(standing.spread))
+  claim if not @is_racing(plan) or @rules.is_checkpoint(standing.days) {
+    identical(result.margin, margin_seconds(@normal_cutoff, standing.spread))
+  }
 
-  standing = @standings[plan]
-  @estimate(standing.total_wait, standing.spread, standing.days)
+  spread = @standings[plan].spread
+  @estimate(@standings[plan].total_wait, spread, @rules.margin_kind(spread.count))
 }
 
 // How much longer the plan's waits were than the rival's, on the days that both counted.
 pub fn Judge.gap_between(self, plan: Size, rival: Size) -> Estimate {
   require plan < @standings.size, rival < @standings.size, plan != rival
 
-  claim identical(result, @gap(plan, rival))
-
-  spread = @gaps[max(plan, rival)][min(plan, rival)]
-  @estimate(@excess_ms(plan, rival), spread, spread.count)
-}
-
-// Like `average_wait`, but the clock may have stopped the race on any day.
-pub fn Judge.wait_so_far(self, plan: Size) -> Estimate {
-  require plan < @standings.size, @standings[plan].days >= 1
-
-  claim identical(result.mean, mean_seconds(@standings[plan].total_wait, @standings[plan].days))
-  claim identical(result.margin, @margin_so_far(@standings[plan].spread))
-  claim if not @is_racing(plan) { identical(result, @average_wait(plan)) }
-
-  @estimate_so_far(@standings[plan].total_wait, @standings[plan].spread)
-}
-
-// Like `gap_between`, in the same way.
-pub fn Judge.gap_so_far(self, plan: Size, rival: Size) -> Estimate {
-  require plan < @standings.size, rival < @standings.size, plan != rival
-
   claim identical(result.mean, @gap(plan, rival).mean)
   claim identical(result.margin, @margin_so_far(@pair_spread(plan, rival)))
-  claim if not @is_racing(plan) or not @is_racing(rival) { identical(result, @gap(plan, rival)) }
+  claim if not @is_racing(plan) or not @is_racing(rival) or @rules.is_checkpoint(@days) {
+    identical(result, @gap(plan, rival))
+  }
 
-  @estimate_so_far(@excess_ms(plan, rival), @gaps[max(plan, rival)][min(plan, rival)])
+  spread = @spread_between(plan, rival)
+  @estimate(@excess_ms(plan, rival), spread, @rules.margin_kind(spread.count))
 }
 
 // Whether one of the plans costs more and clearly beats the other.
@@ -237,9 +232,15 @@ pub fn Judge.are_separated(self, plan: Size, rival: Size) -> Bool {
 
   if @costs[plan] == @costs[rival] { return false }
   (cheaper, dearer) = if @costs[plan] < @costs[rival] { (plan, rival) } else { (rival, plan) }
-  days = min(@standings[plan].days, @standings[rival].days)
   excess = @excess_ms(cheaper, dearer)
-  excess > 0 and @rules.is_clear(@gap_between(cheaper, dearer), excess, days)
+  if excess <= 0 { return false }
+
+  spread = @spread_between(plan, rival)
+  @rules.is_clear(@estimate(excess, spread, :usual), excess, spread.count)
+}
+
+fn Judge.spread_between(self, plan: Size, rival: Size) -> Spread {
+  @gaps[max(plan, rival)][min(plan, rival)]
 }
 
 fn Judge.excess_ms(self, plan: Size, rival: Size) -> i128 {
@@ -254,27 +255,18 @@ fn Judge.excess_ms(self, plan: Size, rival: Size) -> i128 {
   totals[plan] - totals[rival]
 }
 
-fn Judge.estimate(self, total_ms: i128, spread: Spread, days: Size) -> Estimate {
-  estimate_with(@normal_cutoff, total_ms, spread, days)
-}
-
-// The usual margins only allow for the checkpoints. The clock tends to stop a race just before a
-// congested day, since those take longer, so it takes a margin that holds on every day at once.
-// With fewer days than the rules ask for, nothing is promised, and the margin is infinite.
-fn Judge.estimate_so_far(self, total_ms: i128, spread: Spread) -> Estimate {
+// The average of a series of days, and its margin, in seconds.
+fn Judge.estimate(self, total_ms: i128, spread: Spread, kind: MarginKind) -> Estimate {
   days = spread.count
-  if @rules.is_checkpoint(days) { return @estimate(total_ms, spread, days) }
-  if days < @rules.min_days {
-    return Estimate { mean: F64(total_ms) / F64(days) / 1000.0, margin: F64.infinity() }
+  mean = F64(total_ms) / F64(days) / 1000.0
+  cutoff = match kind {
+    :usual => @normal_cutoff
+    :any_day => statistics.any_day_cutoff(@rules.confidence, @standings.size, @rules.budget)
+    :infinite => return Estimate { mean, margin: F64.infinity() }
   }
 
-  cutoff = statistics.any_day_cutoff(@rules.confidence, @standings.size, @rules.budget)
-  estimate_with(cutoff, total_ms, spread, days)
-}
-
-fn estimate_with(normal_cutoff: F64, total_ms: i128, spread: Spread, days: Size) -> Estimate {
-  margin_ms = statistics.student_cutoff(normal_cutoff, days) * spread.standard_error()
-  Estimate { mean: F64(total_ms) / F64(days) / 1000.0, margin: margin_ms / 1000.0 }
+  margin_ms = statistics.student_cutoff(cutoff, days) * spread.standard_error()
+  Estimate { mean, margin: margin_ms / 1000.0 }
 }
 
 // A day has a wait for each plan that's still racing, and none for the others.
@@ -458,7 +450,7 @@ fn Judge.status_against_rivals(self, plan: Size) -> Status {
     excess = @standings[plan].total_wait - standing.total_wait
     if not standing.is_racing() or excess <= widest or @costs[rival] > @costs[plan] { continue }
 
-    gap = @estimate(excess, @gaps[max(plan, rival)][min(plan, rival)], @days)
+    gap = @estimate(excess, @spread_between(plan, rival), :usual)
     if @rules.is_clear(gap, excess, @days) {
       status = :retired(rival, gap)
       widest = excess

@@ -244,20 +244,26 @@ fn is_clear_loss(gaps_ms: [Int], plans: Size, under: Rules) -> Bool {
   seconds > textbook_margin(gaps_ms, plans, under) and seconds >= under.tolerance
 }
 
-test "a margin so far is the usual one at a checkpoint, wider between them, and none too soon" {
-  var judge = Judge(Rules { ..rules, min_days: 25 }, [0; 2])
+test "a margin is the textbook's at a checkpoint, wider between them, and infinite too soon" {
+  under = Rules { ..rules, min_days: 25 }
+  var judge = Judge(under, [0; 2]), gaps_ms = List<Int>()
   for days in 1..95 {
     judge.count_day([days % 2 * 9000, 4500])
-    (wait, gap) = (judge.wait_so_far(0), judge.gap_so_far(0, 1))
+    gaps_ms.push(days % 2 * 9000 - 4500)
+    (wait, gap) = (judge.average_wait(0), judge.gap_between(0, 1))
     expect wait.mean == F64(days.ceil_div(2) * 9000) / F64(days) / 1000.0
+    expect gap.mean == F64(gaps_ms.sum()) / F64(days) / 1000.0
     if days < 25 {
       expect not wait.margin.is_finite() and not gap.margin.is_finite()
-    } else if days % 10 == 0 {
-      expect wait == judge.average_wait(0) and gap == judge.gap_between(0, 1)
+      continue
+    }
+
+    usual = textbook_margin(gaps_ms, 2, under)
+    expect (wait.margin - gap.margin).abs() < 1e-9
+    if days % 10 == 0 {
+      expect (gap.margin - usual).abs() < 1e-9
     } else {
-      usual = judge.gap_between(0, 1)
-      expect gap.mean == usual.mean and 1.3 * usual.margin < gap.margin < 1.6 * usual.margin
-      expect (wait.margin - gap.margin).abs() < 1e-9
+      expect 1.3 * usual < gap.margin < 1.6 * usual
     }
   }
 }
@@ -403,9 +409,9 @@ test "the margins so far hold in 95% of runs, even if the time runs out on the w
     while holds and not judge.is_over() {
       day = days[rng.below(days.size)]
       judge.count_day([day[0], day[1]])
-      holds = judge.wait_so_far(0).has(truth[0])
-        and judge.wait_so_far(1).has(truth[1])
-        and judge.gap_so_far(0, 1).has(truth[0] - truth[1])
+      holds = judge.average_wait(0).has(truth[0])
+        and judge.average_wait(1).has(truth[1])
+        and judge.gap_between(0, 1).has(truth[0] - truth[1])
     }
 
     if not holds { missed += 1 }

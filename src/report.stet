@@ -54,21 +54,20 @@ pub fn progress(judge: Judge) -> Text {
 
 fn footer(judge: Judge) -> Text {
   if judge.days == 0 { return "" }
-  if not judge.is_over() and judge.days < judge.rules.min_days {
-    return "\nThere are no margins with under {judge.rules.min_days} days (--min-days).\n"
-      + "Congested days take longer to compute, so these averages may look too good.\n"
+  widening = match judge.rules.margin_kind(judge.days) {
+    :usual => ""
+    :any_day => "Unfinished plans have wider margins, since the time ran out between checkpoints.\n"
+    :infinite => {
+      return "\nThere are no margins with under {judge.rules.min_days} days (--min-days).\n"
+        + "Congested days take longer to compute, so these averages may look too good.\n"
+    }
   }
 
   "\nThe margins hold together with about {judge.rules.confidence}% confidence.\n"
-    + widening(judge)
+    + widening
     + "Each gap is measured on matching days. Don't compare averages over different days.\n"
     + "Every day weighs the same, so the average rider may wait longer. Rides aren't compared.\n"
     + warning(judge)
-}
-
-fn widening(judge: Judge) -> Text {
-  if judge.is_over() or judge.rules.is_checkpoint(judge.days) { return "" }
-  "Unfinished plans have wider margins, since the time ran out between checkpoints.\n"
 }
 
 fn warning(judge: Judge) -> Text {
@@ -86,7 +85,7 @@ fn ranking(judge: Judge) -> List<Size> {
 }
 
 fn wait(judge: Judge, plan: Size) -> Text {
-  if judge.days == 0 { "unknown" } else { in_seconds(judge.wait_so_far(plan)) }
+  if judge.days == 0 { "unknown" } else { in_seconds(judge.average_wait(plan)) }
 }
 
 fn in_seconds(estimate: Estimate) -> Text {
@@ -125,7 +124,7 @@ fn verdict_by_cost(judge: Judge, plan: Size, unretired: [Size], names: [Text]) -
 
 // The end of a verdict. A gap with no margin is left out, since it would read as a finding.
 fn comparison(judge: Judge, plan: Size, rival: Size, names: [Text]) -> Text {
-  gap = judge.gap_so_far(plan, rival)
+  gap = judge.gap_between(plan, rival)
   if not gap.margin.is_finite() { return "" }
 
   side = if gap.mean > 0.0 { "behind" } else { "ahead of" }
