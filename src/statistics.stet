@@ -60,17 +60,24 @@ pub fn student_cutoff(normal: F64, count: Size) -> F64 {
   (freedom * (normal * normal / (freedom - 0.5)).expm1()).sqrt()
 }
 
-// Returns the normal cutoff at which all of a run's margins hold together, with this confidence in
-// percent. By Bonferroni's rule, the risk is shared among both ends of the interval of every plan
-// and of every pair of plans, at every checkpoint.
+// Returns the normal cutoff at which all of a run's margins hold together, at every checkpoint,
+// with this confidence in percent.
 pub fn joint_cutoff(confidence: F64, plans: Size, checkpoints: Int) -> F64 {
-  tails = F64(plans) * F64(plans + 1) * F64(checkpoints)
-  normal_cutoff((100.0 - confidence) / 100.0 / tails)
+  cutoff_sharing((100.0 - confidence) / 100.0, plans, checkpoints)
 }
 
-// The same for margins that hold on every day up to the budget. They're given a tenth of the risk,
-// so that it's hardly any larger with them than with the checkpoints' margins alone.
+// Margins that hold on any day are given a tenth of the risk, so that it's hardly any larger with
+// them than with the checkpoints' margins alone.
+const any_day_risk_divisor = 10.0
+
+// The same for margins that hold on every day up to the budget.
 pub fn any_day_cutoff(confidence: F64, plans: Size, budget: Int) -> F64 {
-  tails = F64(plans) * F64(plans + 1) * F64(budget)
-  normal_cutoff((100.0 - confidence) / 1000.0 / tails)
+  cutoff_sharing((100.0 - confidence) / (100.0 * any_day_risk_divisor), plans, budget)
+}
+
+// By Bonferroni's rule, the risk is shared among both ends of the interval of every plan and of
+// every pair of plans, at every look.
+fn cutoff_sharing(risk: F64, plans: Size, looks: Int) -> F64 {
+  tails = F64(plans) * F64(plans + 1) * F64(looks)
+  normal_cutoff(risk / tails)
 }
