@@ -300,17 +300,7 @@ pub fn Judge.count_day(edit self, waits: [Wait?]) {
   // The gap between two plans takes in just the days that both count.
   claim @has_added_excesses(old self, waits)
 
-  // A plan is only retired for one that did better on the same days, so the leader never is.
-  claim every plan, standing in @standings {
-    if waits[plan] is not none and standing.status is :retired(rival, gap) {
-      rival < waits.size
-        and waits[rival] is not none
-        and @standings[rival].total_wait < standing.total_wait
-        and gap.mean > gap.margin
-    }
-  }
-
-  // At a checkpoint, each plan that's clearly beaten by one that costs no more is retired.
+  // At a checkpoint, a plan is retired exactly if it's clearly beaten by one that costs no more.
   claim every plan, standing in @standings {
     if waits[plan] is not none and @rules.is_checkpoint(@days) {
       @is_fair(plan, standing.status, waits.size)

@@ -134,6 +134,18 @@ spec fn Judge.is_fair(self, plan: Int, status: Status, rivals: Int) -> Bool {
     }
 }
 
+// A plan is only retired for one that did better on the same days, so the leader never is. This
+// spells out the harm that `is_fair` has to prevent, so that a slip there can't go unnoticed.
+pub proof fn only_losers_are_retired(judge: Judge, plan: Size, rival: Size, gap: Estimate) {
+  require plan < judge.standings.size, judge.standings[plan].days == judge.days
+  require judge.is_fair(plan, :retired(rival, gap), judge.standings.size)
+
+  claim rival < judge.standings.size
+    and judge.standings[rival].days == judge.days
+    and judge.standings[rival].total_wait < judge.standings[plan].total_wait
+    and gap.mean > gap.margin
+}
+
 // A plan with the shortest waits of those that are racing.
 spec fn leader_of(standings: [Standing]) -> Int? {
   claim if result is some(plan) {
