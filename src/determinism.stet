@@ -18,7 +18,7 @@ spec fn is_history(history: History, judge: Judge) -> Bool {
     and history.days.size == judge.days
     and identical(history.judges[judge.days], judge)
     and every day, waits in history.days {
-      not history.judges[day].is_over()
+      not history.judges[day].has_all_verdicts()
         and waits.size <= Size.max_items()
         and history.judges[day].can_count(waits)
         and identical(history.judges[day + 1], after_day(history.judges[day], waits))
@@ -55,7 +55,7 @@ spec fn have_same_input(a: Race, b: Race) -> Bool {
 // Whatever their leads and deadlines, and whatever order their days came back in, two such races
 // that finish in time end with the same judge, down to the last bit of every float.
 pub proof fn outcome_is_fixed(a: Race, b: Race) {
-  require have_same_input(a, b), a.judge.is_over(), b.judge.is_over()
+  require have_same_input(a, b), a.judge.has_all_verdicts(), b.judge.has_all_verdicts()
 
   claim identical(a.judge, b.judge)
 
@@ -65,7 +65,7 @@ pub proof fn outcome_is_fixed(a: Race, b: Race) {
 // Wherever a race is cut short, it has the judge that a whole race had on that day. So running out
 // of time gives no plan a verdict, and those that it has are the whole race's.
 pub proof fn verdicts_so_far_are_final(cut: Race, whole: Race) {
-  require have_same_input(cut, whole), whole.judge.is_over()
+  require have_same_input(cut, whole), whole.judge.has_all_verdicts()
 
   claim cut.judge.days <= whole.judge.days
     and identical(cut.judge, whole.history.judges[cut.judge.days])

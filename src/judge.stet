@@ -160,7 +160,7 @@ pub type Judge {
 
   // Nothing is too close to call until the budget is spent, and then the race is over.
   claim every standing in @standings {
-    if standing.status is :too_close { standing.days == @rules.budget and @is_over() }
+    if standing.status is :too_close { standing.days == @rules.budget and @has_all_verdicts() }
   }
 
 pub fn Judge.new(rules: Rules, costs: [Cost]) -> Judge {
@@ -193,7 +193,7 @@ pub fn Judge.is_racing(self, plan: Size) -> Bool { @standings[plan].is_racing() 
 
 pub fn Judge.is_retired(self, plan: Size) -> Bool { @standings[plan].status is :retired(_, _) }
 
-pub fn Judge.is_over(self) -> Bool { @standings.all(standing => not standing.is_racing()) }
+pub fn Judge.has_all_verdicts(self) -> Bool { @standings.all(standing => not standing.is_racing()) }
 
 // The plan's average wait over the days that it counted, in seconds.
 pub fn Judge.average_wait(self, plan: Size) -> Estimate {
@@ -281,7 +281,7 @@ pub fn Judge.count_day(edit self, waits: [Wait?]) {
 
   claim identical(@rules, old @rules) and @costs == old @costs and @standings.size == waits.size
   claim @days == old @days + 1
-  claim if @days == @rules.budget { @is_over() }
+  claim if @days == @rules.budget { @has_all_verdicts() }
 
   // Each wait is counted once, and a plan that has stopped never changes.
   claim every plan, before in old @standings {

@@ -21,7 +21,7 @@ fn judged_under(under: Rules, plans: Size, wait_on: fn(Size, Size) -> Wait) -> J
 
 fn judged_at(costs: [Cost], under: Rules, wait_on: fn(Size, Size) -> Wait) -> Judge {
   var judge = Judge(under, costs)
-  while not judge.is_over() {
+  while not judge.has_all_verdicts() {
     waits: List<Wait?> = List.filled_by(costs.size, plan => {
       if judge.is_racing(plan) { wait_on(plan, judge.days) } else { none }
     })
@@ -406,7 +406,7 @@ test "the margins so far hold in 95% of runs, even if the time runs out on the w
   var rng = random.new(1), missed = 0
   for _ in 0..200 {
     var judge = Judge(under, [0; 2]), holds = true
-    while holds and not judge.is_over() {
+    while holds and not judge.has_all_verdicts() {
       day = days[rng.below(days.size)]
       judge.count_day([day[0], day[1]])
       holds = judge.average_wait(0).has(truth[0])

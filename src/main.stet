@@ -87,7 +87,7 @@ fn main() -> u8 {
   }
 
   // Standard output only gets a table that's the same on any number of threads.
-  is_complete = finished.judge.is_over()
+  is_complete = finished.judge.has_all_verdicts()
   if is_complete {
     io.with_stdout(add => add(table)) catch e {
       return io.report(3, "busrace: the output is incomplete: {e}")
@@ -99,7 +99,7 @@ fn main() -> u8 {
   if options.effort {
     effort = finished.effort()
     io.print_error(
-      "days: {effort.counted} counted, {effort.discarded} discarded, {effort.unfinished} canceled"
+      "days: {effort.counted} counted, {effort.discarded} discarded, {effort.canceled} canceled"
     )
   }
 

@@ -34,7 +34,7 @@ pub type Race {
 // The judge has counted exactly the days that each lane has admitted.
 spec fn is_in_step(judge: Judge, lanes: [Lane]) -> Bool {
   lanes.size == judge.standings.size
-    and (judge.days < judge.rules.budget or judge.is_over())
+    and (judge.days < judge.rules.budget or judge.has_all_verdicts())
     and every plan, lane in lanes { lane.admitted == judge.standings[plan].days }
 }
 
@@ -51,7 +51,7 @@ pub fn Race.new(rules: Rules, costs: [Cost], lead: Lead, deadline: MonotonicTime
   Race { judge, lanes: List.filled(costs.size, Lane()), lead, deadline, history }
 }
 
-pub fn Race.is_over(self) -> Bool { @is_out_of_time or @judge.is_over() }
+pub fn Race.is_over(self) -> Bool { @is_out_of_time or @judge.has_all_verdicts() }
 
 pub fn Race.is_wanted(self, job: Job) -> Bool { not @is_out_of_time and @judge.is_racing(job.plan) }
 
@@ -227,7 +227,7 @@ spec fn keeps_stopped(before: Judge, after: Judge) -> Bool {
 }
 
 fn has_next_day(judge: Judge, lanes: [Lane]) -> Bool {
-  not judge.is_over()
+  not judge.has_all_verdicts()
     and every plan, lane in lanes { lane.can_admit() or not judge.is_racing(plan) }
 }
 
@@ -259,12 +259,12 @@ spec fn was_admitted(is_racing: Bool, before: Lane, after: Lane, wait: Wait?) ->
 }
 
 // What became of the days that were handed out. Only `counted` is the same in every run.
-pub data Effort { counted: Int, discarded: Int, unfinished: Int }
+pub data Effort { counted: Int, discarded: Int, canceled: Int }
 
 pub fn Race.effort(self) -> Effort {
   Effort {
     counted: @lanes.sum(lane => lane.admitted),
     discarded: @lanes.sum(lane => lane.ahead.count(slot => slot is not none)),
-    unfinished: @lanes.sum(lane => lane.ahead.count(slot => slot is none)),
+    canceled: @lanes.sum(lane => lane.ahead.count(slot => slot is none)),
   }
 }

@@ -49,7 +49,7 @@ test "a retired plan's surplus days are unwanted, and don't count if they finish
   expect jobs[12..].map(job => race.is_wanted(job)) == [true, false, true, false]
 
   race.report(jobs[13], 0)
-  expect race.effort() == Effort { counted: 12, discarded: 1, unfinished: 3 }
+  expect race.effort() == Effort { counted: 12, discarded: 1, canceled: 3 }
   expect race.hand_out_all().map(job => job.plan) == [0; 6]
 }
 
@@ -73,11 +73,11 @@ test "from the deadline on, nothing is handed out, wanted or counted" {
 
   _ = tasks.sleep(1s)
   race.check_time()
-  expect race.is_over() and not race.judge.is_over() and not race.is_wanted(jobs[2])
+  expect race.is_over() and not race.judge.has_all_verdicts() and not race.is_wanted(jobs[2])
   expect race.hand_out() is none and not race.hand_out_if_next(Job { plan: 0, day: 3 })
 
   race.report(jobs[1], 1000)
-  expect race.effort() == Effort { counted: 1, discarded: 1, unfinished: 1 }
+  expect race.effort() == Effort { counted: 1, discarded: 1, canceled: 1 }
 }
 
 test "the deadline cuts short the counting of days that a slow one held up" {
@@ -88,7 +88,7 @@ test "the deadline cuts short the counting of days that a slow one held up" {
 
   for seconds in 0..3 { Clock.monotonic.answer_next(start + seconds * 1s) }
   race.report(jobs[0], 1000)
-  expect race.is_over() and race.effort() == Effort { counted: 2, discarded: 3, unfinished: 0 }
+  expect race.is_over() and race.effort() == Effort { counted: 2, discarded: 3, canceled: 0 }
 }
 
 type Handicaps = List<u8> where 1 <= it.size <= 5
@@ -110,7 +110,7 @@ fn each_costing(handicaps: Handicaps) -> List<Cost> {
 fn judged_in_order(waits: [List<Wait>], costs: [Cost]) -> Judge {
   var judge = Judge(rules, costs)
   for row in waits {
-    if judge.is_over() { break }
+    if judge.has_all_verdicts() { break }
     var racing = List<Wait?>()
     for plan, wait in row {
       racing.push(if judge.is_racing(plan) { wait } else { none })
@@ -150,7 +150,7 @@ test "any order of finishing gives the plain version's verdicts" (
   costs = each_costing(handicaps)
   race = raced(waits, costs, workers, lead, running => Sim.below(running.size))
   expect race.judge == judged_in_order(waits, costs)
-  expect race.effort().discarded + race.effort().unfinished < handicaps.size * lead
+  expect race.effort().discarded + race.effort().canceled < handicaps.size * lead
 }
 
 test "so does the order in which the shortest waits always finish first" (

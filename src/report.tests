@@ -52,7 +52,7 @@ test "the table warns if any plan stopped before 300 days, whatever the least th
 // The second day's waits are also the third's, for the plans that are still racing.
 fn by_cost(costs: [Cost], first: [Wait], later: [Wait]) -> List<Text> {
   var judge = Judge(Rules { ..rules, tolerance: 1.0 }, costs)
-  while not judge.is_over() {
+  while not judge.has_all_verdicts() {
     waits = if judge.days == 0 { first } else { later }
     counted: List<Wait?> =
       List.filled_by(costs.size, plan => if judge.is_racing(plan) { waits[plan] } else { none })

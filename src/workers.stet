@@ -18,7 +18,7 @@ const steps_between_checks = 80_000
 
 const day_counted = tasks.Notify.new()
 
-locked port Dispatch = Dispatcher { next_order, is_wanted, report, outcome }
+locked port Dispatch = Dispatcher { next_order, should_continue, report, outcome }
 
 type Dispatcher { race: Race, threads: Threads }
 
@@ -95,9 +95,10 @@ fn Dispatcher.batch_size(self) -> Int {
   min(racing.ceil_div(threads_per_day), sweep.most_plans)
 }
 
-// This changes nothing, so workers can ask side by side. One that drops a job because of the
-// deadline goes on to ask for its next order, and that ends the race.
-fn Dispatcher.is_wanted(self, job: Job) -> Bool {
+// Whether the job is still wanted, and there's time left for it. This changes nothing, so workers
+// can ask side by side. One that drops a job because of the deadline goes on to ask for its next
+// order, and that ends the race.
+fn Dispatcher.should_continue(self, job: Job) -> Bool {
   claim result
     == (@race.judge.is_racing(job.plan)
       and not @race.is_out_of_time
@@ -158,7 +159,7 @@ fn wait_for_batch() -> Batch? {
 // forever for any other.
 spec fn is_settled(job: Job) -> Bool {
   Dispatch.report(job) called
-    or Dispatch.is_wanted(job) returned false
+    or Dispatch.should_continue(job) returned false
     or Dispatch.report(_, _) returned false
 }
 
@@ -196,7 +197,7 @@ fn run_batch(batch: Batch, study: Study, seed: u64, slice_steps: Size) {
     if waits[at] is some(wait) {
       // It can take a second for hundreds of workers to queue for the lock with all their results.
       if not Dispatch.report(job, wait) { return }
-    } else if Dispatch.is_wanted(job) {
+    } else if Dispatch.should_continue(job) {
       run_plainly(job, Day(study.route, plan, seed, job.day), slice_steps)
     }
   }
@@ -206,7 +207,7 @@ fn run_batch(batch: Batch, study: Study, seed: u64, slice_steps: Size) {
 fn run_sweep(batch: Batch, take day: Sweep, slice_steps: Size) -> List<Wait?> {
   while not day.advance(slice_steps) {
     for at in 0..batch.plans.size {
-      if not Dispatch.is_wanted(batch.job(at)) { day.cancel(at) }
+      if not Dispatch.should_continue(batch.job(at)) { day.cancel(at) }
     }
   }
 
@@ -223,6 +224,6 @@ fn run_plainly(job: Job, take day: Day, slice_steps: Size) {
       return
     }
 
-    if not Dispatch.is_wanted(job) { return }
+    if not Dispatch.should_continue(job) { return }
   }
 }

@@ -39,7 +39,7 @@ fn costed_in_order(
   days: Int = Int.max_value(),
 ) -> Judge {
   var judge = Judge(under, costs)
-  while not judge.is_over() and judge.days < days {
+  while not judge.has_all_verdicts() and judge.days < days {
     var waits = List<Wait?>()
     for number, plan in study.plans {
       var day = Day(study.route, plan, seed, judge.days)
@@ -86,7 +86,7 @@ test "so do they when a plan stops as best for its cost, and the others go on" {
 
 test "one worker wastes nothing" {
   effort = run(Race(rules, [0; 3], 5), village, seed, 1).effort()
-  expect (effort.counted, effort.discarded, effort.unfinished) == (22, 0, 0)
+  expect (effort.counted, effort.discarded, effort.canceled) == (22, 0, 0)
 }
 
 test "a worker takes every plan's day, unless that would leave other workers idle" {
@@ -122,7 +122,7 @@ const unwanted = Job { plan: 1, day: 4 }
 test "a day that's running when its plan is retired is dropped after one slice" {
   with Dispatch = just_after_retirement() {
     run_plainly(unwanted, Day(village.route, village.plans[1], seed, 4), 10)
-    expect Dispatch.is_wanted.calls.size == 1
+    expect Dispatch.should_continue.calls.size == 1
     expect Dispatch.report never called
   }
 }
@@ -130,7 +130,7 @@ test "a day that's running when its plan is retired is dropped after one slice" 
 test "so is a batch, which is asked about once more in case it needs a plain run" {
   with Dispatch = just_after_retirement() {
     run_batch(Batch { day: 4, plans: [1] }, town, seed, 10)
-    expect Dispatch.is_wanted.calls.size == 2
+    expect Dispatch.should_continue.calls.size == 2
     expect Dispatch.report never called
   }
 }
@@ -174,7 +174,7 @@ test "workers that run out of time all end, with the plain version's figures for
   (limit, least_days) = each((0ms, 0), (15ms, 0), (70ms, 1))
   race = Race(rules, [0; 3], each(1, 3), Clock.monotonic() + limit)
   stopped = simulate(only: [], () => run(race, village, seed, 4, slice_steps: 50))
-  expect not stopped.judge.is_over() and stopped.judge.days >= least_days
+  expect not stopped.judge.has_all_verdicts() and stopped.judge.days >= least_days
   expect stopped.judge == costed_in_order(village, rules, [0; 3], stopped.judge.days)
 }
 
@@ -182,7 +182,7 @@ test "a day that's under way at the deadline is dropped, whether it's swept or n
     with Clock = FakeClock { step: 1 } {
   race = Race(rules, [0; 3], 1, Clock.monotonic() + 4ms)
   effort = run(race, each(village, town), seed, 1, slice_steps: 1).effort()
-  expect (effort.counted, effort.discarded, effort.unfinished) == (0, 0, 3)
+  expect (effort.counted, effort.discarded, effort.canceled) == (0, 0, 3)
 }
 
 test "a worker that's told that the time is up reports no more of its batch" {
