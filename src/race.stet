@@ -2,6 +2,7 @@
 part determinism
 
 import ./costs { Cost }
+import ./deadline { Deadline, has_passed }
 import ./judge { Judge, Rules }
 import ./lane { Lane, Wait }
 
@@ -14,10 +15,7 @@ pub type Race {
   pub readonly judge: Judge,
   lanes: List<Lane>,
   lead: Lead,
-  pub readonly deadline: MonotonicTime?,
-
-  // The clock has been seen to reach the deadline, so nothing more is handed out or counted.
-  pub readonly is_out_of_time: Bool = false,
+  pub readonly deadline: Deadline,
   history: ProofOnly<History>,
 }
   // The judge has been given the reported days in order, and nothing else.
@@ -28,8 +26,7 @@ pub type Race {
   claim is_within(@lanes, @lead, @judge.rules.budget)
 
   // While there's time, a day is counted as soon as it can be.
-  claim @is_out_of_time or not has_next_day(@judge, @lanes)
-  claim if @deadline is none { not @is_out_of_time }
+  claim @deadline.is_reached or not has_next_day(@judge, @lanes)
 
 // The judge has counted exactly the days that each lane has admitted.
 spec fn is_in_step(judge: Judge, lanes: [Lane]) -> Bool {
@@ -42,32 +39,32 @@ spec fn is_within(lanes: [Lane], lead: Int, budget: Int) -> Bool {
   every lane in lanes { lane.ahead.size <= lead and lane.reported.size <= budget }
 }
 
-pub fn Race.new(rules: Rules, costs: [Cost], lead: Lead, deadline: MonotonicTime? = none) -> Race {
+pub fn Race.new(rules: Rules, costs: [Cost], lead: Lead, end: MonotonicTime? = none) -> Race {
   claim identical(result.history.judges[0], Judge(rules, costs)) and result.lead == lead
-  claim result.deadline == deadline and not result.is_out_of_time
+  claim result.deadline.time == end and not result.is_out_of_time()
 
   judge = Judge(rules, costs)
   history: ProofOnly<History> = proof_only(History { judges: [judge], days: [] })
-  Race { judge, lanes: List.filled(costs.size, Lane()), lead, deadline, history }
+  Race { judge, lanes: List.filled(costs.size, Lane()), lead, deadline: Deadline(end), history }
 }
 
-pub fn Race.is_over(self) -> Bool { @is_out_of_time or @judge.has_all_verdicts() }
+// Once this is so, nothing more is handed out or counted.
+pub fn Race.is_out_of_time(self) -> Bool { @deadline.is_reached }
 
-pub fn Race.is_wanted(self, job: Job) -> Bool { not @is_out_of_time and @judge.is_racing(job.plan) }
+pub fn Race.is_over(self) -> Bool { @is_out_of_time() or @judge.has_all_verdicts() }
 
-// This only reads the clock if there's a deadline.
-pub fn has_passed(deadline: MonotonicTime?) -> Bool {
-  claim result == (deadline is some(time) and any Clock.monotonic() returned now { now >= time })
-
-  deadline is some(time) and Clock.monotonic() >= time
+pub fn Race.is_wanted(self, job: Job) -> Bool {
+  not @is_out_of_time() and @judge.is_racing(job.plan)
 }
 
 // Ends the race if its deadline has passed.
 pub fn Race.check_time(edit self) {
-  claim identical(self, Race { ..old self, is_out_of_time: @is_out_of_time })
-  claim @is_out_of_time == (old @is_out_of_time or has_passed returned true)
+  claim identical(self, Race { ..old self, deadline: @deadline })
+  claim @deadline.time == old @deadline.time
+  claim @is_out_of_time()
+    == ((old self).is_out_of_time() or has_passed(@deadline.time) returned true)
 
-  if has_passed(@deadline) { @is_out_of_time = true }
+  @deadline.check()
 }
 
 // How many of the plan's days have ever been handed out.
@@ -104,7 +101,7 @@ pub fn Race.hand_out(edit self) -> Job? {
     any plan, lane in @lanes { @judge.is_racing(plan) and lane.is_running(@judge.days) }
   }
 
-  if @is_out_of_time { return none }
+  if @is_out_of_time() { return none }
   plan = try @neediest_plan()
   Job { plan, day: @lanes[plan].hand_out() }
 }
@@ -180,16 +177,17 @@ pub fn Race.report(edit self, job: Job, wait: Wait) {
 
   // Only counting a day can make room for more jobs, or end the race in time.
   claim @judge.days > old @judge.days
-    or @is_out_of_time != old @is_out_of_time
+    or @is_out_of_time() != (old self).is_out_of_time()
     or @is_held_up() == (old self).is_held_up()
 
   // It takes the deadline to run out of time, and nothing is counted after that.
-  claim @deadline == old @deadline
-  claim @is_out_of_time == (old @is_out_of_time or has_passed(@deadline) returned true)
-  claim if old @is_out_of_time { identical(@judge, old @judge) }
+  claim @deadline.time == old @deadline.time
+  claim @is_out_of_time()
+    == ((old self).is_out_of_time() or has_passed(@deadline.time) returned true)
+  claim if (old self).is_out_of_time() { identical(@judge, old @judge) }
 
   @lanes[job.plan].report(job.day, wait)
-  while not @is_out_of_time and has_next_day(@judge, @lanes) {
+  while not @deadline.is_reached and has_next_day(@judge, @lanes) {
     invariant is_in_step(@judge, @lanes) and is_within(@lanes, @lead, @judge.rules.budget)
     invariant is_history(@history, @judge) and is_as_reported(@history, @lanes)
     invariant identical(@history.judges[0], (old @history).judges[0])
@@ -200,10 +198,8 @@ pub fn Race.report(edit self, job: Job, wait: Wait) {
         and every plan, lane in @lanes { lane.ahead.size == (old @lanes)[plan].ahead.size })
 
     // A slow day may have held up a whole lead of others, which can take seconds to count.
-    if has_passed(@deadline) {
-      @is_out_of_time = true
-      break
-    }
+    @deadline.check()
+    if @deadline.is_reached { break }
 
     waits = admit_day(@judge, edit @lanes)
     @judge.count_day(waits)

@@ -2,6 +2,7 @@
 // charge: whoever reports a day's last result also counts that day.
 import cores
 import tasks
+import ./deadline { has_passed }
 import ./lane { Wait }
 import ./race { Job, Race }
 import ./simulation { Conditions, Day }
@@ -35,13 +36,13 @@ type Order = run(Batch) | stop
 
 // Returns none if the worker has to wait for someone else's result.
 fn Dispatcher.next_order(edit self) -> Order? {
-  claim (result is some(:stop)) == (@race.is_out_of_time or (old @race).is_over())
-  claim (result is none) == (not @race.is_out_of_time and (old @race).is_held_up())
+  claim (result is some(:stop)) == (@race.is_out_of_time() or (old @race).is_over())
+  claim (result is none) == (not @race.is_out_of_time() and (old @race).is_held_up())
 
   // Whoever finds that the time is up wakes the workers that were told to wait.
-  claim @race.is_out_of_time
-    == (old @race.is_out_of_time or race.has_passed(@race.deadline) returned true)
-  claim if @race.is_out_of_time and not (old @race).is_out_of_time { wake_workers called }
+  claim @race.is_out_of_time()
+    == ((old @race).is_out_of_time() or has_passed(@race.deadline.time) returned true)
+  claim if @race.is_out_of_time() and not (old @race).is_out_of_time() { wake_workers called }
 
   // The order has every job that this hands out, so none is lost, and it has no others.
   claim if result is some(:run(batch)) {
@@ -53,7 +54,7 @@ fn Dispatcher.next_order(edit self) -> Order? {
   if @race.is_over() { return :stop }
 
   @race.check_time()
-  if @race.is_out_of_time {
+  if @race.is_out_of_time() {
     wake_workers()
     return :stop
   }
@@ -101,24 +102,24 @@ fn Dispatcher.batch_size(self) -> Int {
 fn Dispatcher.should_continue(self, job: Job) -> Bool {
   claim result
     == (@race.judge.is_racing(job.plan)
-      and not @race.is_out_of_time
-      and not (race.has_passed(@race.deadline) returned true))
+      and not @race.is_out_of_time()
+      and not (has_passed(@race.deadline.time) returned true))
 
-  @race.is_wanted(job) and not race.has_passed(@race.deadline)
+  @race.is_wanted(job) and not has_passed(@race.deadline.time)
 }
 
 // Returns false if the race is out of time.
 fn Dispatcher.report(edit self, job: Job, wait: Wait) -> Bool {
   claim Race.report(_, job, wait) called
-  claim result == not @race.is_out_of_time
+  claim result == not @race.is_out_of_time()
 
   // Workers that were told to wait are woken once there's anything else to tell them.
   claim if (old @race).is_held_up() and not @race.is_held_up() { wake_workers called }
 
-  (days, was_out_of_time) = (@race.judge.days, @race.is_out_of_time)
+  (days, was_out_of_time) = (@race.judge.days, @race.is_out_of_time())
   @race.report(job, wait)
-  if @race.judge.days > days or @race.is_out_of_time != was_out_of_time { wake_workers() }
-  not @race.is_out_of_time
+  if @race.judge.days > days or @race.is_out_of_time() != was_out_of_time { wake_workers() }
+  not @race.is_out_of_time()
 }
 
 // A claim can't name a function of `tasks`, so it names this one.
