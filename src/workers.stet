@@ -17,7 +17,9 @@ pub type Threads = Int where 1 <= it <= 256
 // stop or a junction isn't split.
 const steps_between_checks = 80_000
 
-const day_counted = tasks.Notify.new()
+// Workers that were refused an order wait for this. It comes when a day is counted, which makes
+// room for more jobs or ends the race, and when the time runs out.
+const race_moved_on = tasks.Notify.new()
 
 locked port Dispatch = Dispatcher { next_order, should_continue, report, outcome }
 
@@ -33,6 +35,9 @@ type Batch { day: Size, plans: List<Size> }
 fn Batch.job(self, at: Size) -> Job { Job { plan: @plans[at], day: @day } }
 
 type Order = run(Batch) | stop
+
+// What a worker is told when it reports a result.
+type Reply = carry_on | out_of_time
 
 // Returns none if the worker has to wait for someone else's result.
 fn Dispatcher.next_order(edit self) -> Order? {
@@ -108,10 +113,9 @@ fn Dispatcher.should_continue(self, job: Job) -> Bool {
   @race.is_wanted(job) and not has_passed(@race.deadline.time)
 }
 
-// Returns false if the race is out of time.
-fn Dispatcher.report(edit self, job: Job, wait: Wait) -> Bool {
+fn Dispatcher.report(edit self, job: Job, wait: Wait) -> Reply {
   claim Race.report(_, job, wait) called
-  claim result == not @race.is_out_of_time()
+  claim (result is :out_of_time) == @race.is_out_of_time()
 
   // Workers that were told to wait are woken once there's anything else to tell them.
   claim if (old @race).is_held_up() and not @race.is_held_up() { wake_workers called }
@@ -119,11 +123,11 @@ fn Dispatcher.report(edit self, job: Job, wait: Wait) -> Bool {
   (days, was_out_of_time) = (@race.judge.days, @race.is_out_of_time())
   @race.report(job, wait)
   if @race.judge.days > days or @race.is_out_of_time() != was_out_of_time { wake_workers() }
-  not @race.is_out_of_time()
+  if @race.is_out_of_time() { :out_of_time } else { :carry_on }
 }
 
 // A claim can't name a function of `tasks`, so it names this one.
-fn wake_workers() { day_counted.wake_all() }
+fn wake_workers() { race_moved_on.wake_all() }
 
 fn Dispatcher.outcome(self) -> Race { @race }
 
@@ -149,7 +153,7 @@ fn work(study: Study, seed: u64, slice_steps: Size) {
 
 // Returns none once the race is over.
 fn wait_for_batch() -> Batch? {
-  match day_counted.wait_for_item(() => Dispatch.next_order()) {
+  match race_moved_on.wait_for_item(() => Dispatch.next_order()) {
     :ok(:run(batch)) => batch
     :ok(:stop) => none
     :not_yet | :done => panic("nothing cancels a worker")
@@ -161,7 +165,7 @@ fn wait_for_batch() -> Batch? {
 spec fn is_settled(job: Job) -> Bool {
   Dispatch.report(job) called
     or Dispatch.should_continue(job) returned false
-    or Dispatch.report(_, _) returned false
+    or Dispatch.report(_, _) returned :out_of_time
 }
 
 // Drops a plan's day partway through if that plan stops meanwhile, or the time runs out.
@@ -197,7 +201,7 @@ fn run_batch(batch: Batch, study: Study, seed: u64, slice_steps: Size) {
     job = batch.job(at)
     if waits[at] is some(wait) {
       // It can take a second for hundreds of workers to queue for the lock with all their results.
-      if not Dispatch.report(job, wait) { return }
+      if Dispatch.report(job, wait) is :out_of_time { return }
     } else if Dispatch.should_continue(job) {
       run_plainly(job, Day(study.route, plan, seed, job.day), slice_steps)
     }
