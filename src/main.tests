@@ -21,17 +21,28 @@ fn refusal(message: Str) -> CommandResult {
   CommandResult { exit_code: 2, stderr: "busrace: {message}\n" }
 }
 
+const footer = """
+
+  The margins hold together with about 95% confidence.
+  Each gap is measured on matching days. Don't compare averages over different days.
+  Every day weighs the same, so the average rider may wait longer. Rides aren't compared.
+
+  """
+
+const warning = "Rows with under 300 days may have met too few bad ones, so trust them less.\n"
+
+fn expect_table(options: Str, input: Str, stdout: Str, variables: Str = "") {
+  with_tool(() => {
+    expect run_command("{variables} - {options}", input: input) == CommandResult { stdout }
+  })
+}
+
 // On such a quiet route, riders wait about half the headway, which is 900 s or 1800 s.
 const village_table = """
   plan         days       average wait  verdict
   half-hourly    20   908.76 ± 30.43 s  best
   hourly         10  1747.30 ± 81.75 s  retired: 838.59 ± 97.23 s behind half-hourly
-
-  The margins hold together with about 95% confidence.
-  Each gap is measured on matching days. Don't compare averages over different days.
-  Every day weighs the same, so the average rider may wait longer. Rides aren't compared.
-  Rows with under 300 days may have met too few bad ones, so trust them less.
-
+  {footer}{warning}
   """
 
 test "the table is the same for any threads and lead" with scenarios {
@@ -96,22 +107,6 @@ test "bad options and studies are refused" with scenarios {
     expect run_command("village --tolerance nan")
       == refusal("--tolerance has to be a number, such as 0.5 or 1e-8 (see --help)")
     expect run_command("village --confidence 100") == refusal(bad_confidence)
-  })
-}
-
-const footer = """
-
-  The margins hold together with about 95% confidence.
-  Each gap is measured on matching days. Don't compare averages over different days.
-  Every day weighs the same, so the average rider may wait longer. Rides aren't compared.
-
-  """
-
-const warning = "Rows with under 300 days may have met too few bad ones, so trust them less.\n"
-
-fn expect_table(options: Str, input: Str, stdout: Str, variables: Str = "") {
-  with_tool(() => {
-    expect run_command("{variables} - {options}", input: input) == CommandResult { stdout }
   })
 }
 
@@ -204,16 +199,6 @@ test "plans that are nearer than the tolerance keep going, while others are reti
     every 12   300  363.89 ± 1.44 s  retired: 59.42 ± 1.68 s behind every 10
     {footer}
     """)
-}
-
-test "the help lists the least number of days and the tolerance, with their defaults"
-    with scenarios {
-  (option, default) = each(("--min-days N", 300), ("--tolerance N", 1))
-  with_tool(() => {
-    help = run_command("--help").stdout
-    expect help.lines()
-      .any(line => line.contains(option) and line.ends_with("({default} by default)"))
-  })
 }
 
 const priced = `
@@ -379,12 +364,6 @@ test "--by-cost names the first plan with no cost, and a bad cost is always refu
   })
 }
 
-test "the help lists --by-cost" with scenarios {
-  with_tool(() => {
-    expect run_command("--help").stdout.contains("\n  --by-cost  ")
-  })
-}
-
 const three_priced = `
   {
     "route": {"stops": 4, "riders_per_hour": 120, "cars_per_hour": 60},
@@ -498,12 +477,6 @@ test "there are as many threads as were asked for, unless a time limit finds too
   expect thread_count(256, 4, false) == 256 and thread_count(256, 4, true) == 4
   expect thread_count(3, 4, each(false, true)) == 3
   expect thread_count(none, 4, each(false, true)) == 4
-}
-
-test "the help lists --time-limit" with scenarios {
-  with_tool(() => {
-    expect run_command("--help").stdout.contains("\n  --time-limit N  ")
-  })
 }
 
 // The small buses overflow on busy days, so their average rider waits longer than the large ones'.
@@ -645,8 +618,24 @@ test "a confidence that can't be read gets the same advice" with scenarios {
   })
 }
 
-test "the help gives the confidence's range" with scenarios {
-  with_tool(() => {
-    expect run_command("--help").stdout.contains("in percent, at least 50 and below 100")
-  })
+test "the help gives every option, with its range and its default" with scenarios {
+  stdout = """
+    usage: busrace [options] STUDY
+    Compares the bus plans in a JSON study file, or in standard input if STUDY is -.
+      --budget N       the most days to simulate for one plan (at least 2) (5000 by default)
+      --min-days N     no plan stops sooner, unless the budget is smaller (at least 2) (300 by default)
+      --checkpoint N   compare the plans after every N days (at least 2) (100 by default)
+      --confidence N   how sure verdicts must be, in percent, at least 50 and below 100 (95 by default)
+      --precision N    the last plan left stops at this margin, in seconds (10 by default)
+      --tolerance N    no plan is retired for a smaller gap, in seconds (1 by default)
+      --by-cost        find the best plan at each cost, which every plan must give
+      --time-limit N   after N seconds, say how far the run got and exit with 4
+      --seed N         chooses the simulated days (1 by default)
+      -j, --threads N  workers, by default one a core, and no more with --time-limit (1 to 256)
+      --lead N         how many days workers may run ahead, by default 4 per thread (at least 1)
+      --effort         say on standard error how much work was wasted
+      -h, --help
+
+    """
+  with_tool(() => { expect run_command("--help") == CommandResult { stdout } })
 }
