@@ -36,7 +36,9 @@ fn expect_plain_numbers(first_seed: u64, blocks: Int) {
 test "each stream has the plain version's numbers" (seed: u64) { expect_plain_numbers(seed, 4) }
 
 // These have some 450 tails, of which several are carried into the next block.
-test "so do a million draws" { expect_plain_numbers(1, 2000) }
+test "a million draws are the plain version's numbers, tails and all" {
+  expect_plain_numbers(1, 2000)
+}
 
 test "a stream that's rewound repeats its block, and the others go on" (seed: u64, k: Stream) {
   var draws = seeded(seed), unwound = seeded(seed)

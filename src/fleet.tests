@@ -49,8 +49,8 @@ test "wherever riders' delays are added at once, that rounds as a loop would" {
   }
 }
 
-// And so is `behind_cars`.
-test "so it does wherever cars' delays are" {
+// `behind_cars` is only proved right where this is so.
+test "wherever cars' delays are added at once, that rounds as a loop would" {
   crossing = each(2.5, 2.75)
   for start in times_below_powers(12.0 * crossing) {
     var time = start

@@ -385,7 +385,7 @@ test "a time limit that isn't reached changes nothing" with scenarios {
     """)
 }
 
-test "nor does the longest, with --by-cost" with scenarios {
+test "the longest time limit changes nothing in a table by cost" with scenarios {
   expect_table("--time-limit 1000000 --by-cost --precision 25 -j 3", three_priced, """
     plan          trips   cost  days      average wait  verdict
     today            96  14400   600  368.17 ± 24.73 s  best for its cost
@@ -406,7 +406,7 @@ const repainted = `
   }
   `
 
-test "nor does one with decimals, when the budget runs out first" with scenarios {
+test "a time limit with decimals changes nothing if the budget runs out first" with scenarios {
   expect_table("--time-limit 30.5 --budget 450 -j 1", repainted, """
     plan       days     average wait  verdict
     today       450  244.17 ± 0.43 s  too close to call
@@ -426,7 +426,8 @@ const shuttles = `
   }
   `
 
-test "nor does one while nearly all the workers are waiting" with scenarios {
+test "a distant time limit changes nothing while nearly all the workers are waiting"
+    with scenarios {
   expect_table(
     "--time-limit 600 --by-cost --budget 40 -j 256 --lead 1",
     shuttles,
@@ -556,7 +557,7 @@ const due_at_changes = `
   }
   `
 
-test "nor does one that's due as any headway changes, unless it's really earlier" with scenarios {
+test "a bus that's due as any headway changes adds no trip, unless it's earlier" with scenarios {
   expect_table("--by-cost --budget 300", due_at_changes, """
     plan         trips   cost  days      average wait  verdict
     14 an hour     128  19200   300   231.37 ± 0.58 s  best for its cost
@@ -611,7 +612,7 @@ test "a table is only printed for a confidence from 50 to under 100, and says wh
   })
 }
 
-test "a confidence that can't be read gets the same advice" with scenarios {
+test "a confidence that can't be read is refused with its range" with scenarios {
   confidence = each("1e999", "-inf", "nan", "95%")
   with_tool(() => {
     expect run_command("village --confidence={confidence}") == refusal(bad_confidence)

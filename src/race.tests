@@ -53,7 +53,7 @@ test "a retired plan's surplus days are unwanted, and don't count if they finish
   expect race.hand_out_all().map(job => job.plan) == [0; 6]
 }
 
-test "so are those of a plan that stops as best for its cost, while a cheaper one goes on" {
+test "a plan that stops as best for its cost has its surplus days unwanted, and a cheaper goes on" {
   var race = Race(rules, [1, 2], 8)
   jobs = race.hand_out_all()
   for job in jobs[..12] { race.report(job, [90_000 + job.day * 1000, 1000][job.plan]) }
@@ -153,7 +153,7 @@ test "any order of finishing gives the plain version's verdicts" (
   expect race.effort().discarded + race.effort().canceled < handicaps.size * lead
 }
 
-test "so does the order in which the shortest waits always finish first" (
+test "the verdicts are the plain version's even if the shortest waits always finish first" (
   handicaps: Handicaps,
   seed: u32,
 ) {

@@ -34,7 +34,7 @@ test "every stop has the plain version's riders" (per_hour: u8, seeds: List<u64>
   expect_plain_riders(conditions_with(F64(per_hour) / 16.0, seeds.first_items(20)))
 }
 
-test "so does one whose first draw of a destination is passed over" {
+test "a stop whose first draw of a destination is passed over has the plain version's riders" {
   seed: u64 = 14_092_058_508_772_706_262
   var rng = random.new(seed)
   expect rng.next() == 0

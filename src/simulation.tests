@@ -68,7 +68,7 @@ expect wait_on(Route { ..route, riders_per_hour: 0 }, plan, 0) == 0
 fn three() -> Arrivals { Arrivals(121_223, 0.1875, 1.0) }
 fn nobody() -> Arrivals { Arrivals(0, 0.0, 1.0) }
 
-test "the three come at these times, which average 1458.0856" {
+test "the three arrivals of the waits worked out by hand come at times that average 1458.0856" {
   var stream = three()
   for time in ["845.8438", "1561.7551", "1966.6577"] {
     expect stream.next.to_fixed(4) == time

@@ -47,7 +47,7 @@ test "any plans on any route get the plain version's waits, however it's paused"
   expect swept(route, plans, number, Int(slice) + 1) == plain(route, plans, number)
 }
 
-test "so do a city's plans, on each kind of day" {
+test "a city's plans get the plain version's waits on each kind of day" {
   plans = [
     Plan { ..plan, headway_minutes: 8.0, peak_headway_minutes: 4.5 },
     Plan { ..plan, headway_minutes: 18.0, capacity: 110, bus_lane: true },

@@ -11,7 +11,7 @@ test "a rush hour gets its buses, however long the headway before it" {
   expect first_buses(29.0, 5.0, 5) == [0.0, 29.0, 58.0, 65.0, 70.0]
 }
 
-test "and so do the hours after it" {
+test "the hours after a rush hour get their buses, however long its headway" {
   expect first_buses(30.0, 1440.0, 5) == [0.0, 30.0, 60.0, 210.0, 240.0]
 }
 
@@ -74,7 +74,7 @@ test "rounding moves no bus, for any numbers of buses an hour" {
 type Hundredths = Int where 10 <= it <= 3000
 type Buses = Int where 1 <= it <= 200
 
-test "nor where any number of peak headways just fill what's left of a rush hour" (
+test "rounding moves no bus where peak headways just fill what's left of a rush hour" (
   usual: Hundredths,
   buses: Buses,
 ) {

@@ -50,5 +50,8 @@ test "light traffic has the plain version's queues" (seed: u64, per_hour: u8, ju
   expect_plain_queues(seed, F64(per_hour % 40), junctions % 20)
 }
 
-test "so does traffic that's too heavy for the junctions" { expect_plain_queues(1, 1100.0, 11) }
-test "so does an empty road" { expect_plain_queues(1, 0.0, 9) }
+test "traffic that's too heavy for the junctions has the plain version's queues" {
+  expect_plain_queues(1, 1100.0, 11)
+}
+
+test "an empty road has the plain version's queues" { expect_plain_queues(1, 0.0, 9) }

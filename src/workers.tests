@@ -59,14 +59,14 @@ test "workers reach the plain version's verdicts, however they interleave" {
   expect finished.judge.standings.map(standing => standing.days) == [9, 4, 9]
 }
 
-test "so do workers that sweep" {
+test "workers that sweep reach the plain version's verdicts" {
   expect sweep.suits(Conditions(town.route, seed, 0), town.plans[..1])
   race = Race(rules, [0; 3], each(1, 3))
   finished = simulate(only: [], () => run(race, town, seed, 2, slice_steps: 3000))
   expect finished.judge == judged_in_order(town)
 }
 
-test "so do they in a race that's short enough to try many orders" {
+test "workers reach the plain version's verdicts in a race that's short enough to try many orders" {
   brief = Rules { ..rules, budget: 2 }
   study = Study { ..town, plans: town.plans[..2].list() }
   finished =
@@ -74,7 +74,7 @@ test "so do they in a race that's short enough to try many orders" {
   expect finished.judge == judged_in_order(study, brief)
 }
 
-test "so do they when a plan stops as best for its cost, and the others go on" {
+test "workers reach the plain version's verdicts when a plan stops as best for its cost" {
   loose = Rules { ..rules, precision: 9000.0 }
   costs: List<Cost> = [5, 1, 6]
   race = Race(loose, costs, each(1, 3))
@@ -127,7 +127,7 @@ test "a day that's running when its plan is retired is dropped after one slice" 
   }
 }
 
-test "so is a batch, which is asked about once more in case it needs a plain run" {
+test "a retired plan's batch is dropped after one slice, and asked about again before a plain run" {
   with Dispatch = just_after_retirement() {
     run_batch(Batch { day: 4, plans: [1] }, town, seed, 10)
     expect Dispatch.should_continue.calls.size == 2
