@@ -13,12 +13,8 @@ const village = `
 
 const quick = "--budget 40 --min-days 2 --checkpoint 10 --precision 45"
 
-fn with_tool(scene: fn()) {
+pub fn with_tool(scene: fn()) {
   scenarios.run(main, autostart: false, files: [("village", village)], scene)
-}
-
-fn refusal(message: Str) -> CommandResult {
-  CommandResult { exit_code: 2, stderr: "busrace: {message}\n" }
 }
 
 const footer = """
@@ -88,25 +84,6 @@ test "with a lead of 1, no day is wasted, however the workers interleave" with s
       stdout: village_table,
       stderr: "days: 30 counted, 0 discarded, 0 canceled\n",
     }
-  })
-}
-
-test "bad options and studies are refused" with scenarios {
-  with_tool(() => {
-    expect run_command("x") == refusal(`"x": no such file or folder`)
-    expect run_command("-", input: `{`) == refusal("invalid study: must be JSON, but ends too soon")
-    expect run_command("village -j 0") == refusal("--threads must be 1 to 256 (see --help)")
-    expect run_command("village --lead 0") == refusal("--lead must be at least 1 (see --help)")
-    expect run_command("village --budget 1") == refusal("--budget must be at least 2 (see --help)")
-    expect run_command("village --min-days 1")
-      == refusal("--min-days must be at least 2 (see --help)")
-    expect run_command("village --min-days 2.5")
-      == refusal("--min-days has to be an integer (see --help)")
-    expect run_command("village --tolerance -0.5")
-      == refusal("--tolerance: must be 0 or more (see --help)")
-    expect run_command("village --tolerance nan")
-      == refusal("--tolerance has to be a number, such as 0.5 or 1e-8 (see --help)")
-    expect run_command("village --confidence 100") == refusal(bad_confidence)
   })
 }
 
@@ -334,36 +311,6 @@ test "the others race on after a plan stops as best for its cost" with scenarios
     """)
 }
 
-const unpriced = `
-  {
-    "route": {"stops": 3, "riders_per_hour": 30, "cars_per_hour": 0},
-    "plans": [
-      {"name": "today", "headway_minutes": 10, "cost_per_day": 0},
-      {"name": "unpriced", "headway_minutes": 8},
-      {"name": "other", "headway_minutes": 6}
-    ]
-  }
-  `
-
-const negative = `
-  {
-    "route": {"stops": 3, "riders_per_hour": 30, "cars_per_hour": 0},
-    "plans": [
-      {"name": "today", "headway_minutes": 10, "cost_per_trip": -1}
-    ]
-  }
-  `
-
-test "--by-cost names the first plan with no cost, and a bad cost is always refused"
-    with scenarios {
-  with_tool(() => {
-    expect run_command("- --by-cost", input: unpriced)
-      == refusal("--by-cost needs a cost_per_trip or cost_per_day for unpriced")
-    expect run_command("-", input: negative)
-      == refusal(`invalid study: "plans[0].cost_per_trip": must be 0 to 1000000000`)
-  })
-}
-
 const three_priced = `
   {
     "route": {"stops": 4, "riders_per_hour": 120, "cars_per_hour": 60},
@@ -439,23 +386,6 @@ test "a distant time limit changes nothing while nearly all the workers are wait
       """,
     "STET_CORES=256",
   )
-}
-
-test "a bad time limit is refused, and a good one doesn't hide a missing cost" with scenarios {
-  with_tool(() => {
-    for limit in ["0", "-1", "1000000.5"] {
-      expect run_command("- --time-limit {limit}", input: three_priced)
-        == refusal("--time-limit: must be above 0 and at most 1000000 (see --help)")
-    }
-
-    for limit in ["soon", "nan", "inf", "5s"] {
-      expect run_command("- --time-limit {limit}", input: three_priced)
-        == refusal("--time-limit has to be a number, such as 0.5 or 1e-8 (see --help)")
-    }
-
-    expect run_command("- --time-limit 600 --by-cost", input: repainted)
-      == refusal("--by-cost needs a cost_per_trip or cost_per_day for today")
-  })
 }
 
 // Computing takes no simulated time, so only a limit that's under a microsecond is ever reached.
@@ -586,37 +516,6 @@ test "a bus that's due at 09:00 gives the waits of one that's due just after" wi
     just after    400  202.26 ± 0.38 s  too close to call
     {footer}
     """)
-}
-
-const bad_confidence = "--confidence: must be in percent, at least 50 and below 100 (see --help)"
-
-test "a confidence that's a fraction, or under a half, is refused" with scenarios {
-  confidence = each("0.95", "49.9")
-  with_tool(() => {
-    expect run_command("- --confidence {confidence}", input: small_or_large)
-      == refusal(bad_confidence)
-  })
-}
-
-type Tenths = Int where -10 <= it <= 1100
-
-test "a table is only printed for a confidence from 50 to under 100, and says which" (
-  tenths: Tenths,
-) with scenarios {
-  confidence = F64(tenths) / 10.0
-  with_tool(() => {
-    outcome = run_command("village --budget 2 --confidence {confidence}")
-    expect outcome.exit_code == if 500 <= tenths < 1000 { 0 } else { 2 }
-    expect outcome.stdout.contains(" {confidence}% confidence.") == (outcome.exit_code == 0)
-    expect outcome.stderr.contains("percent") == (outcome.exit_code == 2)
-  })
-}
-
-test "a confidence that can't be read is refused with its range" with scenarios {
-  confidence = each("1e999", "-inf", "nan", "95%")
-  with_tool(() => {
-    expect run_command("village --confidence={confidence}") == refusal(bad_confidence)
-  })
 }
 
 test "the help gives every option, with its range and its default" with scenarios {
