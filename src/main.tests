@@ -1,6 +1,8 @@
 // These tests run the real main on a simulated machine. They cover its options and threads, and
 // those in command/ use the same helpers for the other subjects.
+import json
 import server/scenarios { CommandResult, run_command }
+import ./study { Plan, Route, Study }
 
 const village = `
   {
@@ -86,6 +88,71 @@ test "with a lead of 1, no day is wasted, however the workers interleave" with s
       stderr: "days: 30 counted, 0 discarded, 0 canceled\n",
     }
   })
+}
+
+const close_headways = `
+  {
+    "route": {"stops": 3, "riders_per_hour": 30, "cars_per_hour": 20},
+    "plans": [
+      {"name": "every 10.1", "headway_minutes": 10.1},
+      {"name": "every 20", "headway_minutes": 20},
+      {"name": "every 10", "headway_minutes": 10},
+      {"name": "every 10.3", "headway_minutes": 10.3}
+    ]
+  }
+  `
+
+test "one worker wastes no day as plans are retired at different checkpoints" with scenarios {
+  stdout = """
+    plan        days      average wait  verdict
+    every 10     180   303.25 ± 2.22 s  best
+    every 10.1   180   306.61 ± 2.37 s  retired: 3.36 ± 3.35 s behind every 10
+    every 10.3    60   311.76 ± 4.61 s  retired: 8.62 ± 5.88 s behind every 10
+    every 20      20  603.25 ± 12.33 s  retired: 299.25 ± 14.89 s behind every 10
+    {footer}{warning}
+    """
+  with_tool(() => {
+    expect run_command(
+      "- --min-days 20 --checkpoint 20 --budget 1000 --effort -j 1",
+      input: close_headways,
+    ) == CommandResult { stdout, stderr: "days: 440 counted, 0 discarded, 0 canceled\n" }
+  })
+}
+
+// Each headway from 6 to 14 minutes, without a bus lane and with one.
+fn eighteen_plans() -> Text {
+  var plans = List<Plan>()
+  for minutes in 6..=14 {
+    plans.push(Plan { name: "every {minutes}", headway_minutes: F64(minutes) })
+    plans.push(Plan { name: "every {minutes} lane", headway_minutes: F64(minutes), bus_lane: true })
+  }
+
+  json.encode(Study { route: Route { stops: 10, riders_per_hour: 80, cars_per_hour: 200 }, plans })
+}
+
+test "more plans than fit in a batch are all compared, on several threads" with scenarios {
+  expect_table("--budget 30 -j 3 --lead 2", eighteen_plans(), """
+    plan           days     average wait  verdict
+    every 6          30  183.76 ± 1.67 s  too close to call
+    every 6 lane     30  183.88 ± 1.64 s  too close to call
+    every 7          30  213.63 ± 2.52 s  retired: 29.87 ± 2.50 s behind every 6
+    every 7 lane     30  213.70 ± 2.38 s  retired: 29.94 ± 2.46 s behind every 6
+    every 8 lane     30  243.62 ± 2.51 s  retired: 59.86 ± 2.44 s behind every 6
+    every 8          30  243.65 ± 2.43 s  retired: 59.89 ± 2.43 s behind every 6
+    every 9          30  273.23 ± 2.40 s  retired: 89.46 ± 2.86 s behind every 6
+    every 9 lane     30  273.29 ± 2.48 s  retired: 89.53 ± 2.79 s behind every 6
+    every 10 lane    30  303.09 ± 3.19 s  retired: 119.33 ± 3.74 s behind every 6
+    every 10         30  303.19 ± 3.29 s  retired: 119.42 ± 3.83 s behind every 6
+    every 11         30  333.43 ± 5.02 s  retired: 149.67 ± 5.00 s behind every 6
+    every 11 lane    30  333.45 ± 5.01 s  retired: 149.69 ± 4.95 s behind every 6
+    every 12         30  366.64 ± 4.75 s  retired: 182.88 ± 4.55 s behind every 6
+    every 12 lane    30  366.66 ± 4.68 s  retired: 182.89 ± 4.50 s behind every 6
+    every 13         30  391.93 ± 5.58 s  retired: 208.17 ± 5.39 s behind every 6
+    every 13 lane    30  392.10 ± 5.45 s  retired: 208.34 ± 5.27 s behind every 6
+    every 14 lane    30  426.20 ± 3.80 s  retired: 242.44 ± 4.28 s behind every 6
+    every 14         30  426.33 ± 3.83 s  retired: 242.57 ± 4.28 s behind every 6
+    {footer}{warning}
+    """)
 }
 
 test "there are as many threads as were asked for, unless a time limit finds too few cores" {

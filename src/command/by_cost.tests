@@ -109,3 +109,24 @@ test "the others race on after a plan stops as best for its cost" with scenarios
     {footer}{warning}
     """)
 }
+
+// The minibus only pays for the 96 buses that set out before 22:00, of the hundreds that it runs.
+const minibus = `
+  {
+    "route": {"stops": 4, "riders_per_hour": 120, "cars_per_hour": 60},
+    "plans": [
+      {"name": "minibus", "headway_minutes": 10, "capacity": 5,
+       "cost_per_trip": 150, "cost_per_day": null},
+      {"name": "full size", "headway_minutes": 10, "cost_per_trip": 151}
+    ]
+  }
+  `
+
+test "a plan that can't carry its riders looks cheap, since later buses are free" with scenarios {
+  expect_table("--by-cost --budget 300", minibus, """
+    plan       trips   cost  days          average wait  verdict
+    minibus       96  14400   300  53964.99 ± 2950.83 s  best for its cost, but the budget ran out short of the precision
+    full size     96  14496   300       304.63 ± 0.45 s  best for its cost: 53660.36 ± 2950.79 s ahead of minibus
+    {footer}
+    """)
+}

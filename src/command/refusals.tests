@@ -69,6 +69,37 @@ test "a study that's missing, or isn't JSON, is refused" with scenarios {
   expect_refusal(file, message, `{`)
 }
 
+const same_names = `
+  {
+    "route": {"stops": 3, "riders_per_hour": 30, "cars_per_hour": 0},
+    "plans": [
+      {"name": "today", "headway_minutes": 10},
+      {"name": "today ", "headway_minutes": 8}
+    ]
+  }
+  `
+
+test "two plans whose names only differ by a space are refused" with scenarios {
+  expect_refusal("-", "invalid study: two plans have the same name", same_names)
+}
+
+const misspelled = `
+  {
+    "route": {"stops": 3, "riders_per_hour": 30, "cars_per_hour": 0},
+    "plans": [
+      {"name": "today", "headway_minutes": 10, "buslane": true}
+    ]
+  }
+  `
+
+test "a misspelled field is refused by its name" with scenarios {
+  expect_refusal(
+    "-",
+    `invalid study: "plans[0]": line 4: buslane isn't allowed here. Did you mean bus_lane?`,
+    misspelled,
+  )
+}
+
 const negative = `
   {
     "route": {"stops": 3, "riders_per_hour": 30, "cars_per_hour": 0},

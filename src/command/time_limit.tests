@@ -94,3 +94,27 @@ test "out of time, the exit code is 4, and all that's known goes to standard err
       == CommandResult { exit_code: 4, stderr }
   })
 }
+
+const two_headways = `
+  {
+    "route": {"stops": 3, "riders_per_hour": 30, "cars_per_hour": 0},
+    "plans": [
+      {"name": "today", "headway_minutes": 10},
+      {"name": "often", "headway_minutes": 5}
+    ]
+  }
+  `
+
+test "before the first whole day, the averages are unknown" with scenarios {
+  with_tool(() => {
+    stderr = """
+      busrace: out of time after 0 of at most 5000 days, with 2 plans unfinished
+      plan   days  average wait  verdict
+      today     0       unknown  unfinished
+      often     0       unknown  unfinished
+
+      """
+    expect run_command("- --time-limit 1e-9", input: two_headways)
+      == CommandResult { exit_code: 4, stderr }
+  })
+}

@@ -131,3 +131,39 @@ test "a jam that only lengthens rides counts for nothing, and the table says so"
     {footer}
     """)
 }
+
+const lone_plan = `
+  {
+    "route": {"stops": 3, "riders_per_hour": 40, "cars_per_hour": 0},
+    "plans": [
+      {"name": "today", "headway_minutes": 10}
+    ]
+  }
+  `
+
+test "a lone plan runs until it's precise enough" with scenarios {
+  expect_table("--precision 0.7", lone_plan, """
+    plan   days     average wait  verdict
+    today   800  303.92 ± 0.69 s  best
+    {footer}
+    """)
+}
+
+const no_riders = `
+  {
+    "route": {"stops": 5, "riders_per_hour": 0, "cars_per_hour": 100},
+    "plans": [
+      {"name": "rare", "headway_minutes": 60},
+      {"name": "often", "headway_minutes": 5}
+    ]
+  }
+  `
+
+test "with no riders, plans are too close to call even with no tolerance" with scenarios {
+  expect_table("--budget 350 --tolerance 0", no_riders, """
+    plan   days   average wait  verdict
+    rare    350  0.00 ± 0.00 s  too close to call
+    often   350  0.00 ± 0.00 s  too close to call
+    {footer}
+    """)
+}
