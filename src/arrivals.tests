@@ -1,12 +1,4 @@
-fn all_times(take arrivals: Arrivals) -> List<F64> {
-  var times = List<F64>()
-  while not arrivals.is_over() {
-    times.push(arrivals.next)
-    arrivals.advance()
-  }
-
-  times
-}
+import ./helpers { all_times }
 
 test "arrivals come in order, within the day" (seed: u64, per_hour: u8) {
   times = all_times(Arrivals(seed, F64(per_hour), 2.0))

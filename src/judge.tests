@@ -1,4 +1,5 @@
 import random
+import ./helpers { judged }
 import ./simulation { Day }
 import ./study { Capacity, Headway, HourlyCount, Plan, Route }
 
@@ -11,51 +12,30 @@ const rules = Rules {
   tolerance: 0.0,
 }
 
-fn judged(plans: Size, wait_on: fn(Size, Size) -> Wait) -> Judge {
-  judged_under(rules, plans, wait_on)
-}
-
-fn judged_under(under: Rules, plans: Size, wait_on: fn(Size, Size) -> Wait) -> Judge {
-  judged_at(List.filled(plans, 0), under, wait_on)
-}
-
-fn judged_at(costs: [Cost], under: Rules, wait_on: fn(Size, Size) -> Wait) -> Judge {
-  var judge = Judge(under, costs)
-  while not judge.has_all_verdicts() {
-    waits: List<Wait?> = List.filled_by(costs.size, plan => {
-      if judge.is_racing(plan) { wait_on(plan, judge.days) } else { none }
-    })
-
-    judge.count_day(waits)
-  }
-
-  judge
-}
-
 fn Judge.days_counted(self) -> List<Size> { @standings.map(standing => standing.days) }
 fn Judge.statuses(self) -> List<Status> { @standings.map(standing => standing.status) }
 
 test "matching days show a gap that's far smaller than the swing between days" {
-  judge = judged(2, (plan, day) => day % 2 * 600_000 + plan * 2000)
+  judge = judged(rules, [0; 2], (plan, day) => day % 2 * 600_000 + plan * 2000)
   expect judge.statuses() == [:best(false), :retired(0, Estimate { mean: 2.0, margin: 0.0 })]
   expect judge.days_counted() == [95, 10]
   expect judge.average_wait(1).mean == 302.0
 }
 
 test "level plans use the whole budget, however precise they are" {
-  judge = judged(3, (plan, _) => if plan == 1 { 9000 } else { 5000 })
+  judge = judged(rules, [0; 3], (plan, _) => if plan == 1 { 9000 } else { 5000 })
   expect judge.statuses() is [:too_close, :retired(0, _), :too_close]
   expect judge.days_counted() == [95, 10, 95]
 }
 
 test "a lead that's within the noise is too close to call" {
-  judge = judged(2, (plan, day) => if plan == 0 { 5100 } else { day % 2 * 10_000 })
+  judge = judged(rules, [0; 2], (plan, day) => if plan == 0 { 5100 } else { day % 2 * 10_000 })
   expect judge.statuses() == [:too_close, :too_close]
 }
 
 // The margin is 3.05 * 2 / sqrt(29) = 1.13 s after 30 days, and 2.98 * 2 / sqrt(39) after 40.
 test "the last plan left stops at the first checkpoint where it's precise enough" {
-  judge = judged(1, (_, day) => day % 2 * 4000)
+  judge = judged(rules, [0; 1], (_, day) => day % 2 * 4000)
   expect judge.statuses() == [:best(true)] and judge.days_counted() == [40]
   expect judge.average_wait(0).margin.to_fixed(2) == "0.95"
 }
@@ -79,37 +59,37 @@ test "even the clearest loser, or the only plan, lasts until the first checkpoin
   checkpoints = checkpoints_of(under)
   expect under.checkpoint_count() == checkpoints.size
 
-  alone = judged_under(under, 1, (_, _) => 5000)
+  alone = judged(under, [0; 1], (_, _) => 5000)
   expect alone.statuses() == [:best(true)] and alone.days_counted() == [checkpoints[0]]
 
-  pair = judged_under(under, 2, (plan, _) => plan * 60_000)
+  pair = judged(under, [0; 2], (plan, _) => plan * 60_000)
   expect pair.statuses() is [:best(true), :retired(0, _)]
   expect pair.days_counted() == [checkpoints[0], checkpoints[0]]
 }
 
 test "a loser is retired by the best of those that beat it" {
-  judge = judged(3, (plan, _) => 9000 - plan * 1000)
+  judge = judged(rules, [0; 3], (plan, _) => 9000 - plan * 1000)
   expect judge.statuses() is [:retired(2, _), :retired(2, _), :best(true)]
 }
 
 test "a plan can be retired by one that isn't in the lead" {
-  judge = judged(3, (plan, day) => [day % 2 * 10_000, 5100, 5101][plan])
+  judge = judged(rules, [0; 3], (plan, day) => [day % 2 * 10_000, 5100, 5101][plan])
   expect judge.statuses() is [:too_close, :too_close, :retired(1, _)]
 }
 
 test "a retired plan's total, which has stopped growing, retires nobody" {
-  judge = judged(3, (plan, _) => [1000, 1000, 1001][plan])
+  judge = judged(rules, [0; 3], (plan, _) => [1000, 1000, 1001][plan])
   expect judge.statuses() is [:too_close, :too_close, :retired(0, _)]
 }
 
 test "a plan is only retired for one that costs the same or less" {
   (cost, is_retired) = each((4, true), (5, true), (6, false))
-  judge = judged_at([5, cost], rules, (plan, _) => [9000, 1000][plan])
+  judge = judged(rules, [5, cost], (plan, _) => [9000, 1000][plan])
   expect (judge.standings[0].status is :retired(1, _)) == is_retired
 }
 
 test "a loser is retired by the best of those that beat it and cost no more" {
-  judge = judged_at([5, 1, 5, 6], rules, (plan, _) => 9000 - plan * 1000)
+  judge = judged(rules, [5, 1, 5, 6], (plan, _) => 9000 - plan * 1000)
   expect judge.standings.map(standing => standing.status is :retired(_, _))
     == [true, false, false, false]
   expect judge.standings[0].status == :retired(2, Estimate { mean: 2.0, margin: 0.0 })
@@ -124,12 +104,12 @@ test "plans are separated only if the better one costs more, by a gap that reach
   )
 
   under = Rules { ..rules, tolerance: 1.0 }
-  expect judged_at([5, cost], under, (plan, _) => 5000 - plan * gap_ms).statuses() == statuses
+  expect judged(under, [5, cost], (plan, _) => 5000 - plan * gap_ms).statuses() == statuses
 }
 
 // The second plan's margin is 3.56 * 2 / sqrt(49) = 1.02 s after 50 days, and 0.92 s after 60.
 test "each separated plan stops once it's precise enough, or else at the budget" {
-  judge = judged_at([1, 2, 3], rules, (plan, day) => {
+  judge = judged(rules, [1, 2, 3], (plan, day) => {
     [500_000 + day % 2 * 90_000, 50_000 + day % 2 * 4000, 1000][plan]
   })
 
@@ -139,7 +119,7 @@ test "each separated plan stops once it's precise enough, or else at the budget"
 
 test "a plan that has stopped as best for its cost is nobody's rival" {
   // The dearer plan turns out far worse, but only on days that the cheaper one never counted.
-  judge = judged_at([1, 2], rules, (plan, day) => {
+  judge = judged(rules, [1, 2], (plan, day) => {
     if plan == 0 { 50_000 } else if day < 10 { day % 2 * 9000 } else { 900_000 }
   })
 
@@ -148,7 +128,8 @@ test "a plan that has stopped as best for its cost is nobody's rival" {
 }
 
 test "a gap is measured on just the days that both plans counted" {
-  judge = judged(3, (plan, day) => if day < 10 { [1000, 1000, 3500][plan] } else { 900_000 })
+  judge =
+    judged(rules, [0; 3], (plan, day) => if day < 10 { [1000, 1000, 3500][plan] } else { 900_000 })
   expect judge.days_counted() == [95, 95, 10]
   expect judge.gap_between(2, 1) == Estimate { mean: 2.5, margin: 0.0 }
   expect judge.gap_between(1, 2) == Estimate { mean: -2.5, margin: 0.0 }
@@ -162,7 +143,7 @@ test "a steady gap retires a plan exactly if it's at least the tolerance" (total
   beyond = each(-1, 0, 1)
   tolerance = "{total_ms + beyond}e-4".to_float() else panic("it's a number")
   under = Rules { ..rules, budget: 10, tolerance }
-  judge = judged_under(under, 2, (plan, day) => plan * ((total_ms + day) / 10))
+  judge = judged(under, [0; 2], (plan, day) => plan * ((total_ms + day) / 10))
   if beyond > 0 {
     expect judge.statuses() == [:too_close, :too_close]
   } else {
@@ -171,14 +152,14 @@ test "a steady gap retires a plan exactly if it's at least the tolerance" (total
 }
 
 test "the longest waits don't overflow" {
-  judge = judged(2, (plan, _) => plan * Int.max_value())
+  judge = judged(rules, [0; 2], (plan, _) => plan * Int.max_value())
   expect judge.statuses() is [:best(true), :retired(0, _)]
 }
 
 test "equally good plans are separated in under 5% of runs, despite ten looks" {
   var rng = random.new(1), wrong = 0
   for _ in 0..400 {
-    judge = judged(3, (_, _) => rng.below(1000) * rng.below(1000))
+    judge = judged(rules, [0; 3], (_, _) => rng.below(1000) * rng.below(1000))
     if judge.statuses().any(status => status is not :too_close) { wrong += 1 }
   }
 
@@ -209,7 +190,7 @@ test "every margin and every retirement is the textbook's, on the days that were
   plans = handicaps.size
   var rng = random.new(seed)
   waits = List.filled_by(95, _ => handicaps.map(handicap => Int(handicap) * 80 + rng.below(9000)))
-  judge = judged_under(under, plans, (plan, day) => waits[day][plan])
+  judge = judged(under, List.filled(plans, 0), (plan, day) => waits[day][plan])
 
   for plan, standing in judge.standings {
     days = waits[..standing.days]
@@ -328,7 +309,7 @@ test "with costs, every plan's days and verdict are the book's" (seed: u32, quar
   waits: List<List<Wait>> =
     List.filled_by(95, _ => shapes.map(((least, noise)) => least + rng.below(noise)))
 
-  judge = judged_at(costs, under, (plan, day) => waits[day][plan])
+  judge = judged(under, costs, (plan, day) => waits[day][plan])
   expect judge.standings.map(standing => (Int(standing.days), standing.fate()))
     == fates_by_the_book(waits, costs, under)
 
@@ -353,14 +334,18 @@ fn crowded_days(riders_per_hour: HourlyCount, small: Plan, large: Plan) -> List<
   }))
 }
 
-// Counts the runs, out of 200, in which any margin misses. Each run picks its days from these, so
-// the true averages are known exactly.
+// Each plan's average wait in seconds, which is exact for runs that pick their days from these.
+fn true_averages(days: [List<Wait>]) -> List<F64> {
+  List.filled_by(2, plan => F64(days.sum(day => day[plan])) / F64(days.size) / 1000.0)
+}
+
+// Counts the runs, out of 200, in which any margin misses.
 fn misses(days: [List<Wait>], under: Rules) -> Int {
-  truth = List.filled_by(2, plan => F64(days.sum(day => day[plan])) / F64(days.size) / 1000.0)
+  truth = true_averages(days)
   var rng = random.new(1), missed = 0
   for _ in 0..200 {
     picks = List.filled_by(under.budget, _ => rng.below(days.size))
-    judge = judged_under(under, 2, (plan, day) => days[picks[day]][plan])
+    judge = judged(under, [0; 2], (plan, day) => days[picks[day]][plan])
 
     var holds = true
     for plan, standing in judge.standings {
@@ -401,7 +386,7 @@ test "where a few bad days make most of an average, 95% of runs hold, but only a
 // A run counts as missing if it would have on any day, so it doesn't matter which the clock picks.
 test "the margins so far hold in 95% of runs, even if the time runs out on the worst day for them" {
   days = crowded_days(48, buses(0.5, 1), buses(3.0, 70))
-  truth = List.filled_by(2, plan => F64(days.sum(day => day[plan])) / F64(days.size) / 1000.0)
+  truth = true_averages(days)
   under = Rules { ..rules, budget: 600, min_days: enough_days, interval: 100, tolerance: 1e9 }
   var rng = random.new(1), missed = 0
   for _ in 0..200 {

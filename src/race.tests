@@ -1,6 +1,7 @@
 import random
 import sim
 import tasks
+import ./helpers { judged }
 
 const rules = Rules {
   budget: 25,
@@ -106,22 +107,6 @@ fn each_costing(handicaps: Handicaps) -> List<Cost> {
   handicaps.map(handicap => step * (9 - Int(handicap) / 32))
 }
 
-// The plain version: one day after another, with nothing ahead.
-fn judged_in_order(waits: [List<Wait>], costs: [Cost]) -> Judge {
-  var judge = Judge(rules, costs)
-  for row in waits {
-    if judge.has_all_verdicts() { break }
-    var racing = List<Wait?>()
-    for plan, wait in row {
-      racing.push(if judge.is_racing(plan) { wait } else { none })
-    }
-
-    judge.count_day(racing)
-  }
-
-  judge
-}
-
 // `pick` chooses which of the running jobs finishes next.
 fn raced(
   waits: [List<Wait>],
@@ -149,7 +134,7 @@ test "any order of finishing gives the plain version's verdicts" (
   waits = wait_table(handicaps, seed)
   costs = each_costing(handicaps)
   race = raced(waits, costs, workers, lead, running => Sim.below(running.size))
-  expect race.judge == judged_in_order(waits, costs)
+  expect race.judge == judged(rules, costs, (plan, day) => waits[day][plan])
   expect race.effort().discarded + race.effort().canceled < handicaps.size * lead
 }
 
@@ -163,5 +148,5 @@ test "the verdicts are the plain version's even if the shortest waits always fin
     running.find_min_by(job => waits[job.day][job.plan]) else panic("the race is stuck")
   })
 
-  expect race.judge == judged_in_order(waits, costs)
+  expect race.judge == judged(rules, costs, (plan, day) => waits[day][plan])
 }

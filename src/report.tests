@@ -1,3 +1,4 @@
+import ./helpers { judged }
 import ./judge { Rules }
 import ./lane { Wait }
 
@@ -49,16 +50,10 @@ test "the table warns if any plan stopped before 300 days, whatever the least th
   expect render(judge, ["a", "b", "c"]).contains("too few bad ones") == warns
 }
 
-// The second day's waits are also the third's, for the plans that are still racing.
-fn by_cost(costs: [Cost], first: [Wait], later: [Wait]) -> List<Text> {
-  var judge = Judge(Rules { ..rules, tolerance: 1.0 }, costs)
-  while not judge.has_all_verdicts() {
-    waits = if judge.days == 0 { first } else { later }
-    counted: List<Wait?> =
-      List.filled_by(costs.size, plan => if judge.is_racing(plan) { waits[plan] } else { none })
-    judge.count_day(counted)
-  }
-
+// The table's rows, if the plans have these waits on the first day and on each later one.
+fn rows_by_cost(costs: [Cost], first: [Wait], later: [Wait]) -> List<Text> {
+  under = Rules { ..rules, tolerance: 1.0 }
+  judge = judged(under, costs, (plan, day) => if day == 0 { first[plan] } else { later[plan] })
   names = List.filled_by(costs.size, plan => "p{plan}")
   table = render_by_cost(judge, names, List.filled(costs.size, 7))
   table.lines()[1..=costs.size].map(row => "{row}")
@@ -66,7 +61,7 @@ fn by_cost(costs: [Cost], first: [Wait], later: [Wait]) -> List<Text> {
 
 test "by cost, a plan is compared with the first of the dearest unretired plans that cost less" {
   waits: List<Wait> = [2000, 5500, 5000, 9000, 8000, 5000, 9500]
-  expect by_cost([40, 20, 20, 10, 30, 20, 10], waits, waits) == [
+  expect rows_by_cost([40, 20, 20, 10, 30, 20, 10], waits, waits) == [
     "p3        7    10     3  9.00 ± 0.00 s  too close to call with p6",
     "p6        7    10     3  9.50 ± 0.00 s  too close to call with p3",
     "p2        7    20     3  5.00 ± 0.00 s  too close to call with p5: 4.00 ± 0.00 s ahead of p3",
@@ -79,20 +74,14 @@ test "by cost, a plan is compared with the first of the dearest unretired plans 
 
 test "a gap that prints as nothing is behind only if the waits were longer, and has no sign" {
   (wait, side) = each((4999, "ahead of"), (5000, "ahead of"), (5001, "behind"))
-  row = copy by_cost([1, 2], [5000, wait], [5000, 5000])[1]
+  row = copy rows_by_cost([1, 2], [5000, wait], [5000, 5000])[1]
   expect row.contains("with p0: 0.00 ± ") and row.ends_with(" s {side} p0")
 }
 
 // The checkpoints are days 4, 8 and so on, and the time runs out after these days.
 fn cut_short(costs: [Cost], waits: [Wait], days: Size, min_days: Int = 3) -> Judge {
-  var judge = Judge(Rules { ..rules, budget: 40, min_days, interval: 4, tolerance: 1.0 }, costs)
-  for _ in 0..days {
-    counted: List<Wait?> =
-      List.filled_by(costs.size, plan => if judge.is_racing(plan) { waits[plan] } else { none })
-    judge.count_day(counted)
-  }
-
-  judge
+  under = Rules { ..rules, budget: 40, min_days, interval: 4, tolerance: 1.0 }
+  judged(under, costs, (plan, _) => waits[plan], days)
 }
 
 test "out of time, verdicts stand, and the other plans are compared with the one that's ahead" {

@@ -1,4 +1,5 @@
 import sim
+import ./helpers { all_times }
 
 const route = Route { stops: 5, riders_per_hour: 200, cars_per_hour: 750 }
 const empty_road = Route { ..route, cars_per_hour: 0 }
@@ -165,16 +166,6 @@ test "a car that comes after a bus queues behind it, and holds up the next bus" 
 }
 
 data Rider { arrival: F64, destination: Int }
-
-fn all_times(take stream: Arrivals) -> Deque<F64> {
-  var times = Deque<F64>()
-  while not stream.is_over() {
-    times.push_back(stream.next)
-    stream.advance()
-  }
-
-  times
-}
 
 // Follows each rider, where a Day only keeps counts and sums. Returns all their waits.
 fn each_riders_wait(conditions: Conditions, under: Plan) -> List<F64> {

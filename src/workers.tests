@@ -1,7 +1,8 @@
 import clock { FakeClock }
 import sim
 import ./costs { Cost }
-import ./judge { Judge, Rules }
+import ./helpers { judged }
+import ./judge { Rules }
 import ./study { Plan, Route }
 
 const rules = Rules {
@@ -27,35 +28,16 @@ const village = Study {
 // This is busy enough to be swept.
 const town = Study { ..village, route: Route { stops: 5, riders_per_hour: 8, cars_per_hour: 120 } }
 
-// The plain version has no threads, lanes or slices.
-fn judged_in_order(study: Study, under: Rules = rules) -> Judge {
-  costed_in_order(study, under, List.filled(study.plans.size, 0))
-}
-
-fn costed_in_order(
-  study: Study,
-  under: Rules,
-  costs: [Cost],
-  days: Int = Int.max_value(),
-) -> Judge {
-  var judge = Judge(under, costs)
-  while not judge.has_all_verdicts() and judge.days < days {
-    var waits = List<Wait?>()
-    for number, plan in study.plans {
-      var day = Day(study.route, plan, seed, judge.days)
-      waits.push(if judge.is_racing(number) { day.advance(1_000_000) } else { none })
-    }
-
-    judge.count_day(waits)
-  }
-
-  judge
+// A plan's wait on a day, from the plain model and in one slice.
+fn wait_in(study: Study, plan: Size, number: Size) -> Wait {
+  var day = Day(study.route, study.plans[plan], seed, number)
+  day.advance(1_000_000) else panic("the day is short")
 }
 
 test "workers reach the plain version's verdicts, however they interleave" {
   race = Race(rules, [0; 3], each(1, 3))
   finished = simulate(only: [], () => run(race, village, seed, 4, slice_steps: 50))
-  expect finished.judge == judged_in_order(village)
+  expect finished.judge == judged(rules, [0; 3], (plan, day) => wait_in(village, plan, day))
   expect finished.judge.standings.map(standing => standing.days) == [9, 4, 9]
 }
 
@@ -63,7 +45,7 @@ test "workers that sweep reach the plain version's verdicts" {
   expect sweep.suits(Conditions(town.route, seed, 0), town.plans[..1])
   race = Race(rules, [0; 3], each(1, 3))
   finished = simulate(only: [], () => run(race, town, seed, 2, slice_steps: 3000))
-  expect finished.judge == judged_in_order(town)
+  expect finished.judge == judged(rules, [0; 3], (plan, day) => wait_in(town, plan, day))
 }
 
 test "workers reach the plain version's verdicts in a race that's short enough to try many orders" {
@@ -71,7 +53,7 @@ test "workers reach the plain version's verdicts in a race that's short enough t
   study = Study { ..town, plans: town.plans[..2].list() }
   finished =
     simulate(only: [], () => run(Race(brief, [0; 2], 2), study, seed, 3, slice_steps: 3000))
-  expect finished.judge == judged_in_order(study, brief)
+  expect finished.judge == judged(brief, [0; 2], (plan, day) => wait_in(study, plan, day))
 }
 
 test "workers reach the plain version's verdicts when a plan stops as best for its cost" {
@@ -79,7 +61,7 @@ test "workers reach the plain version's verdicts when a plan stops as best for i
   costs: List<Cost> = [5, 1, 6]
   race = Race(loose, costs, each(1, 3))
   finished = simulate(only: [], () => run(race, village, seed, 4, slice_steps: 50))
-  expect finished.judge == costed_in_order(village, loose, costs)
+  expect finished.judge == judged(loose, costs, (plan, day) => wait_in(village, plan, day))
   expect finished.judge.standings.map(standing => standing.days) == [9, 4, 9]
   expect finished.judge.standings[1].status == :best(true)
 }
@@ -103,8 +85,9 @@ test "more plans than fit in a batch are all run, as others retire between them"
   })
 
   study = Study { ..village, plans }
-  finished = run(Race(rules, List.filled(plans.size, 0), each(1, 5)), study, seed, each(1, 3))
-  expect finished.judge == judged_in_order(study)
+  costs: List<Cost> = List.filled(plans.size, 0)
+  finished = run(Race(rules, costs, each(1, 5)), study, seed, each(1, 3))
+  expect finished.judge == judged(rules, costs, (plan, day) => wait_in(study, plan, day))
   expect finished.judge.standings[..3].map(standing => standing.days) == [9, 4, 9]
 }
 
@@ -158,7 +141,8 @@ test "a deadline that isn't reached changes nothing, and isn't waited for" {
   start = Clock.monotonic()
   race = Race(rules, [0; 3], 3, start + 1h)
   finished = simulate(only: [], () => run(race, village, seed, 4, slice_steps: 50))
-  expect finished.judge == judged_in_order(village) and Clock.monotonic() < start + 1m
+  expect finished.judge == judged(rules, [0; 3], (plan, day) => wait_in(village, plan, day))
+    and Clock.monotonic() < start + 1m
 }
 
 test "with no deadline, the clock is never read" {
@@ -175,7 +159,8 @@ test "workers that run out of time all end, with the plain version's figures for
   race = Race(rules, [0; 3], each(1, 3), Clock.monotonic() + limit)
   stopped = simulate(only: [], () => run(race, village, seed, 4, slice_steps: 50))
   expect not stopped.judge.has_all_verdicts() and stopped.judge.days >= least_days
-  expect stopped.judge == costed_in_order(village, rules, [0; 3], stopped.judge.days)
+  expect stopped.judge
+    == judged(rules, [0; 3], (plan, day) => wait_in(village, plan, day), stopped.judge.days)
 }
 
 test "a day that's under way at the deadline is dropped, whether it's swept or not"
