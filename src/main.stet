@@ -81,7 +81,7 @@ fn main() -> u8 {
 
   names = subject.plans.map(plan => plan.name)
   table = if options.by_cost {
-    report.render_by_cost(finished.judge, names, subject.plans.map(plan => timetable.trips(plan)))
+    report.render(finished.judge, names, subject.plans.map(plan => timetable.trips(plan)))
   } else {
     report.render(finished.judge, names)
   }

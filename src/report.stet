@@ -1,48 +1,31 @@
 // The table, of a race that's over or of one that ran out of time. It's made from the Judge and the
 // study alone, so the threads can't change it, except by how far they got in the time.
 import unicode
-import ./costs { Cost }
-import ./judge { Judge, Status, enough_days }
+import ./judge { Judge, enough_days }
 import ./statistics { Estimate }
 
-pub fn render(judge: Judge, names: [Text]) -> Text {
+// With each plan's `trips`, this is the table by cost.
+pub fn render(judge: Judge, names: [Text], trips: [Size]? = none) -> Text {
   require names.size == judge.standings.size
-
-  ranked = ranking(judge)
-  var rows: List<List<Text>> = [["plan", "days", "average wait", "verdict"]]
-  for plan in ranked {
-    standing = judge.standings[plan]
-    var outcome = verdict(standing.status, names)
-    if standing.is_racing() and plan != ranked[0] {
-      outcome += comparison(judge, plan, ranked[0], names)
-    }
-
-    rows.push([names[plan], "{standing.days}", wait(judge, plan), outcome])
-  }
-
-  unicode.format_table(rows, [:left, :right, :right]) + footer(judge)
-}
-
-pub fn render_by_cost(judge: Judge, names: [Text], trips: [Size]) -> Text {
-  require names.size == judge.standings.size, trips.size == names.size
+  require if trips is some(counts) { counts.size == names.size }
 
   // Unretired plans of the same cost have all counted every day, so the shortest wait stays first.
   ranked = ranking(judge)
   unretired = ranked.filter(plan => not judge.is_retired(plan)).sorted_by(plan => judge.costs[plan])
 
-  var rows: List<List<Text>> = [["plan", "trips", "cost", "days", "average wait", "verdict"]]
+  is_by_cost = trips is not none
+  cost_titles: List<Text> = if is_by_cost { ["trips", "cost"] } else { [] }
+  var rows: List<List<Text>> = [["plan"] + cost_titles + ["days", "average wait", "verdict"]]
   for plan in unretired + ranked.filter(plan => judge.is_retired(plan)) {
-    rows.push([
-      names[plan],
-      "{trips[plan]}",
-      "{judge.costs[plan]}",
-      "{judge.standings[plan].days}",
-      wait(judge, plan),
-      verdict_by_cost(judge, plan, unretired, names),
-    ])
+    var row: List<Text> = [names[plan]]
+    if trips is some(counts) { row.append(["{counts[plan]}", "{judge.costs[plan]}"]) }
+    row.append(["{judge.standings[plan].days}", wait(judge, plan)])
+    row.push(verdict(judge, plan, unretired, names, is_by_cost))
+    rows.push(row)
   }
 
-  unicode.format_table(rows, [:left, :right, :right, :right, :right]) + footer(judge)
+  // All the columns between the name and the verdict are numbers.
+  unicode.format_table(rows, [:left] + List.filled(rows[0].size - 2, :right)) + footer(judge)
 }
 
 // How far a race that isn't over has got.
@@ -93,33 +76,37 @@ fn in_seconds(estimate: Estimate) -> Text {
   "{estimate.mean.to_fixed(2)} ± {estimate.margin.to_fixed(2)} s"
 }
 
-fn verdict(status: Status, names: [Text]) -> Text {
-  match status {
-    :best(true) => "best"
-    :best(false) => "best, but the budget ran out short of the precision"
-    :too_close => "too close to call"
-    :retired(rival, gap) => "retired: {in_seconds(gap)} behind {names[rival]}"
+// `unretired` is in the table's order.
+fn verdict(judge: Judge, plan: Size, unretired: [Size], names: [Text], is_by_cost: Bool) -> Text {
+  best = if is_by_cost { "best for its cost" } else { "best" }
+  outcome: Text = match judge.standings[plan].status {
+    :retired(rival, gap) => return "retired: {in_seconds(gap)} behind {names[rival]}"
     :racing => "unfinished"
+    :best(true) => best
+    :best(false) => "{best}, but the budget ran out short of the precision"
+    :too_close if is_by_cost =>
+      "too close to call with {names[close_rival(judge, plan, unretired)]}"
+    :too_close => "too close to call"
   }
+
+  rival = compared_with(judge, plan, unretired, is_by_cost) else return outcome
+  outcome + comparison(judge, plan, rival, names)
 }
 
-// `unretired` is in the table's order.
-fn verdict_by_cost(judge: Judge, plan: Size, unretired: [Size], names: [Text]) -> Text {
-  status = judge.standings[plan].status
-  outcome = match status {
-    :best(true) => "best for its cost"
-    :best(false) => "best for its cost, but the budget ran out short of the precision"
-    :too_close => {
-      rival = unretired.first_where(other => other != plan and not judge.are_separated(plan, other))
-        else panic("it takes two plans to be too close")
-      "too close to call with {names[rival]}"
-    }
-    :racing => verdict(status, names)
-    :retired(_, _) => return verdict(status, names)
+fn close_rival(judge: Judge, plan: Size, unretired: [Size]) -> Size {
+  unretired.first_where(other => other != plan and not judge.are_separated(plan, other))
+    else panic("it takes two plans to be too close")
+}
+
+// By cost, a plan is compared with the dearest that costs less, or the first if several tie.
+// Otherwise only an unfinished plan is compared, with the one that's ahead.
+fn compared_with(judge: Judge, plan: Size, unretired: [Size], is_by_cost: Bool) -> Size? {
+  if is_by_cost {
+    cheaper = unretired.filter(other => judge.costs[other] < judge.costs[plan])
+    return cheaper.min_by(other => -judge.costs[other])
   }
 
-  cheaper = next_cheaper(unretired, judge.costs, judge.costs[plan]) else return outcome
-  outcome + comparison(judge, plan, cheaper, names)
+  if judge.is_racing(plan) and plan != unretired[0] { unretired[0] } else { none }
 }
 
 // The end of a verdict. A gap with no margin is left out, since it would read as a finding.
@@ -129,9 +116,4 @@ fn comparison(judge: Judge, plan: Size, rival: Size, names: [Text]) -> Text {
 
   side = if gap.mean > 0.0 { "behind" } else { "ahead of" }
   ": {in_seconds(Estimate { ..gap, mean: gap.mean.abs() })} {side} {names[rival]}"
-}
-
-// The dearest of these plans that costs less than `cost`, or the first if several tie.
-fn next_cheaper(plans: [Size], costs: [Cost], cost: Cost) -> Size? {
-  plans.filter(plan => costs[plan] < cost).min_by(plan => -costs[plan])
 }

@@ -1,3 +1,4 @@
+import ./costs { Cost }
 import ./helpers { judged }
 import ./judge { Rules }
 import ./lane { Wait }
@@ -55,7 +56,7 @@ fn rows_by_cost(costs: [Cost], first: [Wait], later: [Wait]) -> List<Text> {
   under = Rules { ..rules, tolerance: 1.0 }
   judge = judged(under, costs, (plan, day) => if day == 0 { first[plan] } else { later[plan] })
   names = List.filled_by(costs.size, plan => "p{plan}")
-  table = render_by_cost(judge, names, List.filled(costs.size, 7))
+  table = render(judge, names, List.filled(costs.size, 7))
   table.lines()[1..=costs.size].map(row => "{row}")
 }
 
@@ -125,7 +126,7 @@ test "before the least number of days there are no margins or gaps, even if that
 }
 
 test "with no days, only the trips and costs are known" {
-  expect render_by_cost(cut_short([2, 1], [0, 0], 0), ["a", "b"], [7, 8]) == """
+  expect render(cut_short([2, 1], [0, 0], 0), ["a", "b"], [7, 8]) == """
     plan  trips  cost  days  average wait  verdict
     b         8     1     0       unknown  unfinished
     a         7     2     0       unknown  unfinished
@@ -135,7 +136,7 @@ test "with no days, only the trips and costs are known" {
 
 test "by cost, unfinished plans take their place among those that are best for their cost" {
   judge = cut_short([4, 3, 2, 1, 5], [1000, 4500, 5000, 9000, 7000], 6)
-  expect render_by_cost(judge, ["a", "b", "c", "d", "e"], [7; 5]).lines()[1..=5] == [
+  expect render(judge, ["a", "b", "c", "d", "e"], [7; 5]).lines()[1..=5] == [
     "d         7     1     4  9.00 ± 0.00 s  best for its cost",
     "c         7     2     6  5.00 ± 0.00 s  unfinished: 4.00 ± 0.00 s ahead of d",
     "b         7     3     6  4.50 ± 0.00 s  unfinished: 0.50 ± 0.00 s ahead of c",
