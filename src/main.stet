@@ -2,12 +2,12 @@
 import cli
 import cores
 import io
-import ./costs { Cost }
-import ./judge { Days, Percent, Rules, Seconds }
-import ./race { Lead, Race }
+import json
+import ./costs { Pricing, Unpriced }
+import ./judge { Days, Judge, Percent, Rules, Seconds }
+import ./race { Effort, Lead, Race }
 import ./report
-import ./study
-import ./timetable
+import ./study { Study }
 import ./workers { Threads }
 
 // This is enough to keep every thread busy with one plan, while a slow day holds up the count.
@@ -47,61 +47,75 @@ fn thread_count(asked: Threads?, core_count: Threads, has_deadline: Bool) -> Thr
   if has_deadline { min(threads, core_count) } else { threads }
 }
 
-fn main() -> u8 {
-  options = cli.read<Options>("busrace") catch e { return cli.report(reworded(e)) }
-  source = io.reader_or_stdin(options.file.path()).read_all() catch e {
-    return io.report(2, "busrace: {e}")
+fn Options.rules(self) -> Rules {
+  Rules {
+    budget: @budget,
+    min_days: @min_days,
+    interval: @checkpoint,
+    confidence: @confidence,
+    precision: @precision,
+    tolerance: @tolerance,
   }
+}
 
+type Input { study: Study, pricing: Pricing, deadline: MonotonicTime? }
+
+// The time limit counts from when the study has been read, so it covers checking and pricing it.
+fn read_input(options: Options) -> Input {
+  source = io.reader_or_stdin(options.file.path()).read_all()
   deadline = options.time_limit.map(limit => {
     Clock.monotonic() + (Duration.from_float_seconds(limit) else panic("the limit is in range"))
   })
 
-  subject = study.parse(source) catch e { return io.report(2, "busrace: invalid study: {e}") }
-
-  if options.by_cost
-      and subject.plans.first_where(plan => not costs.is_priced(plan)) is some(plan) {
-    return io.report(2, "busrace: --by-cost needs a cost_per_trip or cost_per_day for {plan.name}")
+  subject = study.parse(source)
+  pricing = if options.by_cost {
+    costs.of_plans(subject.plans)
+  } else {
+    costs.ignored(subject.plans)
   }
 
-  rules = Rules {
-    budget: options.budget,
-    min_days: options.min_days,
-    interval: options.checkpoint,
-    confidence: options.confidence,
-    precision: options.precision,
-    tolerance: options.tolerance,
-  }
+  Input { study: subject, pricing, deadline }
+}
 
-  threads = thread_count(options.threads, cores.count(), deadline is not none)
+fn run_race(options: Options, input: Input) -> Race {
+  threads = thread_count(options.threads, cores.count(), input.deadline is not none)
   lead = options.lead else (default_lead_per_thread * threads)
-  plan_costs: List<Cost> =
-    subject.plans.map(plan => if options.by_cost { costs.daily_cost(plan) } else { 0 })
-  finished = workers.run(Race(rules, plan_costs, lead, deadline), subject, options.seed, threads)
+  race = Race(options.rules(), input.pricing.costs, lead, input.deadline)
+  workers.run(race, input.study, options.seed, threads)
+}
 
-  names = subject.plans.map(plan => plan.name)
-  table = if options.by_cost {
-    report.render(finished.judge, names, subject.plans.map(plan => timetable.trips(plan)))
+// Standard output only gets a table that's the same on any number of threads.
+fn print_table(judge: Judge, input: Input) {
+  table = report.render(judge, input.study.plans.map(plan => plan.name), input.pricing.trips)
+  if judge.has_all_verdicts() {
+    io.with_stdout(add => add(table))
   } else {
-    report.render(finished.judge, names)
+    io.print_error("busrace: out of time {report.progress(judge)}\n{table.trim_end()}")
   }
+}
 
-  // Standard output only gets a table that's the same on any number of threads.
-  is_complete = finished.judge.has_all_verdicts()
-  if is_complete {
-    io.with_stdout(add => add(table)) catch e {
-      return io.report(3, "busrace: the output is incomplete: {e}")
+fn print_effort(effort: Effort) {
+  io.print_error(
+    "days: {effort.counted} counted, {effort.discarded} discarded, {effort.canceled} canceled"
+  )
+}
+
+fn main() -> u8 {
+  options = cli.read<Options>("busrace") catch e { return cli.report(reworded(e)) }
+  input = read_input(options) catch e {
+    return match e {
+      io.Error(problem) => io.report(2, "busrace: {problem}")
+      json.Error(problem) => io.report(2, "busrace: invalid study: {problem}")
+      Unpriced(plan) =>
+        io.report(2, "busrace: --by-cost needs a cost_per_trip or cost_per_day for {plan.name}")
     }
-  } else {
-    io.print_error("busrace: out of time {report.progress(finished.judge)}\n{table.trim_end()}")
   }
 
-  if options.effort {
-    effort = finished.effort()
-    io.print_error(
-      "days: {effort.counted} counted, {effort.discarded} discarded, {effort.canceled} canceled"
-    )
+  finished = run_race(options, input)
+  print_table(finished.judge, input) catch e {
+    return io.report(3, "busrace: the output is incomplete: {e}")
   }
 
-  if is_complete { 0 } else { 4 }
+  if options.effort { print_effort(finished.effort()) }
+  if finished.judge.has_all_verdicts() { 0 } else { 4 }
 }

@@ -2,7 +2,7 @@
 // those in command/ use the same helpers for the other subjects.
 import json
 import server/scenarios { CommandResult, run_command }
-import ./study { Plan, Route, Study }
+import ./study { Plan, Route }
 
 const village = `
   {
