@@ -22,14 +22,16 @@ data Options {
   min_days: Days = 300,        // no plan stops sooner, unless the budget is smaller
   checkpoint: Days = 100,      // compare the plans after every N days
   confidence: Percent = 95.0,  // how sure verdicts must be, in percent, at least 50 and below 100
-  precision: Seconds = 10.0,   // the last plan left stops at this margin, in seconds
-  tolerance: Seconds = 1.0,    // no plan is retired for a smaller gap, in seconds
-  by_cost: Bool,               // find the best plan at each cost, which every plan must give
-  time_limit: TimeLimit?,      // after N seconds, say how far the run got and exit with 4
-  seed: u64 = 1,               // chooses the simulated days
-  threads: Threads?,           // workers, by default one a core, and no more with --time-limit
-  lead: Lead?,                 // how many days workers may run ahead, by default 4 per thread
-  effort: Bool,                // say on standard error how much work was wasted
+
+  // the last plan left, or with --by-cost a best one, stops at this margin, in seconds
+  precision: Seconds = 10.0,
+  tolerance: Seconds = 1.0,  // no plan is retired for a smaller gap, in seconds
+  by_cost: Bool,             // find the best plan at each cost, which every plan must give
+  time_limit: TimeLimit?,    // after N seconds, say how far the run got and exit with 4
+  seed: u64 = 1,             // chooses the simulated days
+  threads: Threads?,         // workers, by default one a core, and no more with --time-limit
+  lead: Lead?,               // how many days workers may run ahead, by default 4 per thread
+  effort: Bool,              // say on standard error how much work was wasted
 }
 
 Options is cli.Cli { file as "STUDY", threads as "-j --threads" }

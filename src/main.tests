@@ -169,7 +169,7 @@ test "the help gives every option, with its range and its default" with scenario
       --min-days N     no plan stops sooner, unless the budget is smaller (at least 2) (300 by default)
       --checkpoint N   compare the plans after every N days (at least 2) (100 by default)
       --confidence N   how sure verdicts must be, in percent, at least 50 and below 100 (95 by default)
-      --precision N    the last plan left stops at this margin, in seconds (10 by default)
+      --precision N    the last plan left, or with --by-cost a best one, stops at this margin, in seconds (10 by default)
       --tolerance N    no plan is retired for a smaller gap, in seconds (1 by default)
       --by-cost        find the best plan at each cost, which every plan must give
       --time-limit N   after N seconds, say how far the run got and exit with 4
