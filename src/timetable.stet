@@ -33,9 +33,7 @@ pub fn next_start(plan: Plan, start: F64) -> F64 {
   }
 
   // No bus is so near the end of its hours that only rounding may have put it inside them.
-  claim every change in [3600.0, 10_800.0, 36_000.0, 43_200.0, 57_600.0] {
-    not (change - 0.000_001 <= result < change)
-  }
+  claim every change in changes { not is_just_before(result, change) }
 
   // A bus that's due as a period ends sets out just then. If it's due later, a shorter headway in
   // the next period cuts short the wait for it.
@@ -76,37 +74,59 @@ fn headway_after(plan: Plan, time: F64) -> F64 {
   time + 60.0 * minutes
 }
 
-// This is written apart from the code, so that a slip in the rush hours can't change both.
+// The rest of this file is for the claims. It's written apart from the code and from
+// `arrivals.periods`, so that a slip in the hours can't change both.
+fn o_clock(hour: F64) -> F64 { 3600.0 * (hour - 6.0) }
+
+const morning_rush_start = o_clock(7.0)
+const morning_rush_end = o_clock(9.0)
+const evening_rush_start = o_clock(16.0)
+const evening_rush_end = o_clock(18.0)
+const service_end = o_clock(22.0)
+
+const changes = [
+  morning_rush_start,
+  morning_rush_end,
+  evening_rush_start,
+  evening_rush_end,
+  service_end,
+]
+
+const microsecond = 0.000_001
+
+spec fn is_just_before(time: F64, change: F64) -> Bool { change - microsecond <= time < change }
+
 spec fn promised_headway(plan: Plan, time: F64) -> Headway {
-  is_rush = 3600.0 <= time < 10_800.0 or 36_000.0 <= time < 43_200.0
+  is_rush =
+    morning_rush_start <= time < morning_rush_end or evening_rush_start <= time < evening_rush_end
   if is_rush and plan.peak_headway_minutes is some(peak) { peak } else { plan.headway_minutes }
 }
 
 // By when a plan promises a bus to someone who's at the first stop at this time.
 spec fn promised_by(plan: Plan, time: F64) -> F64 { time + 60.0 * promised_headway(plan, time) }
 
-// Under a microsecond before 07:00, 09:00, 16:00, 18:00 or 22:00 counts as that time.
+// Under a microsecond before a change counts as that time.
 spec fn counts_as(time: F64) -> F64 {
-  if 3600.0 - 0.000_001 <= time < 3600.0 { return 3600.0 }
-  if 10_800.0 - 0.000_001 <= time < 10_800.0 { return 10_800.0 }
-  if 36_000.0 - 0.000_001 <= time < 36_000.0 { return 36_000.0 }
-  if 43_200.0 - 0.000_001 <= time < 43_200.0 { return 43_200.0 }
-  if 57_600.0 - 0.000_001 <= time < 57_600.0 { 57_600.0 } else { time }
+  if is_just_before(time, morning_rush_start) { return morning_rush_start }
+  if is_just_before(time, morning_rush_end) { return morning_rush_end }
+  if is_just_before(time, evening_rush_start) { return evening_rush_start }
+  if is_just_before(time, evening_rush_end) { return evening_rush_end }
+  if is_just_before(time, service_end) { service_end } else { time }
 }
 
 // The bus is just in time for someone who missed the one at `start`, or came as the hours changed.
 spec fn is_due(plan: Plan, start: F64, bus: F64) -> Bool {
-  any time in [start, 3600.0, 10_800.0, 36_000.0, 43_200.0] {
+  any time in [start, morning_rush_start, morning_rush_end, evening_rush_start, evening_rush_end] {
     time >= start and bus == promised_by(plan, time)
   }
 }
 
 // When a rush hour last began or ended, or 0 before the first.
 spec fn last_change(time: F64) -> F64 {
-  if time >= 43_200.0 { return 43_200.0 }
-  if time >= 36_000.0 { return 36_000.0 }
-  if time >= 10_800.0 { return 10_800.0 }
-  if time >= 3600.0 { 3600.0 } else { 0.0 }
+  if time >= evening_rush_end { return evening_rush_end }
+  if time >= evening_rush_start { return evening_rush_start }
+  if time >= morning_rush_end { return morning_rush_end }
+  if time >= morning_rush_start { morning_rush_start } else { 0.0 }
 }
 
 // While the headway stays the same, someone who comes later is promised a bus no sooner.
@@ -119,6 +139,7 @@ proof fn promises_keep_order(plan: Plan, earlier: F64, later: F64) {
   }
 }
 
+// The longest headway is 86,400 s, so this covers any.
 proof fn adding_keeps_order(a: F64, b: F64, delay: F64) {
   claim if 0.0 <= a <= b and 0.0 <= delay <= 100_000.0 { a + delay <= b + delay }
 }
