@@ -9,7 +9,6 @@
 // than the time itself, one addition gives the very same result.
 import cpu/simd
 import cpu/simd512
-import ./arrivals { day_end }
 import ./calls { Call, after_delays }
 import ./draws { Stream, mask_of, streams }
 import ./riders { Riders, window }
@@ -28,6 +27,7 @@ type Place = u32 where it < most_bytes
 
 type Bus { time: F64, load: u32 = 0, row: Place = 0 }
 
+const bus_bytes = 8 + 4 + 4  // These are the sizes of its fields.
 const no_bus = Bus { time: F64.infinity() }
 
 // When a stop, and the junction before it, are free for the next bus.
@@ -43,7 +43,11 @@ type OpenStop {
   total_departure: F64 = 0.0,
 }
 
-const most_noted = 56
+// Riders who board are noted, and counted later in one loop. The size of that buffer can't change a
+// wait, and this one keeps it to 256 bytes. A call writes a whole window, so it needs that much
+// room.
+const noted_size = 64
+const most_noted = noted_size - window
 
 pub type Fleet {
   pub readonly plan: Plan,
@@ -67,8 +71,8 @@ pub type Fleet {
   overflow: Map<Int, Int> = Map(),
 
   // The places in `bound_for` of riders who have boarded, and haven't been counted there yet.
-  noted: [u32; most_noted + window] = [0; most_noted + window],
-  noted_count: Int where 0 <= it <= most_noted + window = 0,
+  noted: [u32; noted_size] = [0; noted_size],
+  noted_count: Int where 0 <= it <= noted_size = 0,
 
   closed_waits: Waits = Waits {},
   pub readonly has_given_up: Bool = false,
@@ -86,7 +90,8 @@ pub fn Fleet.new(take plan: Plan, conditions: Conditions) -> Fleet {
     quick_boarding_after: if is_quarters { window * seconds } else { F64.infinity() },
   }
 
-  buses = scheduled_buses(fleet.plan)
+  // The bus after the last trip is the first to set out after all the day's riders and cars.
+  buses = timetable.trips(fleet.plan) + 1
   if fleet.has_room_for(buses) {
     fleet.closed.reserve_exact(stops)
     fleet.buses.reserve_exact(buses)
@@ -99,18 +104,8 @@ pub fn Fleet.new(take plan: Plan, conditions: Conditions) -> Fleet {
   fleet
 }
 
-// Counts the buses up to the first that sets out after the day's last rider and car.
-fn scheduled_buses(plan: Plan) -> Size {
-  var buses = 1, start = 0.0
-  while start < day_end {
-    start = timetable.next_start(plan, start)
-    buses += 1
-  }
-
-  buses
-}
-
-fn Fleet.has_room_for(self, buses: Size) -> Bool { buses * (16 + @stops) <= most_bytes }
+// Each bus takes a `Bus`, and a byte of `bound_for` for each stop.
+fn Fleet.has_room_for(self, buses: Size) -> Bool { buses * (bus_bytes + @stops) <= most_bytes }
 
 pub fn Fleet.give_up(edit self) {
   @has_given_up = true

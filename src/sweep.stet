@@ -92,7 +92,9 @@ fn Sweep.open_stop(edit self, needs_cars: Bool) -> Int {
     riders.draw(@conditions, stop, edit @drawn_riders, edit @rider_draws, edit @rider_block)
   }
 
-  k = stream_of(max(stop - 1, 0))
+  // A stop uses the stream of the junction before it. The first has none, so it borrows the first
+  // junction's, which is free because every fleet closes that stop as soon as it's opened.
+  k = stream_of(if stop == 0 { 0 } else { stop - 1 })
   edit waiting = @open_riders[k]
   swap(edit waiting, edit @drawn_riders[stop % streams])
   var done = waiting.count() + 1
