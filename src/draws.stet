@@ -9,6 +9,7 @@ import ./exponential { layers, tail_start, widths }
 import ./tables { tabulate }
 
 pub const streams = 8
+const stream_bits = streams.trailing_zeros()
 pub const rows = 64  // A stream's rows are the bits of a u64.
 
 pub type Stream = Int where 0 <= it < streams
@@ -18,6 +19,9 @@ const zeros = [u64(0); streams]
 pub const row_bits: [u64; rows] = tabulate(row => u64(1) << row)
 
 pub inline fn cell(row: Int, stream: Int) -> Int { row * streams + stream }
+
+// This divides by `streams`, a power of two. A shift is quicker, as it needn't allow for a sign.
+pub inline fn row_of(at: Int) -> Int { at >> stream_bits }
 
 pub data Block {
   values: [F64; rows * streams] = [0.0; rows * streams],

@@ -6,7 +6,7 @@
 // there during the block is already on its way.
 import cpu/simd512
 import ./arrivals { periods }
-import ./draws { Block, Draws, Stream, cell, mask_of, row_bits, rows, streams }
+import ./draws { Block, Draws, Stream, cell, mask_of, row_bits, row_of, rows, streams }
 import ./tables { tabulate }
 
 // How many cars have reached a junction by some time, and when the last of them would be across.
@@ -93,18 +93,26 @@ pub inline fn Traffic.queue_at(self, k: Stream, time: F64) -> Queue {
     }
   }
 
-  var at: Int = k
-  for step in [32, 16, 8, 4, 2, 1] {
-    probe = at + step * streams
-    at = if @times[probe] <= time { probe } else { at }
-  }
-
-  row = at >> 3
+  at = @last_cell_where(k, car => car <= time)
+  row = row_of(at)
 
   Queue {
     cars: Int(@earlier_cars[k]) + (@car_rows[k] & ((u64(1) << row) - 1)).count_ones(),
     clear: @clears[at],
   }
+}
+
+// Finds the stream's last cell whose time is early enough, or else its first, by a binary search.
+inline fn Traffic.last_cell_where(self, k: Stream, is_early: fn(F64) -> Bool) -> Int {
+  // The steps halve from half of the 64 rows. They're written out so that the loop is unrolled, and
+  // has no branches or guards.
+  var at: Int = k
+  for step in [32, 16, 8, 4, 2, 1] {
+    probe = at + step * streams
+    at = if is_early(@times[probe]) { probe } else { at }
+  }
+
+  at
 }
 
 // Moves each open junction on to its next block, unless that would take it too far.
@@ -214,11 +222,7 @@ fn Traffic.mend_overrun(edit self, k: Stream, limit: F64) {
 fn Traffic.add_up_across_periods(edit self, k: Stream) {
   claim @only_moved(old self, k)
 
-  var first = 0
-  for step in [32, 16, 8, 4, 2, 1] {
-    first = if @times[cell(first + step, k)] < @period_end[k] { first + step } else { first }
-  }
-
+  first = row_of(@last_cell_where(k, car => car < @period_end[k]))
   (side, car_rows, crossing) = (1 - @drawn, @car_rows[k], @crossing_seconds)
   var time = @times[cell(first, k)], clear = @clears[cell(first, k)]
   var end = @period_end[k], mean_gap = @mean_gap[k]
