@@ -1,31 +1,90 @@
 # busrace
 
-Compares bus plans over simulated days on all your cores, without favoring the days that finish
-first. Congested days take longer to compute, so each plan's results only count as an unbroken
-sequence. At fixed checkpoints the plans are compared on matching days, and clear losers are retired
-and their surplus work is canceled. The table is the same on any number of threads.
+busrace helps a transit planner choose how to run a bus route. You describe the route and a few
+*plans* for it, such as more frequent buses, bigger buses or a bus lane. The program simulates many
+days of each plan, and tells you which gives riders the shortest waits, and how sure that is.
+
+It decides for itself how many days are enough. A plan that's clearly worse is dropped early, and
+plans that it can't tell apart are reported as too close to call. It uses all your cores, and prints
+the same table however many there are.
+
+## A first study
+A *study* is a JSON file with one route and the plans to compare on it. This one has 12 stops, and
+asks whether bigger buses or more frequent ones would help more. A plan's *headway* is the time
+between its buses. From the top of this project, build the program, write the study and run it:
 
     stet build -o tmp/busrace
-    tmp/busrace studies/crosstown.json
+    cat > tmp/study.json <<'END'
+    {
+      "route": { "stops": 12, "riders_per_hour": 300, "cars_per_hour": 600 },
+      "plans": [
+        { "name": "today", "headway_minutes": 10 },
+        { "name": "bigger buses", "headway_minutes": 10, "capacity": 110 },
+        { "name": "every 8", "headway_minutes": 8 }
+      ]
+    }
+    END
+    tmp/busrace tmp/study.json
 
-prints
+It prints this table:
 
-    plan              days       average wait  verdict
-    bus lane          1400    278.35 ± 9.57 s  best
-    rush hour extras   300  409.96 ± 115.14 s  retired: 139.20 ± 101.85 s behind bus lane
-    bigger buses       300  416.69 ± 109.32 s  retired: 145.94 ± 95.92 s behind bus lane
-    prepaid fares      300  468.43 ± 135.81 s  retired: 197.68 ± 122.55 s behind bus lane
-    today              300  483.75 ± 139.68 s  retired: 213.00 ± 126.41 s behind bus lane
+    plan          days     average wait  verdict
+    every 8        300  246.56 ± 0.78 s  best
+    bigger buses   300  307.78 ± 0.76 s  retired: 61.22 ± 0.69 s behind every 8
+    today          300  311.30 ± 4.31 s  retired: 64.75 ± 3.77 s behind every 8
 
     The margins hold together with about 95% confidence.
     Each gap is measured on matching days. Don't compare averages over different days.
     Every day weighs the same, so the average rider may wait longer. Rides aren't compared.
 
-No plan stops before the first checkpoint, which is day 300 by default. A plan is retired if a rival
-beats it by more than the gap's margin, and by at least the tolerance. The last plan left runs until
-its margin is within the precision. If several are left when the budget is spent, they're
-`too close to call`.
+So a bus every 8 minutes saves riders about 65 seconds on today's plan, and is about a minute better
+than the bigger buses too.
 
+### Reading the table
+- `days` is how many simulated days were counted for the plan. Days differ in their crowds, traffic
+  and weather, but every plan meets the same riders and cars on the same day.
+- `average wait` is how long riders waited at their stops, in seconds. The number after the ± is its
+  *margin*, which says how far the true average may be from it.
+- `verdict` says what became of the plan. A *gap*, such as `61.22 ± 0.69 s behind`, is the
+  difference between two plans' waits on the same days. Go by the gaps, since plans can stop on
+  different days.
+
+| Verdict | What it means |
+|-|-|
+| `retired` | A rival beat the plan by more than the gap's margin, and by at least `--tolerance`. No more of its days were counted |
+| `best` | All the others were retired. The plan then ran until its margin was within `--precision`, or else the verdict says that the budget ran out first |
+| `too close to call` | The plan and at least one other were still left when their `--budget` of days was spent |
+
+The plans are only compared at fixed *checkpoints*, and no plan stops before the first. By default
+that's day 300, and there's another every 100 days. Congested days take longer to compute, so the
+results that come in first look too good. That's why a day only counts once all the days before it
+have.
+
+Before you act on a table, read [what it can't tell you](#what-the-table-cant-tell-you).
+
+## Writing a study
+Give the program a study's path, or `-` to read it from standard input. A study has a `route`, with
+a junction after each stop, and a list of `plans`. The route needs all three of its fields, and a
+plan needs a name and a headway. There are more examples in [studies/](studies).
+
+| In | Field | What it is |
+|-|-|-|
+| route | `stops` | 2 to 1,000 |
+| | `riders_per_hour` | On the whole route, off peak on an ordinary day. Up to 100,000 |
+| | `cars_per_hour` | At each junction, likewise. A junction clears 1,440 an hour in dry weather |
+| a plan | `name` | Different for each plan |
+| | `headway_minutes` | The time between buses, from 0.1 to 1,440 |
+| | `peak_headway_minutes` | The same in the rush hours, if it differs |
+| | `capacity` | Riders on one bus, 70 by default |
+| | `boarding_seconds` | For each rider, 3 by default and up to 3,600 |
+| | `bus_lane` | Whether buses pass the queues at junctions, false by default |
+| | `cost_per_trip`, `cost_per_day` | Whole numbers from 0 to 1,000,000,000. `--by-cost` needs at least one, and nothing else uses them |
+
+Riders and cars arrive from 06:00 to 22:00, and the rush hours are 07:00 to 09:00 and 16:00 to
+18:00. Buses keep coming until everyone has boarded. The model is built in, and its constants are
+plausible but aren't fitted to any city.
+
+## Options
 | Option | Default | What it sets |
 |-|-|-|
 | `--budget N` | 5000 | The most days for one plan |
@@ -41,39 +100,19 @@ its margin is within the precision. If several are left when the budget is spent
 | `--lead N` | 4 per thread | How many days of one plan may be started and not yet counted |
 | `--effort` | | Prints the days counted, discarded and canceled on standard error |
 
-The margins are Student's, widened for the number of plans, pairs and checkpoints. They assume that
-an average is roughly normal, so a plan needs enough days to meet some bad ones, which are about 1
-in 12. The table warns if any row has under 300 days, whatever `--min-days` is.
+Each thread needs a file descriptor. With too few, as for `-j 256` under `ulimit -n 256`, a run can
+stop with exit code 102. Even `-j 128` often does there, so lower `-j` or raise that limit.
 
-This is how many of 200 seeds had any margin that missed the value from 30,000 days, and how many
-retired a plan for a worse one. In [studies/close-call.json](studies/close-call.json), only the very
-worst days fill a bus, and the plan that does better on ordinary days is 0.2 s worse on average.
-
-| Study | Options | Missed | Wrongly retired |
-|-|-|-:|-:|
-| crosstown | the defaults | 0 | 0 |
-| | `--checkpoint 10` | 0 | 0 |
-| | `--checkpoint 10 --min-days 2` | 33 | 12 |
-| close-call | the defaults | 2 | 0 |
-| | `--checkpoint 1000` | 6 | 0 |
-| | `--min-days 2 --tolerance 0` | 33 | 32 |
-
-**Bad days that are rare enough can still fool any number of days, and the table won't warn.** No
-margin can allow for days that haven't come yet. The rarer they are, the larger `--min-days` has to
-be.
-
-## What the average wait leaves out
-**Every day weighs the same,** however many riders it has. A plan's `average wait` is the average of
-its days' averages, and the busiest days tend to have the longest waits, so the average rider may
-wait longer. That favors plans that overflow on busy days. On 6 stops with 300 riders and 300 cars an
-hour, 58 places every 10 minutes are best at 413 s, and 200 places every 14 are retired at 430 s.
-Yet over 5,000 days, the average rider waits 458 s for the small buses and 431 s for the large.
-
-**Rides aren't compared.** A wait ends when the rider's bus leaves the stop, and the time on board,
-in traffic or at later stops, is left out. A jam only counts if it makes someone further on wait, so
-one after the last stop where anyone boards counts for nothing. On 2 stops with 100 riders and 2,000
-cars an hour, a bus lane with a bus every 10 minutes is retired 3.17 s behind no lane and 9.9
-minutes, whose riders sit in a jam.
+## Exit codes
+| Code | What it means |
+|-|-|
+| 0 | The table was printed, whatever its verdicts are |
+| 2 | An option or the study is wrong, or the study couldn't be read |
+| 3 | The table couldn't be written |
+| 4 | [The time ran out](#when-the-time-runs-out) |
+| 101 | The program crashed, which is a bug |
+| 102 | There were too few file descriptors for the threads, or too little memory |
+| 141 | The table couldn't be written because its pipe was closed |
 
 ## The best plan at each cost
 The most frequent plan nearly always wins. To see what each step up in cost buys, give every plan a
@@ -92,6 +131,11 @@ prints this table, with the usual lines under it:
 
 A plan's trips are the buses that it sets out before 22:00. Its cost is `cost_per_day` plus its
 trips times `cost_per_trip`, and a missing one counts as 0.
+
+**Buses from 22:00 on are free, so a plan that can't carry its riders looks cheap.** On the route of
+that study, take a bus every 10 minutes with 5 places at 150 a trip, and one with 70 places at 151.
+The minibus is `best for its cost` with waits of 15 hours, because it only pays for 96 of the
+hundreds of buses that it runs. So read a cheap plan's wait as well as its verdict.
 
 - A plan is only retired for a running rival that costs the same or less. Here the bigger buses cost
   more than the rush hour extras, and their waits are longer.
@@ -140,26 +184,46 @@ once printed this, with notes on the margins under it:
 
 Each thread has to finish its slice of work before the run can end, so with a time limit, no more
 threads are started than there are cores, whatever `-j` says. More wouldn't be faster, or change the
-table. With 1,000 plans and `-j 256`, the slowest studies that were tried ended about 0.1 s after the
-limit, on 4 cores or on one. The cores are those that the process may use, unless `STET_CORES` gives
-their number, so don't set that too high.
+table. With 1,000 plans and `-j 256`, the slowest studies that were tried ended about 0.1 s after
+the limit, on 4 cores or on one. The cores are those that the process may use, unless `STET_CORES`
+gives their number, so don't set that too high.
 
-## A study
-A study is a JSON file like [studies/crosstown.json](studies/crosstown.json), or `-` for standard
-input. It has a `route`, with a junction after each stop, and a list of `plans`.
+## What the table can't tell you
+### The margins can be too narrow
+The margins are Student's, widened for the number of plans, pairs and checkpoints. They assume that
+an average is roughly normal, so a plan needs enough days to meet some bad ones, which are about 1
+in 12. The table warns if any row has under 300 days, whatever `--min-days` is.
 
-| In | Field | What it is |
-|-|-|-|
-| route | `stops` | 2 to 1,000 |
-| | `riders_per_hour` | On the whole route, off peak on an ordinary day. Up to 100,000 |
-| | `cars_per_hour` | At each junction, likewise. A junction clears 1,440 an hour in dry weather |
-| a plan | `name` | Different for each plan |
-| | `headway_minutes` | The time between buses, from 0.1 to 1,440 |
-| | `peak_headway_minutes` | The same in the rush hours, if it differs |
-| | `capacity` | Riders on one bus, 70 by default |
-| | `boarding_seconds` | For each rider, 3 by default and up to 3,600 |
-| | `bus_lane` | Whether buses pass the queues at junctions, false by default |
-| | `cost_per_trip`, `cost_per_day` | Whole numbers from 0 to 1,000,000,000. `--by-cost` needs at least one, and nothing else uses them |
+This is how many of 200 seeds had any margin that missed the value from 30,000 days, and how many
+retired a plan for a worse one. [studies/crosstown.json](studies/crosstown.json) has five plans for
+a congested route. In [studies/close-call.json](studies/close-call.json), only the very worst days
+fill a bus, and the plan that does better on ordinary days is 0.2 s worse on average.
+
+| Study | Options | Missed | Wrongly retired |
+|-|-|-:|-:|
+| crosstown | the defaults | 0 | 0 |
+| | `--checkpoint 10` | 0 | 0 |
+| | `--checkpoint 10 --min-days 2` | 33 | 12 |
+| close-call | the defaults | 2 | 0 |
+| | `--checkpoint 1000` | 6 | 0 |
+| | `--min-days 2 --tolerance 0` | 33 | 32 |
+
+**Bad days that are rare enough can still fool any number of days, and the table won't warn.** No
+margin can allow for days that haven't come yet. The rarer they are, the larger `--min-days` has to
+be.
+
+### The average wait leaves things out
+**Every day weighs the same,** however many riders it has. A plan's `average wait` is the average of
+its days' averages, and the busiest days tend to have the longest waits, so the average rider may
+wait longer. That favors plans that overflow on busy days. On 6 stops with 300 riders and 300 cars
+an hour, 58 places every 10 minutes are best at 413 s, and 200 places every 14 are retired at 430 s.
+Yet over 5,000 days, the average rider waits 458 s for the small buses and 431 s for the large.
+
+**Rides aren't compared.** A wait ends when the rider's bus leaves the stop, and the time on board,
+in traffic or at later stops, is left out. A jam only counts if it makes someone further on wait, so
+one after the last stop where anyone boards counts for nothing. On 2 stops with 100 riders and 2,000
+cars an hour, a bus lane with a bus every 10 minutes is retired 3.17 s behind no lane and 9.9
+minutes, whose riders sit in a jam.
 
 ## Speed
 [studies/city.json](studies/city.json) has 16 plans on 40 stops. It takes about 1.4 s and 4.5 MB on
@@ -174,7 +238,32 @@ once, in vectors, and moves all the buses down the route together. The waits are
 last bit. A day is left to the plain model if it's nearly empty, or if it has too many riders or
 buses to keep in memory.
 
-## What's proved
+## What you can rely on
+Some of the program's rules are *proved*, which means that the compiler has checked them for every
+input. The rest are only *tested*, on many examples.
+
+**The counting and the verdicts are proved.** Given each plan's wait on each day, and unless the
+program crashes:
+- The days counted and the verdicts don't depend on which days finish first, or on how many threads
+  there are. A day never counts before the earlier ones, or twice.
+- A plan is only retired for one that did clearly better on the same days, and with `--by-cost`,
+  never for one that costs more. Without `--by-cost`, it's only best if all the others are retired.
+- No plan stops before `--min-days` unless the budget is smaller, and none is too close to call
+  until the budget is spent.
+- Running out of time changes no verdict that was already given.
+
+**The waits and the confidence are only tested.** Parts of the simulation are proved, such as that a
+bus is never over its capacity, but not that a whole day's wait is right, or the same on any number
+of threads and on any processor. Nor is it proved that the margins hold as often as they say, so no
+proof says that the best plan really is best. Reading your study, working out its costs, printing
+the table and ending on time are only tested too.
+
+The rest of this page gives the details, for someone who works on the code. A *worker* is a thread
+that simulates days. The *dispatcher* gives it *jobs*, each of which is one plan's day, in a
+*batch*. The *plain model* and the *sweep* are the two ways to simulate a day, as [Speed](#speed)
+describes.
+
+### What's proved
 These hold for any order in which days are handed out and reported, in a run that doesn't panic.
 
 **Counting days**
@@ -234,8 +323,8 @@ Most days are swept instead, and it's only tested that a sweep gives the same wa
   full. Everyone on board gets off at a later stop, and a day only ends once every queue is empty.
 - Whenever a rider comes to the first stop, the timetable has a bus within the headway for that time
   of day, and it has no bus sooner than that calls for. The one exception is that a bus that's due
-  under a microsecond before 07:00, 09:00, 16:00, 18:00 or 22:00 always sets out at that time, so the
-  next follows after the headway that begins then. This is proved of rounded times. That a day's
+  under a microsecond before 07:00, 09:00, 16:00, 18:00 or 22:00 always sets out at that time, so
+  the next follows after the headway that begins then. This is proved of rounded times. That a day's
   rounding stays well under a microsecond is only tested.
 - Riders board in turn while there's room, if they've come by the time that the one ahead is on. At
   a junction, a bus waits for the cars that came before it (src/calls.stet).
@@ -248,7 +337,7 @@ Most days are swept instead, and it's only tested that a sweep gives the same wa
 - A junction's cars are never moved on past the time that the open junction before it has reached.
 - A stop isn't closed while riders are waiting there, unless the sweep gives up on that plan.
 
-## What's only tested
+### What's only tested
 - **That a whole sweep gives the plain model's waits.** The proofs above don't cover its random
   numbers, who gets off where, or how the parts fit together. The same table on any number of
   threads rests on one part of this: that a plan's swept wait doesn't depend on the other plans in
