@@ -255,8 +255,8 @@ program crashes:
 **The waits and the confidence are only tested.** Parts of the simulation are proved, such as that a
 bus is never over its capacity, but not that a whole day's wait is right, or the same on any number
 of threads and on any processor. Nor is it proved that the margins hold as often as they say, so no
-proof says that the best plan really is best. Reading your study, working out its costs, printing
-the table and ending on time are only tested too.
+proof says that the best plan really is best. Reading your study, working out its costs, passing the
+days between threads, printing the table and ending on time are only tested too.
 
 The rest of this page gives the details, for someone who works on the code. A *worker* is a thread
 that simulates days. The *dispatcher* gives it *jobs*, each of which is one plan's day, in a
